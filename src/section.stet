@@ -1,0 +1,93 @@
+// One marked section, as it's written in the file:
+//
+//     # BEGIN managed-section network sum=0123456789abcdef
+//     port = 80
+//     # END managed-section network
+//
+// The checksum is how a hand edit is noticed, so the tool needs no state beside the file.
+import codec
+import sha256
+
+const tag = "managed-section"
+const checksum_bytes = 8
+const name_chars = ascii_set_where(c => c is 'a'..='z' | 'A'..='Z' | '0'..='9' | '.' | '_' | '-')
+
+pub type Name = Text where is_name(it), "has to be made of letters, digits, '.', '_' and '-'"
+
+// What begins a comment in the file, such as # or //.
+pub type CommentMark = Text where is_comment_mark(it), "has to be punctuation, such as # or //"
+
+fn is_name(word: [u8]) -> Bool { not word.is_empty() and word.all(c => name_chars.has(c)) }
+
+fn is_comment_mark(word: [u8]) -> Bool {
+  not word.is_empty() and word.all(c => c is '!'..='~' and not c.is_letter() and not c.is_digit())
+}
+
+fn parse_name(word: [u8]) -> Name? { Name.of(try word.utf8()) }
+
+// What a section's first line says about it.
+pub data Header { name: Name, comment: CommentMark = "#" }
+
+// `bytes` is every line of the section, including both markers.
+pub data Section { header: Header, bytes: List<u8> }
+
+pub type Marker = begin(Header) | end(Name) | nameless
+
+// Returns none for an ordinary line. Any comment mark will do, so that installers see each other's
+// sections even if they disagree about it.
+pub fn parse_marker(line: [u8]) -> Marker? {
+  if not line.contains(tag) { return none }
+  words = line.words().list()
+  [mark, keyword, word, ..] = words else return none
+  is_begin = keyword == "BEGIN".bytes
+  if word != tag.bytes or not (is_begin or keyword == "END".bytes) { return none }
+  comment = try CommentMark.of(try mark.utf8())
+
+  name = parse_name(words.get(3) else return :nameless) else return :nameless
+  if is_begin { :begin(Header { name, comment }) } else { :end(name) }
+}
+
+// Splits text into lines without their endings, so that converting a file to or from CR LF isn't a
+// hand edit.
+pub fn bare_lines(text: [u8]) -> List<[u8]> { text.lines().map(line => line.trim_end_chars("\r")) }
+
+fn Header.text(self) -> Text { "{@comment} BEGIN {tag} {@name}" }
+
+fn checksum(header: Header, body: [[u8]]) -> Text {
+  var hash = sha256.Sha256.new()
+  hash.add(header.text())
+  for line in body {
+    hash.add("\n")
+    hash.add(line)
+  }
+
+  codec.hex(hash.digest()[..checksum_bytes])
+}
+
+// Makes the section as the tool writes it. `newline` is the file's line ending.
+pub fn Section.new(header: Header, body: [[u8]], newline: [u8]) -> Section {
+  claim result.header == header
+
+  var bytes = concat(["{header.text()} sum={checksum(header, body)}", newline])
+  for line in body {
+    bytes.extend(line)
+    bytes.extend(newline)
+  }
+
+  bytes.extend("{header.comment} END {tag} {header.name}")
+  bytes.extend(newline)
+  Section { header, bytes }
+}
+
+// The lines between the markers.
+pub fn Section.body(self) -> List<[u8]> {
+  lines = bare_lines(@bytes)
+  copy lines[1..lines.size - 1]
+}
+
+pub fn Section.has_same_lines(self, other: Section) -> Bool {
+  bare_lines(@bytes) == bare_lines(other.bytes)
+}
+
+// Whether the section differs from what the tool would have written, even if only in a marker.
+pub fn Section.is_edited(self) -> Bool { not @has_same_lines(Section.new(@header, @body(), "\n")) }

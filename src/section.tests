@@ -1,0 +1,54 @@
+fn sample() -> Section {
+  Section.new(Header { name: "web" }, bare_lines("a = 1\nb = 2\n"), "\n")
+}
+
+fn with_replaced(part: Str, by: Str) -> Section {
+  Section { ..sample(), bytes: sample().bytes.replace(part, by) }
+}
+
+// The checksum is the start of what sha256sum prints for the first three lines, without " sum=…"
+// and the last newline. If it changed, every installed section would look edited.
+test "a section is written between markers, with a checksum" {
+  expect sample().bytes.utf8()
+    == "# BEGIN managed-section web sum=fdd60186fc9e36ce\na = 1\nb = 2\n# END managed-section web\n"
+}
+
+test "markers are found under any comment mark" {
+  expect parse_marker("; BEGIN managed-section a sum=1\r\n")
+    == :begin(Header { name: "a", comment: ";" })
+  expect parse_marker("  // END managed-section a") == :end("a")
+  expect parse_marker("# BEGIN managed-section") == :nameless
+  expect parse_marker("# END managed-section a=1") == :nameless
+}
+
+test "a line that only mentions a marker isn't one" {
+  line = each(
+    "",
+    "echo BEGIN managed-section a",
+    "# # BEGIN managed-section a",
+    "# see managed-section a",
+    "# BEGIN managed-sections a",
+  )
+
+  expect parse_marker(line) is none
+}
+
+test "a section that was just written isn't edited, and has its body" (
+  text: List<u8>,
+  is_crlf: Bool,
+) {
+  written = Section.new(Header { name: "a" }, bare_lines(text), if is_crlf { "\r\n" } else { "\n" })
+  expect not written.is_edited()
+  expect written.body() == bare_lines(text)
+}
+
+test "any change but to line endings is a hand edit" {
+  expect with_replaced("a = 1", "a = 3").is_edited()
+  expect with_replaced("a = 1", "a = 1 ").is_edited()
+  expect with_replaced("a = 1\n", "").is_edited()
+  expect with_replaced("b = 2\n", "b = 2\n\n").is_edited()
+  expect with_replaced("a = 1\nb = 2", "b = 2\na = 1").is_edited()
+  expect with_replaced(" sum=", " mine sum=").is_edited()
+  expect with_replaced("END managed-section web", "END managed-section web mine").is_edited()
+  expect not with_replaced("\n", "\r\n").is_edited()
+}
