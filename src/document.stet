@@ -1,0 +1,112 @@
+// A whole configuration file, taken apart into its sections and the text around them.
+import ./section { Header, Name, Section }
+
+// A section, and how many bytes of the outside text come before it.
+pub data Placed { offset: Size, section: Section }
+
+// The outside text is kept in one piece, so that sections can come, go and move without touching
+// it.
+//
+// Every line here has its ending. If the file's last line had none, `parse` adds one and `render`
+// takes it off again, so that adding a section and removing it gives back the same bytes.
+pub data Document { outside: List<u8>, sections: List<Placed>, lacks_final_newline: Bool }
+
+// With markers like these, there's no telling whose lines are whose.
+pub data Damage { line_number: Int, kind: DamageKind }
+pub type DamageKind = nameless | unclosed(Name) | unopened(Name) | repeated(Name)
+
+pub fn Damage.message(self) -> Text {
+  problem = match @kind {
+    :nameless => "a marker has no valid section name"
+    :unclosed(name) => "section {name} has no END marker"
+    :unopened(name) => "section {name} has no BEGIN marker"
+    :repeated(name) => "section {name} appears a second time"
+  }
+
+  "line {@line_number}: {problem}"
+}
+
+// The line ending that new lines get, which is the last one that the text has.
+pub fn newline_of(text: [u8]) -> [u8] {
+  at = text.find_last('\n') else return "\n"
+  if at > 0 and text[at - 1] == '\r' { "\r\n" } else { "\n" }
+}
+
+fn missing_newline(text: [u8]) -> [u8] {
+  if text.is_empty() or text.ends_with("\n") { "" } else { newline_of(text) }
+}
+
+pub fn parse(contents: [u8]) -> Document {
+  missing = missing_newline(contents)
+  (outside, sections) = separate(contents + missing)
+  Document { outside, sections, lacks_final_newline: not missing.is_empty() }
+}
+
+// A section whose END marker hasn't come yet.
+data Open { header: Header, start: Size, line_number: Int }
+
+fn Open.unclosed(self) -> Damage {
+  Damage { line_number: @line_number, kind: :unclosed(@header.name) }
+}
+
+fn separate(text: [u8]) -> (List<u8>, List<Placed>) {
+  var outside = List<u8>(), sections = List<Placed>(), names = Set<Name>()
+  var open: Open? = none, start = 0, line_number = 0
+  while start < text.size {
+    end = min(start + text[start..].find_or_end('\n') + 1, text.size)
+    line_number += 1
+    match section.parse_marker(text[start..end]) {
+      none => if open is none { outside.extend(text[start..end]) }
+      some(:nameless) => fail Damage { line_number, kind: :nameless }
+      some(:begin(header)) => {
+        if open is some(earlier) { fail earlier.unclosed() }
+        if names.has(header.name) { fail Damage { line_number, kind: :repeated(header.name) } }
+        names.add(header.name)
+        open = Open { header, start, line_number }
+      }
+      some(:end(name)) => {
+        begun = open.take() else fail Damage { line_number, kind: :unopened(name) }
+        if begun.header.name != name { fail begun.unclosed() }
+        found = Section { header: begun.header, bytes: text[begun.start..end] }
+        sections.push(Placed { offset: outside.size, section: found })
+      }
+    }
+
+    start = end
+  }
+
+  if open is some(last) { fail last.unclosed() }
+  (outside, sections)
+}
+
+pub fn Document.render(self) -> List<u8> {
+  text = combine(@outside, @sections)
+  if @lacks_final_newline { without_final_newline(text) } else { text }
+}
+
+fn combine(outside: [u8], sections: [Placed]) -> List<u8> {
+  var text = List<u8>(), done = 0
+  for placed in sections {
+    text.extend(outside[done..placed.offset])
+    text.extend(placed.section.bytes)
+    done = placed.offset
+  }
+
+  text.extend(outside[done..])
+  text
+}
+
+// Only takes off an ending that `parse` would put back, so a blank last line isn't lost.
+fn without_final_newline(text: [u8]) -> List<u8> {
+  for newline in ["\r\n", "\n"] {
+    if text.strip_suffix(newline) is some(rest) and missing_newline(rest) == newline.bytes {
+      return rest
+    }
+  }
+
+  text
+}
+
+pub fn Document.find(self, name: Str) -> Int? {
+  @sections.find_where(placed => placed.section.header.name == name)
+}
