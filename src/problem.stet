@@ -1,0 +1,9 @@
+// Why a command didn't do what was asked. Setup scripts tell the reasons apart by their exit codes.
+
+pub table Kind    | exit_code: u8 {
+  io_failed       | 1
+  damaged         | 6
+  no_such_section | 8
+}
+
+pub data Problem { kind: Kind, message: Text }
