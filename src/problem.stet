@@ -2,6 +2,8 @@
 
 pub table Kind    | exit_code: u8 {
   io_failed       | 1
+  bad_input       | 2
+  edited          | 3
   damaged         | 6
   no_such_section | 8
 }

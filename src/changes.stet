@@ -1,0 +1,71 @@
+// What setting or removing a section does to a file's contents, and when that's refused.
+import diff
+import ./document { Document, Placed }
+import ./problem { Problem }
+import ./section { Header, Name, Section }
+
+pub type Change = set(header: Header, settings: List<u8>) | remove(name: Name)
+
+fn Change.name(self) -> Name {
+  match self {
+    :set(header, _) => header.name
+    :remove(name) => name
+  }
+}
+
+// `force` is permission to discard hand edits of the section that's being changed.
+pub fn apply(contents: [u8], change: Change, force: Bool) -> List<u8> {
+  current = document.parse(contents)
+  changed(current, change, force, document.newline_of(contents)).render()
+}
+
+fn changed(current: Document, change: Change, force: Bool, newline: [u8]) -> Document {
+  replacement = match change {
+    :set(header, settings) => some(Section.new(header, body_of(settings), newline))
+    :remove(_) => none
+  }
+
+  if not force and current.find(change.name()) is some(at) {
+    refuse_if_edited(current.sections[at].section, replacement)
+  }
+
+  sections = if replacement is some(new) {
+    with_section(current, new)
+  } else {
+    current.sections.filter(placed => placed.section.header.name != change.name())
+  }
+
+  Document { ..current, sections }
+}
+
+// A marker among the settings would end the section early, or pose as another owner's.
+fn body_of(settings: [u8]) -> List<[u8]> {
+  lines = section.bare_lines(settings)
+  if lines.find_where(line => section.parse_marker(line) is not none) is some(at) {
+    fail Problem { kind: :bad_input, message: "line {at + 1} of the settings is a section marker" }
+  }
+
+  lines
+}
+
+fn refuse_if_edited(existing: Section, replacement: Section?) {
+  if not existing.is_edited() { return }
+  lost = diff.unified(existing.bytes, replacement?.bytes else [], 3).utf8_lossy()
+  advice = "was edited by hand. With --force, it would change like this:"
+  fail Problem {
+    kind: :edited,
+    message: "section {existing.header.name} {advice}\n{lost.replace("\r\n", "\n").trim_end()}",
+  }
+}
+
+// A section that's already there keeps its place, and a new one goes at the end of the file.
+fn with_section(current: Document, new: Section) -> List<Placed> {
+  var sections = copy current.sections
+  if current.find(new.header.name) is some(at) {
+    if not sections[at].section.has_same_lines(new) { sections[at].section = new }
+  } else {
+    sections.push(Placed { offset: current.outside.size, section: new })
+  }
+
+  sections
+}
