@@ -1,19 +1,63 @@
 // The command line: reads the arguments, runs one command and reports how it went.
 import cli
+import diff
 import io
+import ./changes { Change }
 import ./document { Damage }
 import ./problem { Problem }
-import ./section { Name }
+import ./section { CommentMark, Header, Name }
+import ./shared_file
 
 // Maintains marked sections of a configuration file that several installers share.
 type Command =
+  | set(file: cli.File, name: Name, SetOptions)  // add or replace a section, from standard input
+  | remove(file: cli.File, name: Name, WriteOptions)  // remove a section, if it's there
   | show(file: cli.File, name: Name)  // print a section's settings
-  | list(file: cli.File)  // list the sections in order, and say which were edited by hand
+  | list(file: cli.File)  // list the sections, and say which were edited by hand
+
+data SetOptions {
+  comment: CommentMark = "#",  // what begins a comment in this file
+  write: WriteOptions,
+}
+
+data WriteOptions {
+  force: Bool,           // discard hand edits of this section
+  dry_run: Bool,         // print the change, but don't make it
+  wait: Duration = 30s,  // how long to wait for other programs to finish with the file
+}
 
 Command is cli.Cli
+SetOptions is cli.Cli { comment as "--comment MARK" }
+
+fn set(path: Path, name: Name, options: SetOptions) {
+  // This is read before the lock is taken, so that a slow pipe holds nobody else up.
+  settings = io.read_stdin()
+  make_change(path, :set(Header { name, comment: options.comment }, settings), options.write)
+}
+
+fn make_change(path: Path, change: Change, options: WriteOptions) {
+  claim if options.dry_run { shared_file.update never called }
+
+  outcome = if options.dry_run {
+    shared_file.preview(path, contents => changes.apply(contents, change, options.force))
+  } else {
+    shared_file.update(
+      path,
+      options.wait,
+      contents => changes.apply(contents, change, options.force),
+    )
+  }
+
+  if outcome.after == outcome.before { return }
+  hunks = diff.unified(outcome.before, outcome.after, 3)
+  io.write_stdout(concat(["--- {path.display()}\n+++ {path.display()}\n", hunks])) catch e {
+    state = if options.dry_run { "wasn't changed" } else { "was changed" }
+    fail Problem { kind: :output_lost, message: "the file {state}, but the diff was lost: {e}" }
+  }
+}
 
 fn show(path: Path, name: Name) {
-  current = document.parse(io.read(path))
+  current = document.parse(shared_file.read(path))
   at = current.find(name)
     else fail Problem { kind: :no_such_section, message: "there's no section {name}" }
 
@@ -22,7 +66,7 @@ fn show(path: Path, name: Name) {
 
 fn list(path: Path) {
   var listing = ""
-  for placed in document.parse(io.read(path)).sections {
+  for placed in document.parse(shared_file.read(path)).sections {
     note = if placed.section.is_edited() { " (edited by hand)" } else { "" }
     listing.add("{placed.section.header.name}{note}\n")
   }
@@ -32,6 +76,8 @@ fn list(path: Path) {
 
 fn run(command: Command) {
   match command {
+    :set(file, name, options) => set(file.path(), name, options)
+    :remove(file, name, options) => make_change(file.path(), :remove(name), options)
     :show(file, name) => show(file.path(), name)
     :list(file) => list(file.path())
   }

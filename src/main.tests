@@ -1,5 +1,8 @@
 // These tests run the real main on a simulated machine.
-import server/scenarios { CommandResult, run_command }
+import server/scenarios {
+  CommandResult, check_all_or_nothing, check_concurrent, main_host, read_file, run_command,
+  start_command,
+}
 import ./helpers { written }
 
 // Runs a test's commands on a machine where the file "conf" has these contents.
@@ -27,4 +30,81 @@ test "a missing file, damaged markers and a bad name each have an exit code" wit
     expect run_command("show conf 'a b'").exit_code == 2
     expect run_command("--help").stdout.contains("usage")
   })
+}
+
+test "set and remove print the change that they make" with scenarios {
+  with_conf("top\n", () => {
+    lines = written("web", "port = 80").lines().map(line => "{line}\n")
+    added = "--- conf\n+++ conf\n@@ -1 +1,4 @@\n top\n+{lines.join("+")}"
+    expect run_command("set conf web --dry-run", input: "port = 80")
+      == CommandResult { stdout: added }
+    expect read_file("conf") == "top\n"
+
+    expect run_command("set conf web", input: "port = 80") == CommandResult { stdout: added }
+    expect read_file("conf") == "top\n{lines.join("")}"
+    expect run_command("set conf web", input: "port = 80") == CommandResult {}
+
+    removed = "--- conf\n+++ conf\n@@ -1,4 +1 @@\n top\n-{lines.join("-")}"
+    expect run_command("remove conf web") == CommandResult { stdout: removed }
+    expect read_file("conf") == "top\n"
+  })
+}
+
+test "set creates a missing file, and remove doesn't" with scenarios {
+  with_conf("", () => {
+    expect run_command("remove new web") == CommandResult {}
+    expect read_file("new") is none
+    expect run_command("set new web --comment ';'", input: "port = 80").exit_code == 0
+    expect read_file("new") is some(text) and text.starts_with("; BEGIN managed-section web ")
+  })
+}
+
+test "a refusal shows the hand edit that would be lost" with scenarios {
+  edited = written("web", "port = 80").replace("port = 80", "port = 81")
+  with_conf(edited, () => {
+    refusal = run_command("set conf web", input: "port = 80")
+    expect refusal.exit_code == 3 and refusal.stderr.contains("\n-port = 81\n+port = 80\n")
+    expect read_file("conf") == edited
+
+    expect run_command("set conf web --force", input: "port = 80").exit_code == 0
+    expect read_file("conf") == written("web", "port = 80")
+  })
+}
+
+test "a diff that can't be printed isn't mistaken for a change that wasn't made" with scenarios {
+  with_conf(written("web", ""), () => {
+    process = start_command("remove conf web")
+    process.close_output()
+    expect process.wait_for_exit(1m) == 9
+    expect read_file("conf") == ""
+  })
+}
+
+table Concurrent | arguments: Str    | input: Str {
+  add_a          | "set conf a"      | "a = 1"
+  add_b          | "set conf b"      | "b = 1"
+  replace        | "set conf old"    | "c = 1"
+  remove         | "remove conf old" | ""
+  create_a       | "set new a"       | "a = 1"
+  create_b       | "set new b"       | "b = 1"
+  list           | "list conf"       | ""
+}
+
+test "two commands at once act as if one ran after the other" (
+  first: Concurrent,
+  second: Concurrent,
+) with scenarios {
+  with_conf("top\n{written("old", "c = 0")}", () => {
+    check_concurrent(
+      first.arguments,
+      second.arguments,
+      first_input: first.input,
+      second_input: second.input,
+    )
+  })
+}
+
+test "whatever fails, the file is the old one or the new one" with scenarios {
+  command = each("set conf a", "remove conf old", "set new a")
+  with_conf("top\n{written("old", "c = 0")}", () => check_all_or_nothing(command, input: "a = 1"))
 }

@@ -5,7 +5,9 @@ pub table Kind    | exit_code: u8 {
   bad_input       | 2
   edited          | 3
   damaged         | 6
+  busy            | 7
   no_such_section | 8
+  output_lost     | 9
 }
 
 pub data Problem { kind: Kind, message: Text }
