@@ -1,6 +1,7 @@
 // What setting or removing a section does to a file's contents, and when that's refused.
 import diff
 import ./document { Document, Placed }
+import ./order
 import ./problem { Problem }
 import ./section { Header, Name, Section }
 
@@ -58,14 +59,16 @@ fn refuse_if_edited(existing: Section, replacement: Section?) {
   }
 }
 
-// A section that's already there keeps its place, and a new one goes at the end of the file.
+// As far as the ordering requests allow, a section that's already there keeps its place, and a new
+// one goes at the end of the file.
 fn with_section(current: Document, new: Section) -> List<Placed> {
   var sections = copy current.sections
-  if current.find(new.header.name) is some(at) {
-    if not sections[at].section.has_same_lines(new) { sections[at].section = new }
-  } else {
+  at = current.find(new.header.name) else sections.size
+  if at == sections.size {
     sections.push(Placed { offset: current.outside.size, section: new })
+  } else if not sections[at].section.has_same_lines(new) {
+    sections[at].section = new
   }
 
-  sections
+  order.arrange(sections, at)
 }

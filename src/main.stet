@@ -16,6 +16,8 @@ type Command =
   | list(file: cli.File)  // list the sections, and say which were edited by hand
 
 data SetOptions {
+  before: List<Name>,          // come before this section (may be repeated)
+  after: List<Name>,           // come after this section (may be repeated)
   comment: CommentMark = "#",  // what begins a comment in this file
   write: WriteOptions,
 }
@@ -27,12 +29,16 @@ data WriteOptions {
 }
 
 Command is cli.Cli
-SetOptions is cli.Cli { comment as "--comment MARK" }
+
+SetOptions is cli.Cli {
+  before as "--before NAME", after as "--after NAME", comment as "--comment MARK"
+}
 
 fn set(path: Path, name: Name, options: SetOptions) {
   // This is read before the lock is taken, so that a slow pipe holds nobody else up.
   settings = io.read_stdin()
-  make_change(path, :set(Header { name, comment: options.comment }, settings), options.write)
+  header = Header { name, comment: options.comment, before: options.before, after: options.after }
+  make_change(path, :set(header, settings), options.write)
 }
 
 fn make_change(path: Path, change: Change, options: WriteOptions) {

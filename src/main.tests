@@ -80,6 +80,21 @@ test "a diff that can't be printed isn't mistaken for a change that wasn't made"
   })
 }
 
+test "a request is remembered, and a contradiction leaves the file untouched" with scenarios {
+  with_conf("top\n", () => {
+    expect run_command("set conf app --after base").exit_code == 0
+    expect run_command("set conf base").exit_code == 0
+    expect run_command("set conf db --before app --after base").exit_code == 0
+    expect run_command("list conf").stdout == "base\ndb\napp\n"
+
+    contents = read_file("conf")
+    requests = "  db asks to come after base\n  base asks to come after db"
+    expect run_command("set conf base --after db --force")
+      == refused(5, "the ordering requests contradict each other:\n{requests}")
+    expect read_file("conf") == contents
+  })
+}
+
 table Concurrent | arguments: Str    | input: Str {
   add_a          | "set conf a"      | "a = 1"
   add_b          | "set conf b"      | "b = 1"

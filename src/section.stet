@@ -1,6 +1,6 @@
 // One marked section, as it's written in the file:
 //
-//     # BEGIN managed-section network sum=0123456789abcdef
+//     # BEGIN managed-section network after=base sum=0123456789abcdef
 //     port = 80
 //     # END managed-section network
 //
@@ -26,7 +26,12 @@ fn is_comment_mark(word: [u8]) -> Bool {
 fn parse_name(word: [u8]) -> Name? { Name.of(try word.utf8()) }
 
 // What a section's first line says about it.
-pub data Header { name: Name, comment: CommentMark = "#" }
+pub data Header {
+  name: Name,
+  comment: CommentMark = "#",
+  before: List<Name> = [],  // the sections that this one has to precede
+  after: List<Name> = [],   // the sections that this one has to follow
+}
 
 // `bytes` is every line of the section, including both markers.
 pub data Section { header: Header, bytes: List<u8> }
@@ -44,14 +49,33 @@ pub fn parse_marker(line: [u8]) -> Marker? {
   comment = try CommentMark.of(try mark.utf8())
 
   name = parse_name(words.get(3) else return :nameless) else return :nameless
-  if is_begin { :begin(Header { name, comment }) } else { :end(name) }
+  if not is_begin { return :end(name) }
+  var header = Header { name, comment }
+  for request in words[4..] { header.add_request(request) }
+  :begin(header)
+}
+
+// A word that can't be read is skipped here, and then makes the section count as edited.
+fn Header.add_request(edit self, word: [u8]) {
+  if word.strip_prefix("before=") is some(rest) and parse_name(rest) is some(name) {
+    @before.push(name)
+  }
+
+  if word.strip_prefix("after=") is some(rest) and parse_name(rest) is some(name) {
+    @after.push(name)
+  }
 }
 
 // Splits text into lines without their endings, so that converting a file to or from CR LF isn't a
 // hand edit.
 pub fn bare_lines(text: [u8]) -> List<[u8]> { text.lines().map(line => line.trim_end_chars("\r")) }
 
-fn Header.text(self) -> Text { "{@comment} BEGIN {tag} {@name}" }
+fn Header.text(self) -> Text {
+  var text = "{@comment} BEGIN {tag} {@name}"
+  for name in @before { text.add(" before={name}") }
+  for name in @after { text.add(" after={name}") }
+  text
+}
 
 fn checksum(header: Header, body: [[u8]]) -> Text {
   var hash = sha256.Sha256.new()

@@ -52,3 +52,13 @@ test "any change but to line endings is a hand edit" {
   expect with_replaced("END managed-section web", "END managed-section web mine").is_edited()
   expect not with_replaced("\n", "\r\n").is_edited()
 }
+
+test "a header reads back as it was written" {
+  header = Header { name: "a", comment: "--", before: ["b", "c.d"], after: ["e-1"] }
+  expect parse_marker(Section.new(header, [], "\n").bytes.lines()[0]) == :begin(header)
+}
+
+test "a request that's added by hand is a hand edit" {
+  bytes = with_replaced(" sum=", " after=db sum=").bytes
+  expect Section { header: Header { name: "web", after: ["db"] }, bytes }.is_edited()
+}

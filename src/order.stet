@@ -1,0 +1,102 @@
+// Puts sections in an order that honors what each has asked for, and moves as little as it can.
+import graph { Graph }
+import ./document { Placed }
+import ./problem { Problem }
+import ./section { Header, Name }
+
+// One request that the order of the file doesn't honor.
+pub data Unmet { earlier: Name, later: Name }
+
+// Returns none if every section is where it was asked to be.
+pub fn first_unmet(sections: [Placed]) -> Unmet? {
+  var seen = Set<Name>(), awaited = Map<Name, Name>()
+  for placed in sections {
+    header = placed.section.header
+    seen.add(header.name)
+    for name in header.after {
+      if name == header.name or not seen.has(name) { awaited[name] = header.name }
+    }
+
+    if awaited.get(header.name) is some(later) { return Unmet { earlier: header.name, later } }
+    for later in header.before {
+      if seen.has(later) { return Unmet { earlier: header.name, later } }
+    }
+  }
+
+  none
+}
+
+// Sections that are already in a good order stay as they are. Otherwise the one at `updated` moves
+// down to the last one that it has to follow. Then any that's still too late moves up, to just
+// before the first one that it has to precede.
+pub fn arrange(sections: [Placed], updated: Size) -> List<Placed> {
+  require updated < sections.size
+
+  lowered = with_lowered(sections, updated)
+  var arranged = sorted_positions(lowered).map(at => lowered[at])
+  for at in reverse 1..arranged.size {
+    arranged[at - 1].offset = min(arranged[at - 1].offset, arranged[at].offset)
+  }
+
+  if first_unmet(arranged) is not none { panic("the sections were sorted wrongly") }
+  arranged
+}
+
+fn with_lowered(sections: [Placed], updated: Size) -> List<Placed> {
+  is_needed_first = Requests.of(sections).earlier.reached([updated])
+  last = is_needed_first[..sections.size].find_last_where(is_needed => is_needed) else {
+    panic("a search reaches its own start")
+  }
+
+  var lowered = copy sections
+  moved = lowered.remove(updated)
+  lowered.insert(last, Placed { ..moved, offset: sections[last].offset })
+  lowered
+}
+
+// The search is depth first, in the file's order, so it keeps that order wherever it can.
+fn sorted_positions(sections: [Placed]) -> List<Int> {
+  requests = Requests.of(sections)
+  nodes = requests.earlier.reverse_toposort() catch cycle {
+    fail contradiction(sections, requests.names, cycle.nodes)
+  }
+
+  nodes.map(node => Int(node)).filter(node => node < sections.size)
+}
+
+// A node for each section, in order, and then one for each other name that they mention. An edge
+// leads to a node that has to come earlier.
+data Requests { names: List<Name>, earlier: Graph }
+
+fn Requests.of(sections: [Placed]) -> Requests {
+  var nodes = Map<Name, Int>(), edges = List<(Int, Int)>()
+  for at, placed in sections { nodes[placed.section.header.name] = at }
+  for at, placed in sections {
+    for name in placed.section.header.after { edges.push((at, node_of(edit nodes, name))) }
+    for name in placed.section.header.before { edges.push((node_of(edit nodes, name), at)) }
+  }
+
+  edges.sort()  // Sections that move up together keep their order.
+  earlier = Graph.from_edges(nodes.size, edges) else panic("every name has a node")
+  Requests { names: nodes.keys(), earlier }
+}
+
+fn node_of(edit nodes: Map<Name, Int>, name: Name) -> Int {
+  next = nodes.size
+  nodes.get_or_insert(name, next)
+}
+
+fn contradiction(sections: [Placed], names: [Name], cycle: [u32]) -> Problem {
+  var message = "the ordering requests contradict each other:"
+  for at, node in cycle {
+    later = names[node]
+    earlier = names[cycle[(at + 1) % cycle.size]]
+    if sections.get(node) is some(placed) and placed.section.header.after.has(earlier) {
+      message.add("\n  {later} asks to come after {earlier}")
+    } else {
+      message.add("\n  {earlier} asks to come before {later}")
+    }
+  }
+
+  Problem { kind: :contradiction, message }
+}

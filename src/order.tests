@@ -1,0 +1,112 @@
+import ./section { Section }
+
+// Reads "a<b>c" as section a, before b and after c.
+fn header_of(word: Str) -> Header {
+  var header = Header { name: word[..1] }
+  for at in 1..word.size by 2 {
+    name: Name = word[at + 1..at + 2]
+    if word[at] == '<' { header.before.push(name) } else { header.after.push(name) }
+  }
+
+  header
+}
+
+// A layout has a word for each section, and a dot for each line of outside text.
+fn sections_of(layout: Str) -> List<Placed> {
+  var sections = List<Placed>(), offset = 0
+  for word in layout.words() {
+    if word == "." {
+      offset += 1
+    } else {
+      sections.push(Placed { offset, section: Section { header: header_of(word), bytes: [] } })
+    }
+  }
+
+  sections
+}
+
+fn arranged(layout: Str, updated: Size) -> Text {
+  var words = List<Text>(), offset = 0
+  for placed in arrange(sections_of(layout), updated) {
+    words.grow_by(placed.offset - offset, ".")
+    words.push(placed.section.header.name)
+    offset = placed.offset
+  }
+
+  words.grow_by(layout.count(".") - offset, ".")
+  words.join(" ")
+}
+
+test "only the updated section moves, if that's enough" {
+  expect arranged("a . b . c<a", 2) == "c a . b ."
+  expect arranged("a . b . c>a<b", 2) == "a . c b ."
+  expect arranged("a>b . b . c", 0) == ". b a . c"
+}
+
+test "other sections move when they have to" {
+  expect arranged("a . b . c<a>b", 2) == "b c a . ."
+  expect arranged("a . b c . d<a>c>b", 3) == "b c d a . ."
+}
+
+test "requests about an absent section still order the others" {
+  expect arranged("a>x . b<x", 1) == "b a ."
+  expect arranged("a>x . b<x", 0) == ". b a"
+}
+
+test "a contradiction names each request in it" {
+  lines = [
+    "the ordering requests contradict each other:",
+    "  a asks to come after c",
+    "  b asks to come before c",
+    "  b asks to come after a",
+  ]
+
+  expect arranged("a>c b>a<c c", 2) fails Problem { kind: :contradiction, message }
+    and message == lines.join("\n")
+  expect arranged(each("a<a", "a>a", "a<x>x"), 0) fails Problem { kind: :contradiction, .. }
+}
+
+type Index = u8 where it < 4
+
+const orders = all_orders()
+
+fn all_orders() -> List<Text> {
+  var found: List<Text> = [""]
+  for name in ["a", "b", "c", "d"] {
+    found = found.flat_map(
+      order => List.filled_by(order.size + 1, at => "{order[..at]}{name}{order[at..]}")
+    )
+  }
+
+  found
+}
+
+// Each wish is (earlier, later, whether the earlier one asks).
+fn satisfies(order: Str, wishes: [(Index, Index, Bool)]) -> Bool {
+  wishes.all(((earlier, later, _)) => order.cut('a' + later).0.has('a' + earlier))
+}
+
+test "arranging agrees with trying every order" (
+  wishes: List<(Index, Index, Bool)>,
+  updated: Index,
+) {
+  var words: List<Text> = ["a", "b", "c", "d"]
+  for (earlier, later, earlier_asks) in wishes {
+    if earlier_asks {
+      words[earlier].add("<{Char('a' + later)}")
+    } else {
+      words[later].add(">{Char('a' + earlier)}")
+    }
+  }
+
+  layout = words.join(" . ")
+  expect (first_unmet(sections_of(layout)) is none) == satisfies("abcd", wishes)
+  if satisfies("abcd", wishes) {
+    expect arranged(layout, updated) == "a . b . c . d"
+  } else if orders.any(order => satisfies(order, wishes)) {
+    order = arranged(layout, updated).replace(".", "").replace(" ", "")
+    expect orders.has(order) and satisfies(order, wishes)
+  } else {
+    expect arranged(layout, updated) fails Problem { kind: :contradiction, .. }
+  }
+}
