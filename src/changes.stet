@@ -1,6 +1,7 @@
 // What setting or removing a section does to a file's contents, and when that's refused.
 import diff
 import ./document { Document, Placed }
+import ./keys
 import ./order
 import ./problem { Problem }
 import ./section { Header, Name, Section }
@@ -17,7 +18,9 @@ fn Change.name(self) -> Name {
 // `force` is permission to discard hand edits of the section that's being changed.
 pub fn apply(contents: [u8], change: Change, force: Bool) -> List<u8> {
   current = document.parse(contents)
-  changed(current, change, force, document.newline_of(contents)).render()
+  next = changed(current, change, force, document.newline_of(contents))
+  refuse_if_clashing(next, change.name())
+  next.render()
 }
 
 fn changed(current: Document, change: Change, force: Bool, newline: [u8]) -> Document {
@@ -71,4 +74,24 @@ fn with_section(current: Document, new: Section) -> List<Placed> {
   }
 
   order.arrange(sections, at)
+}
+
+// Clashes among other owners are theirs to settle, and don't hold this one up.
+fn refuse_if_clashing(next: Document, name: Name) {
+  var lines = List<Text>()
+  for clash in keys.clashes(next) {
+    mine = clash.uses.first_where(use => use.owner == name) else continue
+    for other in clash.uses {
+      if other.values == mine.values { continue }
+      owner = keys.owner_text(other.owner)
+      lines.push("  {owner} already sets {clash.key.text()} to {other.text()}, not {mine.text()}")
+    }
+  }
+
+  if lines.is_empty() { return }
+  advice = "If a key is meant to be repeated or overridden, pass --share KEY."
+  fail Problem {
+    kind: :clash,
+    message: "section {name} has clashing settings:\n{lines.join("\n")}\n{advice}",
+  }
 }

@@ -52,3 +52,10 @@ test "another section's hand edit is kept, and still noticed" {
 test "settings can't hold a marker" {
   expect set("", "a", "x = 1\n# END managed-section a") fails Problem { kind: :bad_input, .. }
 }
+
+test "a clash is refused even with permission to overwrite, unless it's between others" {
+  contents = "x = 0\n{written("a", "x = 1\ny = 1")}"
+  expect set(contents, "b", "y = 2", force: each(false, true)) fails Problem { kind: :clash, .. }
+  expect set(contents, "b", "y = 1") == contents + written("b", "y = 1")
+  expect set(contents, "a", "y = 2") == "x = 0\n{written("a", "y = 2")}"
+}

@@ -2,6 +2,7 @@
 import cli
 import diff
 import io
+import system
 import ./changes { Change }
 import ./document { Damage }
 import ./problem { Problem }
@@ -18,6 +19,7 @@ type Command =
 data SetOptions {
   before: List<Name>,          // come before this section (may be repeated)
   after: List<Name>,           // come after this section (may be repeated)
+  share: List<Text>,           // let other owners set this key differently (may be repeated)
   comment: CommentMark = "#",  // what begins a comment in this file
   write: WriteOptions,
 }
@@ -31,13 +33,24 @@ data WriteOptions {
 Command is cli.Cli
 
 SetOptions is cli.Cli {
-  before as "--before NAME", after as "--after NAME", comment as "--comment MARK"
+  before as "--before NAME",
+  after as "--after NAME",
+  share as "--share KEY",
+  comment as "--comment MARK"
 }
 
 fn set(path: Path, name: Name, options: SetOptions) {
   // This is read before the lock is taken, so that a slow pipe holds nobody else up.
   settings = io.read_stdin()
-  header = Header { name, comment: options.comment, before: options.before, after: options.after }
+  shared_keys = options.share.map(key => system.raw_name_bytes(key))
+  header = Header {
+    name,
+    comment: options.comment,
+    before: options.before,
+    after: options.after,
+    shared_keys,
+  }
+
   make_change(path, :set(header, settings), options.write)
 }
 

@@ -95,6 +95,31 @@ test "a request is remembered, and a contradiction leaves the file untouched" wi
   })
 }
 
+test "a clash names the owner who already sets the key" with scenarios {
+  contents = "user = root\n{written("web", "port = 80")}"
+  with_conf(contents, () => {
+    lines = [
+      "section api has clashing settings:",
+      `  the text outside the sections already sets user to "root", not "api"`,
+      `  section web already sets port to "80", not "81"`,
+      "If a key is meant to be repeated or overridden, pass --share KEY.",
+    ]
+
+    expect run_command("set conf api", input: "port = 81\nuser = api")
+      == refused(4, lines.join("\n"))
+    expect read_file("conf") == contents
+  })
+}
+
+test "a key is shared for as long as the section that shares it sets it" with scenarios {
+  with_conf("", () => {
+    expect run_command("set conf a --share include", input: "include a.conf").exit_code == 0
+    expect run_command("set conf b", input: "include b.conf").exit_code == 0
+    expect run_command("set conf a --share include").exit_code == 0
+    expect run_command("set conf c", input: "include c.conf").exit_code == 4
+  })
+}
+
 table Concurrent | arguments: Str    | input: Str {
   add_a          | "set conf a"      | "a = 1"
   add_b          | "set conf b"      | "b = 1"

@@ -4,6 +4,7 @@ pub table Kind    | exit_code: u8 {
   io_failed       | 1
   bad_input       | 2
   edited          | 3
+  clash           | 4
   contradiction   | 5
   damaged         | 6
   busy            | 7

@@ -29,8 +29,9 @@ fn parse_name(word: [u8]) -> Name? { Name.of(try word.utf8()) }
 pub data Header {
   name: Name,
   comment: CommentMark = "#",
-  before: List<Name> = [],  // the sections that this one has to precede
-  after: List<Name> = [],   // the sections that this one has to follow
+  before: List<Name> = [],           // the sections that this one has to precede
+  after: List<Name> = [],            // the sections that this one has to follow
+  shared_keys: List<List<u8>> = [],  // keys that other owners may set differently
 }
 
 // `bytes` is every line of the section, including both markers.
@@ -64,6 +65,10 @@ fn Header.add_request(edit self, word: [u8]) {
   if word.strip_prefix("after=") is some(rest) and parse_name(rest) is some(name) {
     @after.push(name)
   }
+
+  if word.strip_prefix("share=") is some(rest) and rest.percent_decode() is some(key) {
+    @shared_keys.push(key)
+  }
 }
 
 // Splits text into lines without their endings, so that converting a file to or from CR LF isn't a
@@ -74,6 +79,7 @@ fn Header.text(self) -> Text {
   var text = "{@comment} BEGIN {tag} {@name}"
   for name in @before { text.add(" before={name}") }
   for name in @after { text.add(" after={name}") }
+  for key in @shared_keys { text.add(" share={key.percent_encode()}") }
   text
 }
 

@@ -1,0 +1,34 @@
+import ./helpers { written }
+
+fn read_back(contents: Str) -> List<Text> {
+  settings_of(document.parse(contents))
+    .map(setting => "{setting.key.text()}|{setting.value.utf8_lossy()}")
+}
+
+fn clashing_keys(contents: Str) -> List<Text> {
+  clashes(document.parse(contents)).map(clash => clash.key.text())
+}
+
+test "each common way to write a setting is read" {
+  expect read_back("a=1\n  b  =  2 \r\nc: x=3\nPort\t22\nflag\nexport  PATH=/a:/b\nd=e: f")
+    == ["a|1", "b|2", "c|x=3", "Port|22", "flag|", "export PATH|/a:/b", "d|e: f"]
+  expect read_back("\u{feff}a=1") == ["a|1"]
+}
+
+test "comments aren't settings, and a section's comment mark counts as one" {
+  expect read_back("# a=1\n ; b=2\n\n") == []
+  expect read_back("-- a=1\n{written("s", "").replace("#", "--")}") == []
+}
+
+test "a heading lasts until the next, across markers" {
+  expect read_back("a=1\n[ x ] # note\n{written("s", "b=2\n[y]")}c=3\n[::1] local")
+    == ["a|1", "[x] b|2", "[y] c|3", "[y] [::1]|local"]
+}
+
+test "a key clashes only if two owners give it different values" {
+  expect clashing_keys(written("s", "a=1\nb=2") + written("t", "a = 1\nb = 3")) == ["b"]
+  expect clashing_keys("a 1\n{written("s", "a 2")}") == ["a"]
+  expect clashing_keys("a=1\n{written("s", "b=1\nb=2")}a=2\n") == []
+  expect clashing_keys(written("s", "a=1\na=2") + written("t", "a=1")) == ["a"]
+  expect clashing_keys(written("s", "[x]\na=1") + written("t", "[y]\na=2")) == []
+}
