@@ -19,6 +19,7 @@ fn Change.name(self) -> Name {
 pub fn apply(contents: [u8], change: Change, force: Bool) -> List<u8> {
   current = document.parse(contents)
   next = changed(current, change, force, document.newline_of(contents))
+  refuse_if_regrouping(current, next, change.name())
   refuse_if_clashing(next, change.name())
   next.render()
 }
@@ -94,4 +95,12 @@ fn refuse_if_clashing(next: Document, name: Name) {
     kind: :clash,
     message: "section {name} has clashing settings:\n{lines.join("\n")}\n{advice}",
   }
+}
+
+// Adding, moving or removing a [heading] can change what other owners' lines mean.
+fn refuse_if_regrouping(current: Document, next: Document, name: Name) {
+  found = keys.first_regrouped(current, next, name) else return
+  harm =
+    "this would turn {found.was.text()} into {found.now.text()} in {keys.owner_text(found.owner)}"
+  fail Problem { kind: :clash, message: "{harm}, which needs a [heading] of its own" }
 }

@@ -59,3 +59,31 @@ test "a clash is refused even with permission to overwrite, unless it's between 
   expect set(contents, "b", "y = 1") == contents + written("b", "y = 1")
   expect set(contents, "a", "y = 2") == "x = 0\n{written("a", "y = 2")}"
 }
+
+test "nobody else's setting ends up under another heading" {
+  contents = "[main]\n{written("a", "x = 1")}y = 2\n"
+  harm = "this would turn [main] y into [other] y in the text outside the sections"
+  expect set(contents, "a", "[other]\nx = 1") fails Problem { kind: :clash, message }
+    and message.starts_with(harm)
+  expect set(contents, "a", "[other]\nx = 1\n[main]").contains("[other]")
+
+  expect remove(written("a", "[main]") + written("b", "x = 1"), "a") fails Problem {
+    kind: :clash,
+    ..,
+  }
+
+  expect remove(written("a", "[main]") + written("b", "[main]\nx = 1"), "a")
+    == written("b", "[main]\nx = 1")
+}
+
+test "a section isn't moved out from under its heading" {
+  contents = "[one]\n{written("a", "")}[two]\n{written("b", "x = 1")}"
+  between: Change = :set(Header { name: "c", after: ["b"], before: ["a"] }, [])
+  expect apply(contents, between, false) fails Problem { kind: :clash, .. }
+}
+
+test "a new comment mark doesn't look like a change to others' settings" {
+  contents = "-- a note\nx = 1\n"
+  added = apply(contents, :set(Header { name: "a", comment: "--" }, []), false)
+  expect apply(added, :remove("a"), false) == contents.bytes
+}

@@ -19,11 +19,18 @@ pub fn owner_text(owner: Name?) -> Text {
   if owner is some(name) { "section {name}" } else { "the text outside the sections" }
 }
 
+fn comment_marks(file: Document) -> Set<CommentMark> {
+  var marks = Set<CommentMark>()
+  marks.add("#")
+  marks.add(";")
+  for placed in file.sections { marks.add(placed.section.header.comment) }
+  marks
+}
+
 // Every setting in the file, in order. A heading lasts until the next, whoever owns either, since
 // the program that reads the file knows nothing of sections.
-pub fn settings_of(file: Document) -> List<Setting> {
-  var reader = Reader { comments: Set.of(["#", ";"]) }, done = 0
-  for placed in file.sections { reader.comments.add(placed.section.header.comment) }
+fn settings_of(file: Document, comments: Set<CommentMark>) -> List<Setting> {
+  var reader = Reader { comments }, done = 0
   for placed in file.sections {
     reader.read(none, file.outside[done..placed.offset].lines())
     reader.read(placed.section.header.name, placed.section.body())
@@ -91,7 +98,7 @@ pub fn clashes(file: Document) -> List<Clash> {
   }
 
   var found = List<Clash>()
-  for key, settings in settings_of(file).group_by(setting => setting.key) {
+  for key, settings in settings_of(file, comment_marks(file)).group_by(setting => setting.key) {
     if settings.size == 1 or settings.any(setting => shares.has((setting.owner, key.name))) {
       continue
     }
@@ -105,4 +112,27 @@ pub fn clashes(file: Document) -> List<Clash> {
   }
 
   found
+}
+
+// A setting whose line is untouched, but which has ended up under another heading.
+pub data Regrouped { owner: Name?, was: Key, now: Key }
+
+// The two files have to differ only in the section `changed`, and in where their sections are.
+pub fn first_regrouped(before: Document, after: Document, changed: Name) -> Regrouped? {
+  comments = comment_marks(before).union(comment_marks(after))
+  earlier = settings_of_others(before, comments, changed)
+  for at, later in settings_of_others(after, comments, changed) {
+    if later.key != earlier[at].key {
+      return Regrouped { owner: later.owner, was: earlier[at].key, now: later.key }
+    }
+  }
+
+  none
+}
+
+fn settings_of_others(file: Document, comments: Set<CommentMark>, name: Name) -> List<Setting> {
+  var settings = settings_of(file, comments)
+  settings.retain(setting => setting.owner != name)
+  settings.sort_by(setting => setting.owner else "")
+  settings
 }

@@ -1,7 +1,8 @@
 import ./helpers { written }
 
 fn read_back(contents: Str) -> List<Text> {
-  settings_of(document.parse(contents))
+  file = document.parse(contents)
+  settings_of(file, comment_marks(file))
     .map(setting => "{setting.key.text()}|{setting.value.utf8_lossy()}")
 }
 
