@@ -4,4 +4,4 @@ stet 55 sha384:26ddffcae810c9e652173bd82c143449b901fbec22662ef3d37be99e9c436ea6b
 limits src/main.stet
   // The new version is made beside the file, in whichever folder the command line or a link leads to.
   may edit anything
-  only src/shared_file may use files
+  only src/shared_file, src/swap may use files

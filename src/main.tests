@@ -1,7 +1,10 @@
 // These tests run the real main on a simulated machine.
+import io
+import sim
+import tasks
 import server/scenarios {
-  CommandResult, check_all_or_nothing, check_concurrent, main_host, read_file, run_command,
-  start_command,
+  main_host, write_file, CommandResult, check_all_or_nothing, check_concurrent, main_host,
+  read_file, run_command, start_command,
 }
 import ./helpers { written }
 
@@ -147,4 +150,78 @@ test "two commands at once act as if one ran after the other" (
 test "whatever fails, the file is the old one or the new one" with scenarios {
   command = each("set conf a", "remove conf old", "set new a")
   with_conf("top\n{written("old", "c = 0")}", () => check_all_or_nothing(command, input: "a = 1"))
+}
+
+type SaveStyle = in_place | by_rename
+
+// Changes "conf" as an editor does, without the lock.
+fn edit_by_hand(style: SaveStyle, part: Str, by: Str) {
+  main_host().run_function(() => {
+    edited = io.read_text("conf").replace(part, by)
+    match style {
+      :in_place => io.open_to_write("conf").write_at(0, edited)
+      :by_rename => io.save("conf", edited)
+    }
+  })
+}
+
+fn hidden_files() -> List<Text> {
+  main_host().run_function(() => io.list_names(".")).filter(name => name.starts_with("."))
+}
+
+const most_file_operations = 90
+
+// Runs `editor` just before one of the command's file operations, trying each in turn. Returns none
+// if the command had fewer.
+fn run_with_editor(command: Str, input: Str, editor: concurrent fn()) -> CommandResult? {
+  operation = each(1..=most_file_operations)
+  (outcome, edited) = sim.pause_at_file_operation(
+    operation,
+    1m,
+    () => run_command(command, input: input),
+    _ => editor(),
+  )
+  if operation == most_file_operations { expect edited is none }
+  if edited is none { none } else { outcome }
+}
+
+test "a save at any moment of an update survives, and so does the update" with scenarios {
+  style = each(SaveStyle.all)
+  with_conf("top\n", () => {
+    outcome =
+      run_with_editor("set conf a", "x = 1", () => edit_by_hand(style, "top", "TOP")) else return
+    expect outcome.exit_code == 0
+    expect read_file("conf") == "TOP\n{written("a", "x = 1")}"
+    expect hidden_files() == []
+  })
+}
+
+test "a hand edit of the section at any moment of its update isn't overwritten" with scenarios {
+  style = each(SaveStyle.all)
+  with_conf(written("a", "x = 1"), () => {
+    outcome =
+      run_with_editor("set conf a", "x = 2", () => edit_by_hand(style, "x = ", "x=  ")) else return
+
+    // The update was refused, or else it was finished before the edit.
+    body = if outcome.exit_code == 0 { "x = 2" } else { "x = 1" }
+    expect outcome.exit_code is 0 | 3
+    expect read_file("conf") == written("a", body).replace("x = ", "x=  ")
+    expect hidden_files() == []
+  })
+}
+
+test "an update waits for a lock or an open writer, and then gives up" with scenarios {
+  with_conf("top\n", () => {
+    lock = main_host().run_function(() => io.lock("./"))
+    expect run_command("set conf a --wait 2s")
+      == refused(7, "the file's folder was still locked after 2s")
+    _ = take lock
+
+    writer = main_host().run_function(() => io.open_to_write("conf"))
+    expect run_command("set conf a --wait 2s")
+      == refused(7, "another program was still writing the file after 2s")
+    _ = take writer
+    expect read_file("conf") == "top\n"
+    expect run_command("set conf a --wait 0s").exit_code == 0
+  })
 }

@@ -10,6 +10,7 @@ pub table Kind    | exit_code: u8 {
   busy            | 7
   no_such_section | 8
   output_lost     | 9
+  set_aside       | 10
 }
 
 pub data Problem { kind: Kind, message: Text }

@@ -1,7 +1,11 @@
 // Reads and replaces a file that other programs change too.
 import file_details
 import io
+import tasks
 import ./problem { Problem }
+import ./swap
+
+const retry_delay = 20ms
 
 pub data Outcome { before: List<u8>, after: List<u8> }
 
@@ -15,26 +19,47 @@ pub fn preview<E>(path: Path, change: fn([u8]) -> List<u8> fails E) -> Outcome {
   Outcome { after: change(before), before }
 }
 
-// Replaces the file with what `change` makes of it. A missing file counts as empty.
-//
-// The lock is on the folder, since a lock on the file would stay behind with the old version, and a
-// lock file would be litter that only one user could open.
+// Replaces the file with what `change` makes of it. A missing file counts as empty. If another
+// program changes the file meanwhile, this starts again from that program's version.
 pub fn update<E>(path: Path, wait: Duration, change: fn([u8]) -> List<u8> fails E) -> Outcome {
-  // A symbolic link stays, and runs that come by different links take the same lock.
-  file_details.with_parent(file_details.resolve_link(path), (folder, name) => {
-    _lock = folder.lock(wait) catch io.Error { reason: :busy, .. } {
-      fail Problem { kind: :busy, message: "the file's folder was still locked after {wait}" }
-    }
+  deadline = Clock.monotonic() + wait
+  loop {
+    // A symbolic link stays, and runs that come by different links take the same lock.
+    attempt = file_details.with_parent(file_details.resolve_link(path), (folder, name) => {
+      // A lock on the file would stay behind with the old version, and a lock file would be litter
+      // that only one user could open.
+      _lock = folder.lock(
+        max(deadline - Clock.monotonic(), 0s)
+      ) catch io.Error { reason: :busy, .. } {
+        fail Problem { kind: :busy, message: "the file's folder was still locked after {wait}" }
+      }
 
-    before = folder.read(name) catch io.Error { reason: :missing, .. } { List<u8>() }
-    after = change(before)
-    if after != before { folder.save(name, after) } else { sync(folder, name) }
-    Outcome { before, after }
-  })
+      try_update(folder, name, change) catch io.Error { reason: :changed, .. } { none }
+    })
+
+    if attempt is some(outcome) { return outcome }
+    if Clock.monotonic() >= deadline or tasks.sleep(retry_delay) is not :woke {
+      fail Problem {
+        kind: :busy,
+        message: "another program was still writing the file after {wait}",
+      }
+    }
+  }
 }
 
-// An earlier run may have been killed before it synced what this one is about to report as done.
-fn sync(folder: io.Folder, name: Str) {
-  if folder.exists(name) { folder.sync(name) }
+// Returns none if another program got in the way.
+fn try_update<E>(folder: io.Folder, name: Str, change: fn([u8]) -> List<u8> fails E) -> Outcome? {
+  swap.clear_leftovers(folder, name)
+  seen = swap.look(folder, name)
+  if not swap.still_holds(folder, name, seen) { return none }  // Don't judge a half-written file.
+
+  before = seen?.bytes else []
+  after = change(before)
+
+  // Whoever wrote the file last may not have synced it. After a power cut, a torn copy would look
+  // like an edit, and if there's nothing to change, it's what this run reports as done.
+  if seen is not none { folder.sync(name) }
+  if after != before and not swap.replace_if_unchanged(folder, name, seen, after) { return none }
   folder.sync()
+  Outcome { before, after }
 }
