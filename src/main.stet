@@ -3,6 +3,7 @@ import cli
 import diff
 import io
 import system
+import ./audit
 import ./changes { Change }
 import ./document { Damage }
 import ./problem { Problem }
@@ -15,6 +16,7 @@ type Command =
   | remove(file: cli.File, name: Name, WriteOptions)  // remove a section, if it's there
   | show(file: cli.File, name: Name)  // print a section's settings
   | list(file: cli.File)  // list the sections, and say which were edited by hand
+  | check(file: cli.File)  // report hand edits, clashes and misplaced sections
 
 data SetOptions {
   before: List<Name>,          // come before this section (may be repeated)
@@ -93,12 +95,19 @@ fn list(path: Path) {
   io.write_stdout(listing)
 }
 
+fn check(path: Path) {
+  found = audit.problems(document.parse(shared_file.read(path)))
+  first = found.first() else return
+  fail Problem { kind: first.kind, message: found.map(item => item.message).join("\nsections: ") }
+}
+
 fn run(command: Command) {
   match command {
     :set(file, name, options) => set(file.path(), name, options)
     :remove(file, name, options) => make_change(file.path(), :remove(name), options)
     :show(file, name) => show(file.path(), name)
     :list(file) => list(file.path())
+    :check(file) => check(file.path())
   }
 }
 

@@ -123,6 +123,29 @@ test "a key is shared for as long as the section that shares it sets it" with sc
   })
 }
 
+test "check reports every hand edit and clash" with scenarios {
+  edited = written("web", "port = 80").replace("port = 80", "port = 81")
+  with_conf("port = 80\n{edited}", () => {
+    clash = `port is set to "80" by the text outside the sections, and to "81" by section web`
+    expect run_command("check conf")
+      == refused(3, "section web was edited by hand\nsections: {clash}")
+    expect run_command("set conf web --force", input: "port = 80").exit_code == 0
+    expect run_command("check conf") == CommandResult {}
+  })
+}
+
+test "check notices a section that was moved by hand, and the next set puts it back"
+    with scenarios {
+  with_conf("", () => {
+    expect run_command("check conf") == CommandResult {}
+    expect run_command("set conf b --after a").exit_code == 0
+    write_file("conf", ((read_file("conf") else "").bytes) + written("a", ""))
+    expect run_command("check conf") == refused(5, "section a should come before b")
+    expect run_command("set conf c").exit_code == 0
+    expect run_command("list conf").stdout == "a\nb\nc\n"
+  })
+}
+
 table Concurrent | arguments: Str    | input: Str {
   add_a          | "set conf a"      | "a = 1"
   add_b          | "set conf b"      | "b = 1"

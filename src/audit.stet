@@ -1,0 +1,39 @@
+// Finds what hand edits have left wrong in a file.
+import ./document { Document }
+import ./keys
+import ./order
+import ./problem { Problem }
+
+// Hand edits come first, then clashes, and then the order.
+pub fn problems(file: Document) -> List<Problem> {
+  var found = List<Problem>()
+  for placed in file.sections {
+    if placed.section.is_edited() {
+      found.push(Problem {
+        kind: :edited,
+        message: "section {placed.section.header.name} was edited by hand",
+      })
+    }
+  }
+
+  for clash in keys.clashes(file) {
+    uses = clash.uses.map(use => "{use.text()} by {keys.owner_text(use.owner)}")
+    found.push(Problem {
+      kind: :clash,
+      message: "{clash.key.text()} is set to {uses.join(", and to ")}",
+    })
+  }
+
+  if order_problem(file) is some(misplaced) { found.push(misplaced) }
+  found
+}
+
+fn order_problem(file: Document) -> Problem? {
+  if file.sections.is_empty() { return none }
+  _ = order.arrange(file.sections, 0) catch Problem(contradiction) { return contradiction }
+  unmet = try order.first_unmet(file.sections)
+  Problem {
+    kind: :contradiction,
+    message: "section {unmet.earlier} should come before {unmet.later}",
+  }
+}
