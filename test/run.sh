@@ -24,3 +24,32 @@ expect_text out 'mine (edited by hand)'
 
 expect_exit 1 "$PROGRAM" list missing
 expect_text err 'no such file or folder'
+
+# A link stays a link, and the file keeps its mode and its odd bytes.
+mkdir real
+printf 'caf\351\000\r\nlast' > original
+cp original real/conf
+chmod 640 real/conf
+ln -s real/conf link
+echo 'port = 80' > settings
+expect_exit 0 "$PROGRAM" set link web < settings
+expect_text real/conf 'port = 80'
+test -L link
+test "$(stat -c %a real/conf)" = 640
+expect_exit 0 "$PROGRAM" remove link web
+cmp original real/conf
+test "$(ls -A real)" = conf
+
+# The lock is the one that flock(1) takes on the folder.
+expect_exit 7 flock real "$PROGRAM" set link web --wait 100ms < settings
+cmp original real/conf
+
+# Only a regular file is replaced.
+mkfifo pipe
+for other in pipe real real/ nowhere/conf; do
+  expect_exit 1 "$PROGRAM" set "$other" web < settings
+done
+test -p pipe
+
+# The hidden files beside it fit, however long the file's name is.
+expect_exit 0 "$PROGRAM" set "$(printf '%0255d' 0)" web < settings
