@@ -17,21 +17,68 @@ fn Change.name(self) -> Name {
 
 // `force` is permission to discard hand edits of the section that's being changed.
 pub fn apply(contents: [u8], change: Change, force: Bool) -> List<u8> {
+  claim if succeeds {
+    if document.parse(contents) returns current {
+      document.parse(result) returns next and is_fair(current, next, change)
+    }
+  }
+
+  // Without permission, a section that was edited by hand is neither replaced nor removed.
+  claim if succeeds and not force {
+    if document.parse(contents) returns current {
+      every placed in current.sections {
+        if placed.section.header.name == change.name() { not placed.section.is_edited() }
+      }
+    }
+  }
+
   current = document.parse(contents)
   next = changed(current, change, force, document.newline_of(contents))
   refuse_if_regrouping(current, next, change.name())
   refuse_if_clashing(next, change.name())
-  next.render()
+
+  written = next.render()
+  reread = document.parse(written) catch _ { panic("the new file's markers are damaged") }
+  if reread.outside != next.outside or reread.sections != next.sections {
+    panic("the new file doesn't read back as it was meant to")
+  }
+
+  written
+}
+
+// What everybody else who uses the file can count on.
+spec fn is_fair(current: Document, next: Document, change: Change) -> Bool {
+  next.outside == current.outside
+    and keeps_others(current.sections, next.sections, change.name())
+    and keeps_others(next.sections, current.sections, change.name())
+    and (if change is :set(_, _) { order.honors_requests(next.sections) })
+}
+
+spec fn keeps_others(before: [Placed], after: [Placed], name: Name) -> Bool {
+  every placed in before {
+    if placed.section.header.name != name {
+      any kept in after { kept.section == placed.section }
+    }
+  }
 }
 
 fn changed(current: Document, change: Change, force: Bool, newline: [u8]) -> Document {
+  claim if succeeds { is_fair(current, result, change) }
+  claim if succeeds and not force {
+    every placed in current.sections {
+      if placed.section.header.name == change.name() { not placed.section.is_edited() }
+    }
+  }
+
   replacement = match change {
     :set(header, settings) => some(Section.new(header, body_of(settings), newline))
     :remove(_) => none
   }
 
-  if not force and current.find(change.name()) is some(at) {
-    refuse_if_edited(current.sections[at].section, replacement)
+  for placed in current.sections {
+    if placed.section.header.name == change.name() and not force {
+      refuse_if_edited(placed.section, replacement)
+    }
   }
 
   sections = if replacement is some(new) {
@@ -66,6 +113,9 @@ fn refuse_if_edited(existing: Section, replacement: Section?) {
 // As far as the ordering requests allow, a section that's already there keeps its place, and a new
 // one goes at the end of the file.
 fn with_section(current: Document, new: Section) -> List<Placed> {
+  claim if succeeds { keeps_others(current.sections, result, new.header.name) }
+  claim if succeeds { keeps_others(result, current.sections, new.header.name) }
+
   var sections = copy current.sections
   at = current.find(new.header.name) else sections.size
   if at == sections.size {

@@ -11,6 +11,13 @@ pub data Placed { offset: Size, section: Section }
 // takes it off again, so that adding a section and removing it gives back the same bytes.
 pub data Document { outside: List<u8>, sections: List<Placed>, lacks_final_newline: Bool }
 
+// The text that has each section at its offset in the outside text, and nothing else.
+spec fn woven(outside: [u8], sections: [Placed]) -> [u8] {
+  last = sections.last() else return outside
+  cut = min(last.offset, outside.size)
+  woven(outside[..cut], sections[..sections.size - 1]) + last.section.bytes + outside[cut..]
+}
+
 // With markers like these, there's no telling whose lines are whose.
 pub data Damage { line_number: Int, kind: DamageKind }
 pub type DamageKind = nameless | unclosed(Name) | unopened(Name) | repeated(Name)
@@ -50,9 +57,16 @@ fn Open.unclosed(self) -> Damage {
 }
 
 fn separate(text: [u8]) -> (List<u8>, List<Placed>) {
+  claim if succeeds { woven(result.0, result.1) == text }
+
   var outside = List<u8>(), sections = List<Placed>(), names = Set<Name>()
   var open: Open? = none, start = 0, line_number = 0
   while start < text.size {
+    invariant 0 <= start <= text.size
+    invariant if open is some(begun) { begun.start <= start }
+    invariant if sections.last() is some(last) { last.offset <= outside.size }
+    invariant woven(outside, sections) == text[..open?.start else start]
+
     end = min(start + text[start..].find_or_end('\n') + 1, text.size)
     line_number += 1
     match section.parse_marker(text[start..end]) {
@@ -85,8 +99,14 @@ pub fn Document.render(self) -> List<u8> {
 }
 
 fn combine(outside: [u8], sections: [Placed]) -> List<u8> {
+  claim result == woven(outside, sections)
+
   var text = List<u8>(), done = 0
-  for placed in sections {
+  for at, placed in sections {
+    invariant 0 <= done <= outside.size
+    invariant done == if at == 0 { 0 } else { sections[at - 1].offset }
+    invariant text == woven(outside[..done], sections[..at])
+
     text.extend(outside[done..placed.offset])
     text.extend(placed.section.bytes)
     done = placed.offset
@@ -109,4 +129,10 @@ fn without_final_newline(text: [u8]) -> List<u8> {
 
 pub fn Document.find(self, name: Str) -> Int? {
   @sections.find_where(placed => placed.section.header.name == name)
+}
+
+pub proof fn reading_and_writing_changes_no_byte(contents: [u8]) {
+  claim if parse(contents) returns file {
+    if file.render() returns written { written == contents }
+  }
 }

@@ -4,19 +4,46 @@ import ./document { Placed }
 import ./problem { Problem }
 import ./section { Header, Name }
 
+// No section is at or after one that it asked to precede, or that asked to follow it.
+pub spec fn honors_requests(sections: [Placed]) -> Bool {
+  every i in 0..sections.size {
+    every j in 0..=i {
+      not must_precede(sections[i].section.header, sections[j].section.header)
+    }
+  }
+}
+
+spec fn must_precede(first: Header, second: Header) -> Bool {
+  first.before.has(second.name) or second.after.has(first.name)
+}
+
+// Every section of `some_of` is in `all`, byte for byte, wherever it may be.
+pub spec fn includes(all: [Placed], some_of: [Placed]) -> Bool {
+  every wanted in some_of {
+    any placed in all { placed.section == wanted.section }
+  }
+}
+
 // One request that the order of the file doesn't honor.
 pub data Unmet { earlier: Name, later: Name }
 
 // Returns none if every section is where it was asked to be.
 pub fn first_unmet(sections: [Placed]) -> Unmet? {
+  claim if result is none { honors_requests(sections) }
+
+  // `awaited` has each name that a section so far has asked to follow.
   var seen = Set<Name>(), awaited = Map<Name, Name>()
-  for placed in sections {
-    header = placed.section.header
-    seen.add(header.name)
-    for name in header.after {
-      if name == header.name or not seen.has(name) { awaited[name] = header.name }
+  for at, placed in sections {
+    invariant every i in 0..at { seen.has(sections[i].section.header.name) }
+    invariant every i in 0..at {
+      every name in sections[i].section.header.after { awaited.has(name) }
     }
 
+    invariant honors_requests(sections[..at])
+
+    header = placed.section.header
+    seen.add(header.name)
+    for name in header.after { awaited[name] = header.name }
     if awaited.get(header.name) is some(later) { return Unmet { earlier: header.name, later } }
     for later in header.before {
       if seen.has(later) { return Unmet { earlier: header.name, later } }
@@ -31,6 +58,8 @@ pub fn first_unmet(sections: [Placed]) -> Unmet? {
 // before the first one that it has to precede.
 pub fn arrange(sections: [Placed], updated: Size) -> List<Placed> {
   require updated < sections.size
+  claim if succeeds { honors_requests(result) }
+  claim if succeeds { includes(result, sections) and includes(sections, result) }
 
   lowered = with_lowered(sections, updated)
   var arranged = sorted_positions(lowered).map(at => lowered[at])
@@ -43,6 +72,9 @@ pub fn arrange(sections: [Placed], updated: Size) -> List<Placed> {
 }
 
 fn with_lowered(sections: [Placed], updated: Size) -> List<Placed> {
+  require updated < sections.size
+  claim includes(result, sections) and includes(sections, result)
+
   is_needed_first = Requests.of(sections).earlier.reached([updated])
   last = is_needed_first[..sections.size].find_last_where(is_needed => is_needed) else {
     panic("a search reaches its own start")
@@ -56,6 +88,10 @@ fn with_lowered(sections: [Placed], updated: Size) -> List<Placed> {
 
 // The search is depth first, in the file's order, so it keeps that order wherever it can.
 fn sorted_positions(sections: [Placed]) -> List<Int> {
+  claim if succeeds {
+    every at in 0..sections.size { result.has(at) }
+  }
+
   requests = Requests.of(sections)
   nodes = requests.earlier.reverse_toposort() catch cycle {
     fail contradiction(sections, requests.names, cycle.nodes)
@@ -69,6 +105,8 @@ fn sorted_positions(sections: [Placed]) -> List<Int> {
 data Requests { names: List<Name>, earlier: Graph }
 
 fn Requests.of(sections: [Placed]) -> Requests {
+  claim result.earlier.node_count >= sections.size
+
   var nodes = Map<Name, Int>(), edges = List<(Int, Int)>()
   for at, placed in sections { nodes[placed.section.header.name] = at }
   for at, placed in sections {
@@ -76,6 +114,7 @@ fn Requests.of(sections: [Placed]) -> Requests {
     for name in placed.section.header.before { edges.push((node_of(edit nodes, name), at)) }
   }
 
+  if nodes.size < sections.size { panic("no two sections have the same name") }
   edges.sort()  // Sections that move up together keep their order.
   earlier = Graph.from_edges(nodes.size, edges) else panic("every name has a node")
   Requests { names: nodes.keys(), earlier }
