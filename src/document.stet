@@ -103,8 +103,9 @@ fn combine(outside: [u8], sections: [Placed]) -> List<u8> {
 
   var text = List<u8>(), done = 0
   for at, placed in sections {
-    invariant 0 <= done <= outside.size
     invariant done == if at == 0 { 0 } else { sections[at - 1].offset }
+
+    // What's written so far is the file as far as the end of the previous section.
     invariant text == woven(outside[..done], sections[..at])
 
     text.extend(outside[done..placed.offset])

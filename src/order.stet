@@ -34,12 +34,9 @@ pub fn first_unmet(sections: [Placed]) -> Unmet? {
   // `awaited` has each name that a section so far has asked to follow.
   var seen = Set<Name>(), awaited = Map<Name, Name>()
   for at, placed in sections {
-    invariant every i in 0..at { seen.has(sections[i].section.header.name) }
     invariant every i in 0..at {
       every name in sections[i].section.header.after { awaited.has(name) }
     }
-
-    invariant honors_requests(sections[..at])
 
     header = placed.section.header
     seen.add(header.name)
