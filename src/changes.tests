@@ -87,3 +87,53 @@ test "a new comment mark doesn't look like a change to others' settings" {
   added = apply(contents, :set(Header { name: "a", comment: "--" }, []), false)
   expect apply(added, :remove("a"), false) == contents.bytes
 }
+
+table Owner | section_name: Name {
+  a         | "a"
+  b         | "b"
+  c         | "c"
+}
+
+type Step = submit(Owner, key: Bool, value: Bool) | withdraw(Owner) | add_note
+
+// The model is a list of the file's blocks. A note has no owner.
+data Block { owner: Owner?, text: Text, key: Bool = false, value: Bool = false }
+
+test "any history of changes gives the file that a simple model does" (steps: List<Step>) {
+  var contents = "", blocks = List<Block>()
+  for step in steps {
+    match step {
+      :submit(owner, key, value) => {
+        line = "{key} = {value}"
+        if blocks.any(
+          block => block.owner is some(other)
+            and other != owner
+            and block.key == key
+            and block.value != value
+        ) {
+          expect set(contents, owner.section_name, line) fails Problem { kind: :clash, .. }
+          continue
+        }
+
+        contents = set(contents, owner.section_name, line)
+        new = Block { owner, text: written(owner.section_name, line), key, value }
+        if blocks.find_where(block => block.owner == owner) is some(at) {
+          blocks[at] = new
+        } else {
+          blocks.push(new)
+        }
+      }
+      :withdraw(owner) => {
+        contents = remove(contents, owner.section_name)
+        blocks.retain(block => block.owner != owner)
+      }
+      :add_note => {
+        note = "# note {blocks.size}\n"
+        contents.add(note)
+        blocks.push(Block { owner: none, text: note })
+      }
+    }
+
+    expect contents == blocks.map(block => block.text).join("")
+  }
+}

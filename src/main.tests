@@ -4,7 +4,7 @@ import sim
 import tasks
 import server/scenarios {
   main_host, write_file, CommandResult, check_all_or_nothing, check_concurrent, main_host,
-  read_file, run_command, start_command,
+  read_file, run_command, set_disk_fault, start_command,
 }
 import ./helpers { written }
 
@@ -246,5 +246,26 @@ test "an update waits for a lock or an open writer, and then gives up" with scen
     _ = take writer
     expect read_file("conf") == "top\n"
     expect run_command("set conf a --wait 0s").exit_code == 0
+  })
+}
+
+test "a save survives even if the disk fails before the update can put it back" with scenarios {
+  set_time_limit(120s)
+  changes_left = each(0..4)
+  with_conf("top\n", () => {
+    _ = run_with_editor("set conf a", "x = 1", () => {
+      edit_by_hand(:by_rename, "top", "TOP")
+      set_disk_fault(:error_after(changes_left), optional: true)
+    }) else return
+
+    set_disk_fault(:ok)
+    rerun = run_command("set conf a", input: "x = 1")
+    if hidden_files() is [spare] {
+      expect rerun.exit_code == 10 and rerun.stderr.contains(spare)
+      expect read_file(spare) == "TOP\n"
+    } else {
+      expect rerun.exit_code == 0
+      expect read_file("conf") == "TOP\n{written("a", "x = 1")}"
+    }
   })
 }
