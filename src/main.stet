@@ -19,9 +19,9 @@ type Command =
   | check(file: cli.File)  // report hand edits, clashes and misplaced sections
 
 data SetOptions {
-  before: List<Name>,          // come before this section (may be repeated)
-  after: List<Name>,           // come after this section (may be repeated)
-  share: List<Text>,           // let other owners set this key differently (may be repeated)
+  before: List<Name>,          // come before this section
+  after: List<Name>,           // come after this section
+  share: List<Text>,           // let other owners set this key differently
   comment: CommentMark = "#",  // what begins a comment in this file
   write: WriteOptions,
 }
@@ -71,7 +71,8 @@ fn make_change(path: Path, change: Change, options: WriteOptions) {
 
   if outcome.after == outcome.before { return }
   hunks = diff.unified(outcome.before, outcome.after, 3)
-  io.write_stdout(concat(["--- {path.display()}\n+++ {path.display()}\n", hunks])) catch e {
+  heading = system.raw_name_bytes("--- {path.display()}\n+++ {path.display()}\n")
+  io.write_stdout(heading + hunks) catch e {
     state = if options.dry_run { "wasn't changed" } else { "was changed" }
     fail Problem { kind: :output_lost, message: "the file {state}, but the diff was lost: {e}" }
   }

@@ -241,8 +241,10 @@ test "an update waits for a lock or an open writer, and then gives up" with scen
     _ = take lock
 
     writer = main_host().run_function(() => io.open_to_write("conf"))
-    expect run_command("set conf a --wait 2s")
-      == refused(7, "another program was still writing the file after 2s")
+    expect run_command("set conf a --wait 2s") == refused(
+      7,
+      "the file was still busy after 2s: another program is writing it, or it's a mount point",
+    )
     _ = take writer
     expect read_file("conf") == "top\n"
     expect run_command("set conf a --wait 0s").exit_code == 0

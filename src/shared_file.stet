@@ -26,6 +26,8 @@ pub fn update<E>(path: Path, wait: Duration, change: fn([u8]) -> List<u8> fails 
   loop {
     // A symbolic link stays, and runs that come by different links take the same lock.
     attempt = file_details.with_parent(file_details.resolve_link(path), (folder, name) => {
+      if name.is_empty() { fail io.error(path, :is_folder) }
+
       // A lock on the file would stay behind with the old version, and a lock file would be litter
       // that only one user could open.
       _lock = folder.lock(
@@ -39,10 +41,9 @@ pub fn update<E>(path: Path, wait: Duration, change: fn([u8]) -> List<u8> fails 
 
     if attempt is some(outcome) { return outcome }
     if Clock.monotonic() >= deadline or tasks.sleep(retry_delay) is not :woke {
-      fail Problem {
-        kind: :busy,
-        message: "another program was still writing the file after {wait}",
-      }
+      // The system gives the same answer for both.
+      causes = "another program is writing it, or it's a mount point"
+      fail Problem { kind: :busy, message: "the file was still busy after {wait}: {causes}" }
     }
   }
 }

@@ -46,10 +46,17 @@ cmp original real/conf
 
 # Only a regular file is replaced.
 mkfifo pipe
-for other in pipe real real/ nowhere/conf; do
+for other in pipe real nowhere/conf; do
   expect_exit 1 "$PROGRAM" set "$other" web < settings
 done
 test -p pipe
+expect_exit 1 "$PROGRAM" set real/ web < settings
+expect_text err "real/: it's a folder"
+
+# The diff names the file by its own bytes.
+latin_name=$(printf 'caf\351')
+expect_exit 0 "$PROGRAM" set "$latin_name" web < settings
+test "$(head -n 1 out)" = "--- $latin_name"
 
 # The hidden files beside it fit, however long the file's name is.
 expect_exit 0 "$PROGRAM" set "$(printf '%0255d' 0)" web < settings
