@@ -160,6 +160,7 @@ test "two commands at once act as if one ran after the other" (
   first: Concurrent,
   second: Concurrent,
 ) with scenarios {
+  set_time_limit(120s)
   with_conf("top\n{written("old", "c = 0")}", () => {
     check_concurrent(
       first.arguments,
