@@ -1,6 +1,8 @@
 import ./section { Header, Name, Section }
 
 // The text of a section that nobody has edited.
-pub fn written(name: Name, body: Str) -> Text {
-  Section.new(Header { name }, section.bare_lines(body), "\n").bytes.utf8_lossy()
+pub fn written(name: Name, body: Str) -> Text { written_as(Header { name }, body) }
+
+pub fn written_as(header: Header, body: Str) -> Text {
+  Section.new(header, section.bare_lines(body), "\n").bytes.utf8_lossy()
 }

@@ -6,7 +6,7 @@ import server/scenarios {
   main_host, write_file, CommandResult, check_all_or_nothing, check_concurrent, main_host,
   read_file, run_command, set_disk_fault, start_command,
 }
-import ./helpers { written }
+import ./helpers { written, written_as }
 
 // Runs a test's commands on a machine where the file "conf" has these contents.
 fn with_conf(contents: Str, scene: fn()) {
@@ -143,6 +143,25 @@ test "check notices a section that was moved by hand, and the next set puts it b
     expect run_command("check conf") == refused(5, "section a should come before b")
     expect run_command("set conf c").exit_code == 0
     expect run_command("list conf").stdout == "a\nb\nc\n"
+  })
+}
+
+test "check counts requests about a section that isn't installed" with scenarios {
+  a = written_as(Header { name: "a", before: ["x"] }, "")
+  b = written_as(Header { name: "b", after: ["x"] }, "")
+  with_conf(b + a, () => {
+    expect run_command("check conf") == refused(5, "section a should come before b")
+    expect run_command("set conf c").exit_code == 0
+    expect read_file("conf") == a + b + written("c", "")
+    expect run_command("check conf") == CommandResult {}
+  })
+}
+
+test "check reports requests that contradict each other" with scenarios {
+  with_conf(written_as(Header { name: "a", before: ["x"], after: ["x"] }, ""), () => {
+    requests = "  a asks to come after x\n  a asks to come before x"
+    expect run_command("check conf")
+      == refused(5, "the ordering requests contradict each other:\n{requests}")
   })
 }
 

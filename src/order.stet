@@ -4,7 +4,7 @@ import ./document { Placed }
 import ./problem { Problem }
 import ./section { Header, Name }
 
-// No section is at or after one that it asked to precede, or that asked to follow it.
+// No section is at or after one that it has to precede.
 pub spec fn honors_requests(sections: [Placed]) -> Bool {
   every i in 0..sections.size {
     every j in 0..=i {
@@ -13,8 +13,12 @@ pub spec fn honors_requests(sections: [Placed]) -> Bool {
   }
 }
 
+// One of the two has asked for it, or they've asked to be on either side of a third section, which
+// needn't be installed.
 spec fn must_precede(first: Header, second: Header) -> Bool {
-  first.before.has(second.name) or second.after.has(first.name)
+  first.before.has(second.name)
+    or second.after.has(first.name)
+    or any between in first.before { second.after.has(between) }
 }
 
 // Every section of `some_of` is in `all`, byte for byte, wherever it may be.
@@ -30,6 +34,15 @@ pub data Unmet { earlier: Name, later: Name }
 // Returns none if every section is where it was asked to be.
 pub fn first_unmet(sections: [Placed]) -> Unmet? {
   claim if result is none { honors_requests(sections) }
+  claim if result is some(unmet) {
+    any i in 0..sections.size {
+      any j in 0..=i {
+        sections[i].section.header.name == unmet.earlier
+          and sections[j].section.header.name == unmet.later
+          and must_precede(sections[i].section.header, sections[j].section.header)
+      }
+    }
+  }
 
   // `awaited` has each name that a section so far has asked to follow.
   var seen = Set<Name>(), awaited = Map<Name, Name>()
@@ -38,12 +51,29 @@ pub fn first_unmet(sections: [Placed]) -> Unmet? {
       every name in sections[i].section.header.after { awaited.has(name) }
     }
 
+    invariant every name in seen {
+      any j in 0..at { sections[j].section.header.name == name }
+    }
+
+    invariant every name, asker in awaited {
+      any j in 0..at {
+        sections[j].section.header.name == asker and sections[j].section.header.after.has(name)
+      }
+    }
+
     header = placed.section.header
     seen.add(header.name)
+    spec earlier = awaited
     for name in header.after { awaited[name] = header.name }
+
+    // These spare the prover a long search.
+    prove every name, _ in earlier { awaited.has(name) }
+    prove every name in header.after { awaited.has(name) }
+
     if awaited.get(header.name) is some(later) { return Unmet { earlier: header.name, later } }
-    for later in header.before {
-      if seen.has(later) { return Unmet { earlier: header.name, later } }
+    for name in header.before {
+      if seen.has(name) { return Unmet { earlier: header.name, later: name } }
+      if awaited.get(name) is some(later) { return Unmet { earlier: header.name, later } }
     }
   }
 

@@ -110,3 +110,44 @@ test "arranging agrees with trying every order" (
     expect arranged(layout, updated) fails Problem { kind: :contradiction, .. }
   }
 }
+
+// Every way for `name` to ask to be before or after each of `others`, as a word of a layout.
+fn words_for(name: Str, others: Str) -> List<Text> {
+  var words: List<Text> = [name]
+  for other in others.chars {
+    words = words.flat_map(word => [word, "{word}<{other}", "{word}>{other}"])
+  }
+
+  words
+}
+
+// Whether the requests in a layout hold, if the sections are in this order.
+fn suits(order: Str, layout: Str) -> Bool {
+  sections_of(layout).all(placed => {
+    header = placed.section.header
+    (above, below) = order.cut_text(header.name)
+    header.after.all(name => above.contains(name))
+      and header.before.all(name => (below else "").contains(name))
+  })
+}
+
+// Section d isn't installed. An order is good if d's installer would find a place in it.
+test "requests about an absent section agree with trying it in every place" {
+  set_time_limit(120s)
+  for a in words_for("a", "bd") {
+    for b in words_for("b", "cd") {
+      for c in words_for("c", "ad") {
+        layout = "{a} . {b} . {c}"
+        good = orders.filter(order => suits(order, layout)).map(order => order.replace("d", ""))
+        expect (first_unmet(sections_of(layout)) is none) == good.has("abc")
+        for updated in 0..3 {
+          if good.is_empty() {
+            expect arranged(layout, updated) fails Problem { kind: :contradiction, .. }
+          } else {
+            expect good.has(arranged(layout, updated).replace(".", "").replace(" ", ""))
+          }
+        }
+      }
+    }
+  }
+}
