@@ -18,7 +18,7 @@
 - A new section goes at the end of the file, and an old one keeps its place. If the order requires it, the section being set moves down to the last one that it has to follow, and then any that's still too late moves up to just before the first one that it has to precede.
 - Any `set` puts back sections that were moved out of order by hand. `remove` moves nothing.
 - Any change to a section's lines or markers is a hand edit, except to its line endings. Lines in an edited section count for clashes and ordering as they now stand.
-- New lines get the file's last line ending, LF or CR LF. A file with no final newline stays without one, and the newline before a section that's added to it goes when that section does.
+- New lines get the file's last line ending, LF or CR LF. A file with no final newline stays without one, and the newline before a section that's added to it goes when that section does. That newline is CR LF after a line that ends in a bare CR. It stays if it ends a blank line, or a section whose line before has the other ending.
 - Keys, headings and values are compared exactly, apart from surrounding whitespace, so case and quotes matter. An owner that repeats a key clashes unless the other gives the same values in the same order.
 - A line is a comment if it begins with `#`, `;` or any section's comment mark. A comment after a value is part of the value.
 - A key is shared, under any heading, if any section that sets it there has `--share` for it. Clashes between other owners don't block a change.

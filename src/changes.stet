@@ -39,19 +39,30 @@ pub fn apply(contents: [u8], change: Change, force: Bool) -> List<u8> {
 
   written = next.render()
   reread = document.parse(written) catch _ { panic("the new file's markers are damaged") }
-  if reread.outside != next.outside or reread.sections != next.sections {
-    panic("the new file doesn't read back as it was meant to")
-  }
+  if not reread.is_same_file(next) { panic("the new file doesn't read back as it was meant to") }
 
   written
 }
 
 // What everybody else who uses the file can count on.
 spec fn is_fair(current: Document, next: Document, change: Change) -> Bool {
-  next.outside == current.outside
+  keeps_outside(current, next)
     and keeps_others(current.sections, next.sections, change.name())
     and keeps_others(next.sections, current.sections, change.name())
     and (if change is :set(_, _) { order.honors_requests(next.sections) })
+}
+
+// Not a byte of the outside text changes. The exception is in a file with no final newline, where
+// the last outside line gains its ending when a section is put after it, and may lose it when that
+// section goes.
+spec fn keeps_outside(current: Document, next: Document) -> Bool {
+  (was, now) = (current.outside_as_written(), next.outside_as_written())
+  if not current.lacks_final_newline { return now == was and not next.lacks_final_newline }
+  match (current.ends_with_section(), next.ends_with_section()) {
+    (false, true) => was == document.without_final_newline(now)
+    (true, false) => now == was or now == document.without_final_newline(was)
+    else => now == was
+  }
 }
 
 spec fn keeps_others(before: [Placed], after: [Placed], name: Name) -> Bool {
@@ -87,7 +98,7 @@ fn changed(current: Document, change: Change, force: Bool, newline: [u8]) -> Doc
     current.sections.filter(placed => placed.section.header.name != change.name())
   }
 
-  Document { ..current, sections }
+  current.with_sections(sections)
 }
 
 // A marker among the settings would end the section early, or pose as another owner's.

@@ -36,6 +36,26 @@ test "a blank line survives the removal of a last section that has no final newl
   expect remove("top\n\n{written("a", "").trim_end()}", "a") == "top\n\n"
 }
 
+test "a last line with no ending stays as it is, whichever ending comes before it" {
+  (newline, other) = each(("\n", "\r\n"), ("\r\n", "\n"))
+  last = each("bottom", "bottom\r", "\r")
+  a = written("a", "x = 1").replace("\n", other)
+  expect remove("top{newline}{a}{last}", "a") == "top{newline}{last}"
+  expect remove("{a}{last}", "a") == last
+}
+
+test "a line that becomes the last one loses all of its ending, and not half" {
+  a = written("a", "").trim_end().replace("\n", each("\n", "\r\n"))
+  expect remove("top\r\n{a}", "a") == "top"
+  b = written("b", "").replace("\n", "\r\n")
+  expect remove(b + a, "a") == b.trim_end()
+}
+
+test "a section that becomes the last one keeps an ending that's unlike its others" {
+  b = "{written("b", "").trim_end()}\r\n"
+  expect remove(b + written("a", "").trim_end(), "a") == b
+}
+
 test "a hand edit is only overwritten or removed with permission" {
   edited = written("a", "x = 1").replace("x = 1", "x = 5")
   expect set(edited, "a", "x = 1") fails Problem { kind: :edited, .. }

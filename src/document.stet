@@ -39,8 +39,18 @@ pub fn newline_of(text: [u8]) -> [u8] {
   if at > 0 and text[at - 1] == '\r' { "\r\n" } else { "\n" }
 }
 
+// A bare LF after a final CR would make that byte look like part of the ending.
 fn missing_newline(text: [u8]) -> [u8] {
-  if text.is_empty() or text.ends_with("\n") { "" } else { newline_of(text) }
+  if text.is_empty() or text.ends_with("\n") { return "" }
+  if text.ends_with("\r") { "\r\n" } else { newline_of(text) }
+}
+
+pub fn without_final_newline(text: [u8]) -> [u8] {
+  claim text
+    == result
+      + if text.ends_with("\r\n") { "\r\n" } else if text.ends_with("\n") { "\n" } else { "" }
+
+  text.strip_suffix("\r\n") else text.strip_suffix("\n") else text
 }
 
 pub fn parse(contents: [u8]) -> Document {
@@ -117,15 +127,36 @@ fn combine(outside: [u8], sections: [Placed]) -> List<u8> {
   text
 }
 
-// Only takes off an ending that `parse` would put back, so a blank last line isn't lost.
-fn without_final_newline(text: [u8]) -> List<u8> {
-  for newline in ["\r\n", "\n"] {
-    if text.strip_suffix(newline) is some(rest) and missing_newline(rest) == newline.bytes {
-      return rest
-    }
+pub fn Document.ends_with_section(self) -> Bool { @sections.last()?.offset == @outside.size }
+
+// The outside text as the file has it, without the ending that `parse` may have added.
+pub fn Document.outside_as_written(self) -> [u8] {
+  is_unended = @lacks_final_newline and not @ends_with_section()
+  if is_unended { without_final_newline(@outside) } else { @outside }
+}
+
+// The same outside text around other sections. A file with no final newline stays without one,
+// unless another line is now last, and would be changed or lost along with its ending.
+pub fn Document.with_sections(self, take sections: List<Placed>) -> Document {
+  var next = Document { outside: @outside, sections, lacks_final_newline: false }
+  if not @lacks_final_newline { return next }
+
+  next.lacks_final_newline = if next.sections.last() is some(last) and next.ends_with_section() {
+    shorter = without_final_newline(last.section.bytes)
+    shorter + missing_newline(shorter) == last.section.bytes
+  } else {
+    not @ends_with_section() or not missing_newline(without_final_newline(@outside)).is_empty()
   }
 
-  text
+  next
+}
+
+// Whether the two are the same but for which ending `parse` added to the outside text.
+pub fn Document.is_same_file(self, other: Document) -> Bool {
+  @sections == other.sections
+    and @outside_as_written() == other.outside_as_written()
+    and @ends_with_section() == other.ends_with_section()
+    and @lacks_final_newline == other.lacks_final_newline
 }
 
 pub fn Document.find(self, name: Str) -> Int? {
