@@ -23,6 +23,11 @@ pub fn apply(contents: [u8], change: Change, force: Bool) -> List<u8> {
     }
   }
 
+  // The file then has the section just as it was submitted, or no longer has it.
+  claim if succeeds {
+    document.parse(result) returns next and is_made(next.sections, change)
+  }
+
   // Without permission, a section that was edited by hand is neither replaced nor removed.
   claim if succeeds and not force {
     if document.parse(contents) returns current {
@@ -42,6 +47,16 @@ pub fn apply(contents: [u8], change: Change, force: Bool) -> List<u8> {
   if not reread.is_same_file(next) { panic("the new file doesn't read back as it was meant to") }
 
   written
+}
+
+// `parse` refuses a file that has a name twice, so no stale copy of the section is left either.
+spec fn is_made(sections: [Placed], change: Change) -> Bool {
+  match change {
+    :set(header, settings) => any placed in sections {
+      placed.section.header == header and placed.section.holds(section.lines_of(settings))
+    }
+    :remove(name) => every placed in sections { placed.section.header.name != name }
+  }
 }
 
 // What everybody else who uses the file can count on.
@@ -74,7 +89,9 @@ spec fn keeps_others(before: [Placed], after: [Placed], name: Name) -> Bool {
 }
 
 fn changed(current: Document, change: Change, force: Bool, newline: [u8]) -> Document {
+  proved require section.is_newline(newline)
   claim if succeeds { is_fair(current, result, change) }
+  claim if succeeds { is_made(result.sections, change) }
   claim if succeeds and not force {
     every placed in current.sections {
       if placed.section.header.name == change.name() { not placed.section.is_edited() }
@@ -126,12 +143,19 @@ fn refuse_if_edited(existing: Section, replacement: Section?) {
 fn with_section(current: Document, new: Section) -> List<Placed> {
   claim if succeeds { keeps_others(current.sections, result, new.header.name) }
   claim if succeeds { keeps_others(result, current.sections, new.header.name) }
+  claim if succeeds {
+    any placed in result {
+      placed.section.header == new.header
+        and section.lines_of(placed.section.bytes) == section.lines_of(new.bytes)
+    }
+  }
 
   var sections = copy current.sections
   at = current.find(new.header.name) else sections.size
   if at == sections.size {
     sections.push(Placed { offset: current.outside.size, section: new })
-  } else if not sections[at].section.has_same_lines(new) {
+  } else if sections[at].section.header != new.header
+      or not sections[at].section.has_same_lines(new) {
     sections[at].section = new
   }
 

@@ -18,6 +18,14 @@ spec fn woven(outside: [u8], sections: [Placed]) -> [u8] {
   woven(outside[..cut], sections[..sections.size - 1]) + last.section.bytes + outside[cut..]
 }
 
+pub spec fn has_distinct_names(sections: [Placed]) -> Bool {
+  every j in 0..sections.size {
+    every i in 0..j {
+      sections[i].section.header.name != sections[j].section.header.name
+    }
+  }
+}
+
 // With markers like these, there's no telling whose lines are whose.
 pub data Damage { line_number: Int, kind: DamageKind }
 pub type DamageKind = nameless | unclosed(Name) | unopened(Name) | repeated(Name)
@@ -54,6 +62,8 @@ pub fn without_final_newline(text: [u8]) -> [u8] {
 }
 
 pub fn parse(contents: [u8]) -> Document {
+  claim if succeeds { has_distinct_names(result.sections) }
+
   missing = missing_newline(contents)
   (outside, sections) = separate(contents + missing)
   Document { outside, sections, lacks_final_newline: not missing.is_empty() }
@@ -68,6 +78,7 @@ fn Open.unclosed(self) -> Damage {
 
 fn separate(text: [u8]) -> (List<u8>, List<Placed>) {
   claim if succeeds { woven(result.0, result.1) == text }
+  claim if succeeds { has_distinct_names(result.1) }
 
   var outside = List<u8>(), sections = List<Placed>(), names = Set<Name>()
   var open: Open? = none, start = 0, line_number = 0
@@ -76,6 +87,11 @@ fn separate(text: [u8]) -> (List<u8>, List<Placed>) {
     invariant if open is some(begun) { begun.start <= start }
     invariant if sections.last() is some(last) { last.offset <= outside.size }
     invariant woven(outside, sections) == text[..open?.start else start]
+    invariant has_distinct_names(sections)
+    invariant if open is some(begun) { names.has(begun.header.name) }
+    invariant every placed in sections {
+      names.has(placed.section.header.name) and open?.header.name != placed.section.header.name
+    }
 
     end = min(start + text[start..].find_or_end('\n') + 1, text.size)
     line_number += 1

@@ -5,6 +5,8 @@
 //     # END managed-section network
 //
 // The checksum is how a hand edit is noticed, so the tool needs no state beside the file.
+part proofs/section
+
 import codec
 import sha256
 
@@ -73,9 +75,30 @@ fn Header.add_request(edit self, word: [u8]) {
 
 // Splits text into lines without their endings, so that converting a file to or from CR LF isn't a
 // hand edit.
-pub fn bare_lines(text: [u8]) -> List<[u8]> { text.lines().map(line => line.trim_end_chars("\r")) }
+pub fn bare_lines(text: [u8]) -> List<[u8]> {
+  claim result == lines_of(text)
+  claim every line in result { is_bare(line) } by { lines_are_bare(text) }
+
+  text.lines().map(line => line.trim_end_chars("\r"))
+}
+
+pub spec fn lines_of(text: [u8]) -> List<List<u8>> {
+  text.line_list().map(line => line.trim_end_chars("\r"))
+}
+
+pub spec fn is_bare(line: [u8]) -> Bool { not line.has('\n') and line.last() != '\r' }
+
+pub spec fn is_newline(text: [u8]) -> Bool { text == "\n" or text == "\r\n" }
+
+// Whether these are the lines between the markers.
+pub spec fn Section.holds(self, body: [[u8]]) -> Bool {
+  lines = lines_of(@bytes)
+  lines.size >= 2 and lines[1..lines.size - 1] == body
+}
 
 fn Header.text(self) -> Text {
+  claim not result.bytes.has('\n')
+
   var text = "{@comment} BEGIN {tag} {@name}"
   for name in @before { text.add(" before={name}") }
   for name in @after { text.add(" after={name}") }
@@ -84,6 +107,8 @@ fn Header.text(self) -> Text {
 }
 
 fn checksum(header: Header, body: [[u8]]) -> Text {
+  claim every c in result { c > ' ' }
+
   var hash = sha256.Sha256.new()
   hash.add(header.text())
   for line in body {
@@ -96,15 +121,24 @@ fn checksum(header: Header, body: [[u8]]) -> Text {
 
 // Makes the section as the tool writes it. `newline` is the file's line ending.
 pub fn Section.new(header: Header, body: [[u8]], newline: [u8]) -> Section {
+  proved require is_newline(newline) and every line in body { is_bare(line) }
   claim result.header == header
+  claim result.holds(body)
 
-  var bytes = concat(["{header.text()} sum={checksum(header, body)}", newline])
-  for line in body {
+  begin = "{header.text()} sum={checksum(header, body)}"
+  var bytes = concat([begin, newline])
+  proof adds_a_line([], begin, newline)
+  for at, line in body {
+    invariant bytes.last() == '\n' and lines_of(bytes) == [begin.bytes] + body[..at]
+
+    proof adds_a_line(bytes, line, newline)
     bytes.extend(line)
     bytes.extend(newline)
   }
 
-  bytes.extend("{header.comment} END {tag} {header.name}")
+  end = "{header.comment} END {tag} {header.name}"
+  proof adds_a_line(bytes, end, newline)
+  bytes.extend(end)
   bytes.extend(newline)
   Section { header, bytes }
 }
