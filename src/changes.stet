@@ -28,6 +28,12 @@ pub fn apply(contents: [u8], change: Change, force: Bool) -> List<u8> {
     document.parse(result) returns next and is_made(next.sections, change)
   }
 
+  claim if succeeds {
+    if document.parse(contents) returns current {
+      document.parse(result) returns next and keeps_places(current.sections, next.sections, change)
+    }
+  }
+
   // Without permission, a section that was edited by hand is neither replaced nor removed.
   claim if succeeds and not force {
     if document.parse(contents) returns current {
@@ -88,10 +94,20 @@ spec fn keeps_others(before: [Placed], after: [Placed], name: Name) -> Bool {
   }
 }
 
+// The other sections keep their order and their places in the outside text, unless that leaves no
+// room for the one that's set. Even then, none of them moves down past any outside text.
+spec fn keeps_places(before: [Placed], after: [Placed], change: Change) -> Bool {
+  others = order.all_but(before, change.name())
+  is_crowded = change is :set(header, _) and not order.has_room(others, header)
+  (is_crowded or order.all_but(after, change.name()) == others)
+    and order.others_only_rise(before, after, change.name())
+}
+
 fn changed(current: Document, change: Change, force: Bool, newline: [u8]) -> Document {
-  proved require section.is_newline(newline)
+  proved require section.is_newline(newline) and document.has_distinct_names(current.sections)
   claim if succeeds { is_fair(current, result, change) }
   claim if succeeds { is_made(result.sections, change) }
+  claim if succeeds { keeps_places(current.sections, result.sections, change) }
   claim if succeeds and not force {
     every placed in current.sections {
       if placed.section.header.name == change.name() { not placed.section.is_edited() }
@@ -141,6 +157,16 @@ fn refuse_if_edited(existing: Section, replacement: Section?) {
 // As far as the ordering requests allow, a section that's already there keeps its place, and a new
 // one goes at the end of the file.
 fn with_section(current: Document, new: Section) -> List<Placed> {
+  proved require document.has_distinct_names(current.sections)
+  claim if succeeds {
+    order.others_only_rise(current.sections, result, new.header.name)
+  }
+
+  claim if order.has_room(order.all_but(current.sections, new.header.name), new.header) {
+    succeeds
+      and order.all_but(result, new.header.name) == order.all_but(current.sections, new.header.name)
+  }
+
   claim if succeeds { keeps_others(current.sections, result, new.header.name) }
   claim if succeeds { keeps_others(result, current.sections, new.header.name) }
   claim if succeeds {
@@ -157,6 +183,18 @@ fn with_section(current: Document, new: Section) -> List<Placed> {
   } else if sections[at].section.header != new.header
       or not sections[at].section.has_same_lines(new) {
     sections[at].section = new
+  }
+
+  prove sections.without(at) == order.all_but(current.sections, new.header.name) by {
+    if at < current.sections.size {
+      order.all_but_one(current.sections, at, new.header.name)
+    } else {
+      filter_all(current.sections, placed => placed.section.header.name != new.header.name)
+    }
+  }
+
+  prove order.all_but(sections, new.header.name) == sections.without(at) by {
+    order.all_but_one(sections, at, new.header.name)
   }
 
   order.arrange(sections, at)

@@ -1,4 +1,6 @@
 // Puts sections in an order that honors what each has asked for, and moves as little as it can.
+part proofs/order
+
 import graph { Graph }
 import ./document { Placed }
 import ./problem { Problem }
@@ -25,6 +27,35 @@ spec fn must_precede(first: Header, second: Header) -> Bool {
 pub spec fn includes(all: [Placed], some_of: [Placed]) -> Bool {
   every wanted in some_of {
     any placed in all { placed.section == wanted.section }
+  }
+}
+
+// Whether a section can go somewhere among `others`, as they stand, with every request honored.
+pub spec fn has_room(others: [Placed], header: Header) -> Bool {
+  any at in 0..=others.size { fits_at(others, header, at) }
+}
+
+spec fn fits_at(others: [Placed], header: Header, at: Int) -> Bool {
+  honors_requests(others) and not must_precede(header, header) and every i, other in others {
+    if i < at {
+      not must_precede(header, other.section.header)
+    } else {
+      not must_precede(other.section.header, header)
+    }
+  }
+}
+
+// All the sections but one, in order, and each in its place in the outside text.
+pub spec fn all_but(sections: [Placed], name: Name) -> List<Placed> {
+  sections.filter(placed => placed.section.header.name != name)
+}
+
+// No section but `name` has more of the outside text above it than it had.
+pub spec fn others_only_rise(before: [Placed], after: [Placed], name: Name) -> Bool {
+  every now in after {
+    if now.section.header.name != name {
+      any was in before { was.section == now.section and now.offset <= was.offset }
+    }
   }
 }
 
@@ -85,8 +116,39 @@ pub fn first_unmet(sections: [Placed]) -> Unmet? {
 // before the first one that it has to precede.
 pub fn arrange(sections: [Placed], updated: Size) -> List<Placed> {
   require updated < sections.size
+  spec name = sections[updated].section.header.name
   claim if succeeds { honors_requests(result) }
   claim if succeeds { includes(result, sections) and includes(sections, result) }
+  claim if succeeds { others_only_rise(sections, result, name) }
+  claim if honors_requests(sections) { succeeds and result == sections }
+  claim if has_room(sections.without(updated), sections[updated].section.header) {
+    succeeds and all_but(result, name) == all_but(sections, name)
+  }
+
+  // Usually no other section has to move.
+  place = nearest_place(sections, updated)
+  nearest = with_moved(sections, updated, place)
+  spec others = sections.without(updated)
+  prove if has_room(others, sections[updated].section.header) { honors_requests(nearest) } by {
+    fitting_honors_requests(nearest, place)
+  }
+
+  prove if honors_requests(sections) { nearest == sections }
+  prove all_but(nearest, name) == all_but(sections, name) by {
+    all_but_skips(nearest, place, name)
+    all_but_skips(sections, updated, name)
+  }
+
+  if first_unmet(nearest) is none { nearest } else { rearranged(sections, updated) }
+}
+
+fn rearranged(sections: [Placed], updated: Size) -> List<Placed> {
+  require updated < sections.size
+  claim if succeeds { honors_requests(result) }
+  claim if succeeds { includes(result, sections) and includes(sections, result) }
+  claim if succeeds {
+    others_only_rise(sections, result, sections[updated].section.header.name)
+  }
 
   lowered = with_lowered(sections, updated)
   var arranged = sorted_positions(lowered).map(at => lowered[at])
@@ -98,19 +160,63 @@ pub fn arrange(sections: [Placed], updated: Size) -> List<Placed> {
   arranged
 }
 
+// Where the section at `updated` has to be, if the others stay as they are.
+fn nearest_place(sections: [Placed], updated: Size) -> Size {
+  require updated < sections.size
+  claim result < sections.size
+  claim if honors_requests(sections) { result == updated }
+  claim if has_room(sections.without(updated), sections[updated].section.header) {
+    fits_at(sections.without(updated), sections[updated].section.header, result)
+  }
+
+  spec others = sections.without(updated)
+  header = sections[updated].section.header
+  first = sections[..updated].find_where(other => comes_first(header, other.section.header))
+  last = sections.find_last_where(other => comes_first(other.section.header, header))
+  place = first else max(last else 0, updated)
+  prove every at in 0..=others.size {
+    if fits_at(others, header, at) { fits_at(others, header, place) }
+  } by {
+    prove every i in 0..others.size {
+      others[i] == sections[if i < updated { i } else { i + 1 }]
+    }
+  }
+
+  place
+}
+
+fn comes_first(first: Header, second: Header) -> Bool {
+  claim result == must_precede(first, second)
+
+  second.after.has(first.name)
+    or first.before.any(name => name == second.name or second.after.has(name))
+}
+
+// The section at `from` goes just past the one at `to`, on the same side of any outside text.
+fn with_moved(sections: [Placed], from: Size, to: Size) -> List<Placed> {
+  require from < sections.size, to < sections.size
+  claim result.size == sections.size and result.without(to) == sections.without(from)
+  claim result[to] == Placed { ..sections[from], offset: sections[to].offset }
+  claim includes(result, sections) and includes(sections, result)
+  claim others_only_rise(sections, result, sections[from].section.header.name)
+
+  var moved = copy sections
+  placed = moved.remove(from)
+  moved.insert(to, Placed { ..placed, offset: sections[to].offset })
+  moved
+}
+
 fn with_lowered(sections: [Placed], updated: Size) -> List<Placed> {
   require updated < sections.size
   claim includes(result, sections) and includes(sections, result)
+  claim others_only_rise(sections, result, sections[updated].section.header.name)
 
   is_needed_first = Requests.of(sections).earlier.reached([updated])
   last = is_needed_first[..sections.size].find_last_where(is_needed => is_needed) else {
     panic("a search reaches its own start")
   }
 
-  var lowered = copy sections
-  moved = lowered.remove(updated)
-  lowered.insert(last, Placed { ..moved, offset: sections[last].offset })
-  lowered
+  with_moved(sections, updated, last)
 }
 
 // The search is depth first, in the file's order, so it keeps that order wherever it can.

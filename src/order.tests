@@ -86,10 +86,41 @@ fn satisfies(order: Str, wishes: [(Index, Index, Bool)]) -> Bool {
   wishes.all(((earlier, later, _)) => order.cut('a' + later).0.has('a' + earlier))
 }
 
+// The layout has the sections a, b and so on, with a line of outside text between each two, and
+// `good` has all of their good orders. This works out from those where each should end up.
+fn expect_fewest_moves(layout: Str, updated: Size, good: [Text]) {
+  sections = sections_of(layout)
+  places = List.filled_by(sections.size, at => at)
+  lowered = places.map(at => {
+    if at != updated { return at }
+    places.last_where(other => is_never_after(other, updated, good)) else panic("it's one itself")
+  })
+
+  for placed in arrange(sections, updated) {
+    at = Int(placed.section.header.name[0] - 'a')
+    followers = places.filter(other => is_never_after(at, other, good))
+    expect followers.map(other => lowered[other]).min() == placed.offset
+  }
+}
+
+fn is_never_after(first: Int, second: Int, good: [Text]) -> Bool {
+  good.all(order => not order.cut(u8('a' + first)).0.has(u8('a' + second)))
+}
+
 test "arranging agrees with trying every order" (
   wishes: List<(Index, Index, Bool)>,
   updated: Index,
 ) {
+  set_time_limit(120s)
+  expect_best_order(wishes, updated)
+
+  // Most long lists contradict themselves, so this also tries those of them that one order meets.
+  for order in orders {
+    expect_best_order(wishes.filter(wish => satisfies(order, [wish])), updated)
+  }
+}
+
+fn expect_best_order(wishes: [(Index, Index, Bool)], updated: Index) {
   var words: List<Text> = ["a", "b", "c", "d"]
   for (earlier, later, earlier_asks) in wishes {
     if earlier_asks {
@@ -106,6 +137,7 @@ test "arranging agrees with trying every order" (
   } else if orders.any(order => satisfies(order, wishes)) {
     order = arranged(layout, updated).replace(".", "").replace(" ", "")
     expect orders.has(order) and satisfies(order, wishes)
+    expect_fewest_moves(layout, updated, orders.filter(good => satisfies(good, wishes)))
   } else {
     expect arranged(layout, updated) fails Problem { kind: :contradiction, .. }
   }
@@ -145,6 +177,7 @@ test "requests about an absent section agree with trying it in every place" {
             expect arranged(layout, updated) fails Problem { kind: :contradiction, .. }
           } else {
             expect good.has(arranged(layout, updated).replace(".", "").replace(" ", ""))
+            expect_fewest_moves(layout, updated, good)
           }
         }
       }
