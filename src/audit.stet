@@ -16,7 +16,7 @@ pub fn problems(file: Document) -> List<Problem> {
     }
   }
 
-  for clash in keys.clashes(file) {
+  for clash in keys.clashes(file.sections, keys.all_settings(file)) {
     uses = clash.uses.map(use => "{use.text()} by {keys.owner_text(use.owner)}")
     found.push(Problem {
       kind: :clash,

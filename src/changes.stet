@@ -34,6 +34,12 @@ pub fn apply(contents: [u8], change: Change, force: Bool) -> List<u8> {
     }
   }
 
+  // Nobody else sets one of the section's keys differently, unless it's shared.
+  claim if succeeds {
+    document.parse(result) returns next
+      and not keys.is_clashing(next.sections, keys.all_settings(next), change.name())
+  }
+
   // Without permission, a section that was edited by hand is neither replaced nor removed.
   claim if succeeds and not force {
     if document.parse(contents) returns current {
@@ -45,13 +51,12 @@ pub fn apply(contents: [u8], change: Change, force: Bool) -> List<u8> {
 
   current = document.parse(contents)
   next = changed(current, change, force, document.newline_of(contents))
-  refuse_if_regrouping(current, next, change.name())
-  refuse_if_clashing(next, change.name())
-
   written = next.render()
   reread = document.parse(written) catch _ { panic("the new file's markers are damaged") }
   if not reread.is_same_file(next) { panic("the new file doesn't read back as it was meant to") }
 
+  refuse_if_regrouping(current, reread, change.name())
+  refuse_if_clashing(reread.sections, keys.all_settings(reread), change.name())
   written
 }
 
@@ -201,15 +206,28 @@ fn with_section(current: Document, new: Section) -> List<Placed> {
 }
 
 // Clashes among other owners are theirs to settle, and don't hold this one up.
-fn refuse_if_clashing(next: Document, name: Name) {
+fn refuse_if_clashing(sections: [Placed], settings: [keys.Setting], name: Name) {
+  claim fails == keys.is_clashing(sections, settings, name)
+
   var lines = List<Text>()
-  for clash in keys.clashes(next) {
+  clashes = keys.clashes(sections, settings)
+  proof keys.owner_is_involved(clashes, sections, settings, name)
+  for at, clash in clashes {
+    invariant lines.is_empty() == every i in 0..at { not clashes[i].involves(name) }
+
     mine = clash.uses.first_where(use => use.owner == name) else continue
-    for other in clash.uses {
+    spec lines_before = lines.size
+    for done, other in clash.uses {
+      invariant lines.size >= lines_before
+      invariant lines.size > lines_before
+        or every i in 0..done { clash.uses[i].values == mine.values }
+
       if other.values == mine.values { continue }
       owner = keys.owner_text(other.owner)
       lines.push("  {owner} already sets {clash.key.text()} to {other.text()}, not {mine.text()}")
     }
+
+    prove lines.size > 0
   }
 
   if lines.is_empty() { return }

@@ -1,5 +1,7 @@
 // Reads lines as settings, and finds the keys that two owners set differently.
-import ./document { Document }
+part proofs/keys
+
+import ./document { Document, Placed }
 import ./section { CommentMark, Name }
 
 const byte_order_mark: [u8] = [0xef, 0xbb, 0xbf]
@@ -26,6 +28,8 @@ fn comment_marks(file: Document) -> Set<CommentMark> {
   for placed in file.sections { marks.add(placed.section.header.comment) }
   marks
 }
+
+pub fn all_settings(file: Document) -> List<Setting> { settings_of(file, comment_marks(file)) }
 
 // Every setting in the file, in order. A heading lasts until the next, whoever owns either, since
 // the program that reads the file knows nothing of sections.
@@ -89,29 +93,149 @@ pub fn Use.text(self) -> Text {
 // A key whose owners don't all give it the same values.
 pub data Clash { key: Key, uses: List<Use> }
 
-// A key is let off if any section that sets it has shared it.
-pub fn clashes(file: Document) -> List<Clash> {
-  var shares = Set<(Name?, List<u8>)>()
-  for placed in file.sections {
-    header = placed.section.header
-    for name in header.shared_keys { shares.add((header.name, name)) }
+// Whether somebody else gives one of this owner's keys other values, without its being shared.
+pub spec fn is_clashing(sections: [Placed], settings: [Setting], owner: Name?) -> Bool {
+  any mine in settings {
+    mine.owner == owner and is_contested(sections, settings, mine)
   }
+}
 
+spec fn is_contested(sections: [Placed], settings: [Setting], mine: Setting) -> Bool {
+  not is_shared(sections, settings, mine.key) and any theirs in settings {
+    theirs.key == mine.key
+      and values_of(settings, theirs.owner, mine.key) != values_of(settings, mine.owner, mine.key)
+  }
+}
+
+spec fn values_of(settings: [Setting], owner: Name?, key: Key) -> List<List<u8>> {
+  settings
+    .filter(setting => setting.key == key)
+    .filter(setting => setting.owner == owner)
+    .map(setting => setting.value)
+}
+
+// A key is let off if any section that sets it has shared it.
+spec fn is_shared(sections: [Placed], settings: [Setting], key: Key) -> Bool {
+  any setting in settings {
+    setting.key == key and has_shared(sections, setting.owner, key.name)
+  }
+}
+
+spec fn has_shared(sections: [Placed], owner: Name?, name: [u8]) -> Bool {
+  any placed in sections {
+    placed.section.header.name == owner and placed.section.header.shared_keys.has(name)
+  }
+}
+
+// The clash is real, and names just the owners who set its key, each with its own values.
+spec fn is_accurate(clash: Clash, sections: [Placed], settings: [Setting]) -> Bool {
+  not is_shared(sections, settings, clash.key)
+    and lists_owners(clash.uses, settings, clash.key)
+    and any use in clash.uses { use.values != clash.uses[0].values }
+}
+
+spec fn lists_owners(uses: [Use], settings: [Setting], key: Key) -> Bool {
+  (every setting in settings {
+    setting.key != key or any use in uses { use.owner == setting.owner }
+  })
+    and every use in uses {
+      use.values == values_of(settings, use.owner, key)
+        and any setting in settings { setting.key == key and setting.owner == use.owner }
+    }
+}
+
+pub spec fn Clash.involves(self, owner: Name?) -> Bool {
+  any use in @uses { use.owner == owner }
+}
+
+spec fn is_complete(found: [Clash], sections: [Placed], settings: [Setting]) -> Bool {
+  every setting in settings {
+    if is_contested(sections, settings, setting) {
+      any clash in found { clash.key == setting.key }
+    }
+  }
+}
+
+pub fn clashes(sections: [Placed], settings: [Setting]) -> List<Clash> {
+  claim every clash in result { is_accurate(clash, sections, settings) }
+  claim is_complete(result, sections, settings)
+
+  shares = shares_of(sections)
   var found = List<Clash>()
-  for key, settings in settings_of(file, comment_marks(file)).group_by(setting => setting.key) {
-    if settings.size == 1 or settings.any(setting => shares.has((setting.owner, key.name))) {
+  by_key = settings.group_by(setting => setting.key)
+  for key, same_key in by_key {
+    invariant every clash in found { is_accurate(clash, sections, settings) }
+    invariant every setting in settings {
+      if not _rest.has(setting.key) and is_contested(sections, settings, setting) {
+        any clash in found { clash.key == setting.key }
+      }
+    }
+
+    prove same_key == settings.filter(setting => setting.key == key)
+    if same_key.size == 1 or same_key.any(setting => shares.has((setting.owner, key.name))) {
       continue
     }
 
-    var uses = List<Use>()
-    for owner, owned in settings.group_by(setting => setting.owner) {
-      uses.push(Use { owner, values: owned.map(setting => setting.value) })
-    }
-
+    uses = uses_of(same_key)
+    prove lists_owners(uses, settings, key)
+    prove not is_shared(sections, settings, key)
     if uses.any(use => use.values != uses[0].values) { found.push(Clash { key, uses }) }
   }
 
   found
+}
+
+fn shares_of(sections: [Placed]) -> Set<(Name?, List<u8>)> {
+  claim every share in result { has_shared(sections, share.0, share.1) }
+  claim every placed in sections {
+    every name in placed.section.header.shared_keys {
+      result.has((placed.section.header.name, name))
+    }
+  }
+
+  var shares = Set<(Name?, List<u8>)>()
+  for placed in sections {
+    header = placed.section.header
+    for name in header.shared_keys { shares.add((header.name, name)) }
+  }
+
+  shares
+}
+
+fn uses_of(same_key: [Setting]) -> List<Use> {
+  claim every setting in same_key {
+    any use in result { use.owner == setting.owner }
+  }
+
+  claim every use in result {
+    use.values
+        == same_key.filter(setting => setting.owner == use.owner).map(setting => setting.value)
+      and any setting in same_key { setting.owner == use.owner }
+  }
+
+  var uses = List<Use>()
+  for owner, owned in same_key.group_by(setting => setting.owner) {
+    uses.push(Use { owner, values: owned.map(setting => setting.value) })
+  }
+
+  uses
+}
+
+// Whether the program that reads the file takes a key's first line or its last, an owner with no
+// clash gets what it would have if it were alone, unless the key is shared.
+pub proof fn nobody_is_overridden(sections: [Placed], settings: [Setting], mine: Setting) {
+  require settings.has(mine), not is_shared(sections, settings, mine.key)
+  require not is_clashing(sections, settings, mine.owner)
+
+  spec everyones = settings.filter(setting => setting.key == mine.key)
+  claim everyones.first()?.value == values_of(settings, mine.owner, mine.key).first()
+  claim everyones.last()?.value == values_of(settings, mine.owner, mine.key).last()
+
+  prove everyones.size > 0
+  spec first = everyones[0]
+  spec last = everyones[everyones.size - 1]
+  prove values_of(settings, first.owner, mine.key).first() == first.value
+  prove values_of(settings, last.owner, mine.key).last() == last.value
 }
 
 // A setting whose line is untouched, but which has ended up under another heading.

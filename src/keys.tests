@@ -1,13 +1,13 @@
 import ./helpers { written }
 
 fn read_back(contents: Str) -> List<Text> {
-  file = document.parse(contents)
-  settings_of(file, comment_marks(file))
+  all_settings(document.parse(contents))
     .map(setting => "{setting.key.text()}|{setting.value.utf8_lossy()}")
 }
 
 fn clashing_keys(contents: Str) -> List<Text> {
-  clashes(document.parse(contents)).map(clash => clash.key.text())
+  file = document.parse(contents)
+  clashes(file.sections, all_settings(file)).map(clash => clash.key.text())
 }
 
 test "each common way to write a setting is read" {
