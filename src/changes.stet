@@ -40,6 +40,18 @@ pub fn apply(contents: [u8], change: Change, force: Bool) -> List<u8> {
       and not keys.is_clashing(next.sections, keys.all_settings(next), change.name())
   }
 
+  // Nobody else's setting ends up under another heading.
+  claim if succeeds {
+    if document.parse(contents) returns current {
+      document.parse(result) returns next
+        and keys.keeps_keys(
+          keys.settings_of_both(current, next).0,
+          keys.settings_of_both(current, next).1,
+          change.name(),
+        )
+    }
+  }
+
   // Without permission, a section that was edited by hand is neither replaced nor removed.
   claim if succeeds and not force {
     if document.parse(contents) returns current {
@@ -50,14 +62,18 @@ pub fn apply(contents: [u8], change: Change, force: Bool) -> List<u8> {
   }
 
   current = document.parse(contents)
-  next = changed(current, change, force, document.newline_of(contents))
-  written = next.render()
-  reread = document.parse(written) catch _ { panic("the new file's markers are damaged") }
-  if not reread.is_same_file(next) { panic("the new file doesn't read back as it was meant to") }
-
-  refuse_if_regrouping(current, reread, change.name())
-  refuse_if_clashing(reread.sections, keys.all_settings(reread), change.name())
+  (written, next) = read_back(changed(current, change, force, document.newline_of(contents)))
+  refuse_if_regrouping(current, next, change.name())
+  refuse_if_clashing(next.sections, keys.all_settings(next), change.name())
   written
+}
+
+// The new file's contents, and what the next run will make of them.
+fn read_back(take planned: Document) -> (List<u8>, Document) {
+  written = planned.render()
+  reread = document.parse(written) catch _ { panic("the new file's markers are damaged") }
+  if not reread.is_same_file(planned) { panic("the new file doesn't read back as it was meant to") }
+  (written, reread)
 }
 
 // `parse` refuses a file that has a name twice, so no stale copy of the section is left either.
@@ -240,7 +256,8 @@ fn refuse_if_clashing(sections: [Placed], settings: [keys.Setting], name: Name) 
 
 // Adding, moving or removing a [heading] can change what other owners' lines mean.
 fn refuse_if_regrouping(current: Document, next: Document, name: Name) {
-  found = keys.first_regrouped(current, next, name) else return
+  (before, after) = keys.settings_of_both(current, next)
+  found = keys.first_regrouped(before, after, name) else return
   harm =
     "this would turn {found.was.text()} into {found.now.text()} in {keys.owner_text(found.owner)}"
   fail Problem { kind: :clash, message: "{harm}, which needs a [heading] of its own" }

@@ -241,22 +241,55 @@ pub proof fn nobody_is_overridden(sections: [Placed], settings: [Setting], mine:
 // A setting whose line is untouched, but which has ended up under another heading.
 pub data Regrouped { owner: Name?, was: Key, now: Key }
 
-// The two files have to differ only in the section `changed`, and in where their sections are.
-pub fn first_regrouped(before: Document, after: Document, changed: Name) -> Regrouped? {
+// A change can add or remove a comment mark, so both versions are read with all of them.
+pub fn settings_of_both(before: Document, after: Document) -> (List<Setting>, List<Setting>) {
   comments = comment_marks(before).union(comment_marks(after))
-  earlier = settings_of_others(before, comments, changed)
-  for at, later in settings_of_others(after, comments, changed) {
-    if later.key != earlier[at].key {
-      return Regrouped { owner: later.owner, was: earlier[at].key, now: later.key }
+  (settings_of(before, comments), settings_of(after, comments))
+}
+
+// Every owner but `changed` has the same keys as it had, under the same headings.
+pub spec fn keeps_keys(before: [Setting], after: [Setting], changed: Name) -> Bool {
+  every owner: Name? {
+    owner == changed or keys_of(before, owner) == keys_of(after, owner)
+  }
+}
+
+spec fn keys_of(settings: [Setting], owner: Name?) -> List<Key> {
+  settings.filter(setting => setting.owner == owner).map(setting => setting.key)
+}
+
+// The two files have to differ only in the section `changed`, and in where their sections are.
+pub fn first_regrouped(
+  take before: List<Setting>,
+  take after: List<Setting>,
+  changed: Name,
+) -> Regrouped? {
+  claim if result is none { keeps_keys(old before, old after, changed) }
+
+  (earlier, later) = (keys_by_owner(before, changed), keys_by_owner(after, changed))
+  if earlier == later { return none }
+  for owner, was in earlier {
+    for at, now in later[owner] {
+      if now != was[at] { return Regrouped { owner, was: was[at], now } }
     }
   }
 
-  none
+  panic("the other owners' lines are all still there")
 }
 
-fn settings_of_others(file: Document, comments: Set<CommentMark>, name: Name) -> List<Setting> {
-  var settings = settings_of(file, comments)
-  settings.retain(setting => setting.owner != name)
-  settings.sort_by(setting => setting.owner else "")
-  settings
+fn keys_by_owner(take settings: List<Setting>, changed: Name) -> Map<Name?, List<Key>> {
+  claim every owner: Name? {
+    owner == changed or (result.get(owner) else []) == keys_of(old settings, owner)
+  }
+
+  var found = Map<Name?, List<Key>>()
+  for at, setting in take settings {
+    invariant every owner: Name? {
+      owner == changed or (found.get(owner) else []) == keys_of((old settings)[..at], owner)
+    }
+
+    if setting.owner != changed { found.get_or_insert(setting.owner, []).push(setting.key) }
+  }
+
+  found
 }
