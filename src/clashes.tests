@@ -1,0 +1,210 @@
+// Tests the rules about clashes and headings against a model. Each line is drawn as what it means
+// and then written out, so the model shares nothing with the code that reads lines.
+import ./audit
+import ./changes { Change }
+import ./document
+import ./problem { Problem }
+import ./section { Header, Name }
+import ./helpers { written_as }
+
+type Owner = a | b | c
+type Heading = one | two
+
+table Word | text: Str {
+  lower    | "port"
+  upper    | "Port"
+}
+
+table Value | text: Str {
+  plain     | "80"
+  quoted    | `"80"`
+  remarked  | "80 # why"
+}
+
+table Form | indent: Str | separator: Str | end: Str {
+  spaced   | ""          | " = "          | ""
+  tight    | ""          | "="            | " \t"
+  colon    | "  "        | ": "           | ""
+  space    | ""          | " "            | " "
+  tab      | "\t"        | "\t"           | ""
+}
+
+// `//` only begins a comment if a section uses it, which section c does.
+table Filler | text: Str {
+  blank      | " "
+  hash       | "# port = 1"
+  semicolon  | "  ;[two]"
+  slashes    | "// old"
+}
+
+type Line = setting(Word, Value, Form) | heading(Heading, is_padded: Bool) | filler(Filler)
+type Lines = List<Line> where it.size <= 5
+
+fn Line.text(self) -> Text {
+  match self {
+    :setting(word, value, form) => "{form.indent}{word.text}{form.separator}{value.text}{form.end}"
+    :heading(heading, true) => " [ {heading.name} ] ; why"
+    :heading(heading, false) => "[{heading.name}]"
+    :filler(filler) => filler.text
+  }
+}
+
+// A section, or with no owner, some of the outside text.
+data Block { owner: Owner?, lines: Lines, shared: Word? = none }
+
+fn Block.settings(self) -> Text { @lines.map(line => "{line.text()}\n").join("") }
+
+fn Block.header(self, owner: Owner) -> Header {
+  var header = Header { name: owner.name, comment: if owner == :c { "//" } else { "#" } }
+  if @shared is some(word) { header.shared_keys.push(word.text.bytes) }
+  header
+}
+
+fn file_of(blocks: [Block]) -> Text {
+  blocks
+    .map(block => match block.owner {
+      some(owner) => written_as(block.header(owner), block.settings())
+      none => block.settings()
+    })
+    .join("")
+}
+
+// One setting, with its key as messages write it.
+data Entry { owner: Owner?, key: Text, value: Text, is_shared: Bool }
+
+fn entries_of(blocks: [Block]) -> List<Entry> {
+  var entries = List<Entry>(), prefix = ""
+  for block in blocks {
+    for line in block.lines {
+      (word, value) = match line {
+        :setting(word, value, _) => (word.text, value.text)
+        :filler(:slashes) if not has_slashes(blocks) => ("//", "old")
+        :filler(_) => continue
+        :heading(heading, _) => {
+          prefix = "[{heading.name}] "
+          continue
+        }
+      }
+
+      is_shared = block.owner is not none and block.shared?.text == word
+      entries.push(Entry { owner: block.owner, key: prefix + word, value, is_shared })
+    }
+  }
+
+  entries
+}
+
+fn has_slashes(blocks: [Block]) -> Bool { blocks.any(block => block.owner == :c) }
+
+fn values(entries: [Entry], of: Entry) -> Text {
+  entries
+    .filter(entry => entry.owner == of.owner and entry.key == of.key)
+    .map(entry => "\"{entry.value}\"")
+    .join(" and ")
+}
+
+fn clash(entries: [Entry], first: Entry, second: Entry) -> Bool {
+  first.key == second.key
+    and values(entries, first) != values(entries, second)
+    and not entries.any(entry => entry.key == first.key and entry.is_shared)
+}
+
+fn owner_text(owner: Owner?) -> Text {
+  if owner is some(known) { "section {known.name}" } else { "the text outside the sections" }
+}
+
+// What the owner has to be told about clashes, in any order.
+fn blame(blocks: [Block], owner: Owner) -> List<Text> {
+  entries = entries_of(blocks)
+  var lines = List<Text>()
+  for mine in entries.filter(entry => entry.owner == owner) {
+    for theirs in entries.filter(entry => clash(entries, mine, entry)) {
+      both = "{values(entries, theirs)}, not {values(entries, mine)}"
+      lines.push_unique("  {owner_text(theirs.owner)} already sets {mine.key} to {both}")
+    }
+  }
+
+  lines.sorted()
+}
+
+fn is_regrouping(before: [Block], after: [Block], owner: Owner) -> Bool {
+  // A line that's a comment in either version isn't a setting that could be harmed.
+  is_comment = has_slashes(before) or has_slashes(after)
+  [was, now] = [entries_of(before), entries_of(after)].map(entries => {
+    entries
+      .filter(entry => entry.owner != owner and not (is_comment and entry.key.ends_with("//")))
+      .map(entry => entry.key)
+  }) else panic("there are two")
+
+  was != now
+}
+
+fn without_repeats(drawn: [Block]) -> List<Block> {
+  var blocks = List<Block>()
+  for block in drawn {
+    if block.owner is none or blocks.all(other => other.owner != block.owner) { blocks.push(block) }
+  }
+
+  blocks
+}
+
+fn expect_outcome(before: [Block], change: Change, after: [Block], owner: Owner, force: Bool) {
+  newline = if file_of(before).is_empty() { "\n" } else { each("\n", "\r\n") }
+  contents = file_of(before).replace("\n", newline)
+  told = blame(after, owner)
+  if is_regrouping(before, after, owner) {
+    expect changes.apply(contents, change, force) fails Problem { kind: :clash, message }
+      and message.ends_with("needs a [heading] of its own")
+  } else if told.is_empty() {
+    expect changes.apply(contents, change, force) == file_of(after).replace("\n", newline).bytes
+  } else {
+    expect changes.apply(contents, change, force) fails Problem { kind: :clash, message }
+      and message.lines().filter(line => line.starts_with("  ")).sorted().join("\n")
+        == told.join("\n")
+  }
+}
+
+type Blocks = List<Block> where it.size <= 6
+
+test "set refuses just the clashes that the model does, and blames the same owners" (
+  drawn: Blocks,
+  owner: Owner,
+  lines: Lines,
+  shared: Word?,
+  force: Bool,
+) {
+  before = without_repeats(drawn)
+  new = Block { owner, lines, shared }
+  var after = copy before
+  if before.find_where(block => block.owner == owner) is some(at) {
+    after[at] = new
+  } else {
+    after.push(new)
+  }
+
+  expect_outcome(before, :set(new.header(owner), new.settings().bytes), after, owner, force)
+}
+
+test "remove is only refused if others need the section's heading" (drawn: Blocks, owner: Owner) {
+  before = without_repeats(drawn)
+  after = before.filter(block => block.owner != owner)
+  expect_outcome(before, :remove(owner.name), after, owner, false)
+}
+
+test "check reports just the keys that clash in the model" (drawn: Blocks) {
+  blocks = without_repeats(drawn)
+  entries = entries_of(blocks)
+  var expected = List<Text>()
+  for first in entries {
+    if not entries.any(second => clash(entries, first, second)) { continue }
+    var uses = List<Text>()
+    for entry in entries.filter(entry => entry.key == first.key) {
+      uses.push_unique("{values(entries, entry)} by {owner_text(entry.owner)}")
+    }
+
+    expected.push_unique("{first.key} is set to {uses.join(", and to ")}")
+  }
+
+  expect audit.problems(document.parse(file_of(blocks)))
+    == expected.map(message => Problem { kind: :clash, message })
+}
