@@ -56,7 +56,7 @@ pub fn apply(contents: [u8], change: Change, force: Bool) -> List<u8> {
   claim if succeeds and not force {
     if document.parse(contents) returns current {
       every placed in current.sections {
-        if placed.section.header.name == change.name() { not placed.section.is_edited() }
+        if placed.section.header.name == change.name() { placed.section.is_intact() }
       }
     }
   }
@@ -80,7 +80,9 @@ fn read_back(take planned: Document) -> (List<u8>, Document) {
 spec fn is_made(sections: [Placed], change: Change) -> Bool {
   match change {
     :set(header, settings) => any placed in sections {
-      placed.section.header == header and placed.section.holds(section.lines_of(settings))
+      placed.section.header == header
+        and placed.section.holds(section.lines_of(settings))
+        and placed.section.is_intact()
     }
     :remove(name) => every placed in sections { placed.section.header.name != name }
   }
@@ -131,7 +133,7 @@ fn changed(current: Document, change: Change, force: Bool, newline: [u8]) -> Doc
   claim if succeeds { keeps_places(current.sections, result.sections, change) }
   claim if succeeds and not force {
     every placed in current.sections {
-      if placed.section.header.name == change.name() { not placed.section.is_edited() }
+      if placed.section.header.name == change.name() { placed.section.is_intact() }
     }
   }
 

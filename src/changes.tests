@@ -1,4 +1,4 @@
-import ./helpers { written }
+import ./helpers { written, written_as }
 
 fn set(contents: Str, name: Name, settings: Str, force: Bool = false) -> Text {
   apply(contents, :set(Header { name }, settings.bytes), force).utf8_lossy()
@@ -62,6 +62,49 @@ test "a hand edit is only overwritten or removed with permission" {
   expect remove(edited, "a") fails Problem { kind: :edited, .. }
   expect set(edited, "a", "x = 1", force: true) == written("a", "x = 1")
   expect remove(edited, "a", force: true) == ""
+}
+
+fn expect_refusal_for_edit(contents: [u8]) {
+  changes: List<Change> = [:remove("a"), :set(Header { name: "a" }, [])]
+  for change in changes {
+    if document.parse(contents) fails _ {
+      expect apply(contents, change, true) fails document.Damage { .. }
+    } else {
+      expect apply(contents, change, false) fails Problem { kind: :edited, .. }
+    }
+  }
+}
+
+test "changing, adding or deleting any one byte of a section protects it" {
+  set_time_limit(120s)
+  header = Header { name: "a", before: ["b"], after: ["c"], shared_keys: ["k y".bytes] }
+  text = written_as(header, "x = 1\n\n# note").trim_end().bytes
+  for at in 0..text.size {
+    for typed in ["", " ", "\t", "\r", "\n", "0", "x", "#"] {
+      for deleted in 0..=1 {
+        edited = concat([text[..at], typed, text[at + deleted..]])
+
+        // This only changes a line ending, or adds a blank line above the section.
+        if edited.replace("\r\n", "\n").trim_start_chars("\n") == text {
+          expect apply(edited, :remove("a"), false).trim().is_empty()
+        } else {
+          expect_refusal_for_edit(edited + "\n".bytes)
+        }
+      }
+    }
+  }
+}
+
+test "any other lines between a section's markers are a hand edit" (
+  submitted: List<u8>,
+  typed: List<u8>,
+  kept: u8,
+) {
+  edited = submitted.first_items(kept) + typed
+  if section.bare_lines(edited) == section.bare_lines(submitted) { return }
+  lines = apply("", :set(Header { name: "a" }, submitted), false).lines()
+  body = section.bare_lines(edited).flat_map(line => concat([line, "\n"]))
+  expect_refusal_for_edit(concat([lines[0], "\n", body, lines[lines.size - 1]]))
 }
 
 test "another section's hand edit is kept, and still noticed" {

@@ -97,7 +97,7 @@ pub spec fn Section.holds(self, body: [[u8]]) -> Bool {
 }
 
 fn Header.text(self) -> Text {
-  claim not result.bytes.has('\n')
+  claim result == title_of(self)
 
   var text = "{@comment} BEGIN {tag} {@name}"
   for name in @before { text.add(" before={name}") }
@@ -108,15 +108,17 @@ fn Header.text(self) -> Text {
 
 fn checksum(header: Header, body: [[u8]]) -> Text {
   claim every c in result { c > ' ' }
+  claim result == codec.hex_of(digest_of(header, body))
 
-  var hash = sha256.Sha256.new()
-  hash.add(header.text())
-  for line in body {
-    hash.add("\n")
-    hash.add(line)
+  var text = header.text().into_bytes()
+  for at, line in body {
+    invariant text == summed_text(header, body[..at])
+
+    text.push('\n')
+    text.extend(line)
   }
 
-  codec.hex(hash.digest()[..checksum_bytes])
+  codec.hex(sha256.sha256(text)[..checksum_bytes])
 }
 
 // Makes the section as the tool writes it. `newline` is the file's line ending.
@@ -124,7 +126,9 @@ pub fn Section.new(header: Header, body: [[u8]], newline: [u8]) -> Section {
   proved require is_newline(newline) and every line in body { is_bare(line) }
   claim result.header == header
   claim result.holds(body)
+  claim result.is_intact()
 
+  proof title_is_one_line(header)
   begin = "{header.text()} sum={checksum(header, body)}"
   var bytes = concat([begin, newline])
   proof adds_a_line([], begin, newline)
@@ -154,4 +158,73 @@ pub fn Section.has_same_lines(self, other: Section) -> Bool {
 }
 
 // Whether the section differs from what the tool would have written, even if only in a marker.
-pub fn Section.is_edited(self) -> Bool { not @has_same_lines(Section.new(@header, @body(), "\n")) }
+pub fn Section.is_edited(self) -> Bool {
+  claim result == not @is_intact()
+
+  not @has_same_lines(Section.new(@header, @body(), "\n"))
+}
+
+// Its markers are just as the tool writes them, with the checksum of the lines that it has now.
+pub spec fn Section.is_intact(self) -> Bool {
+  lines = lines_of(@bytes)
+  lines.size >= 2
+    and lines[0] == title_of(@header) + " sum=" + codec.hex_of(digest_of(@header, @inner_lines()))
+    and lines[lines.size - 1]
+      == @header.comment.bytes + " END managed-section " + @header.name.bytes
+}
+
+spec fn Section.inner_lines(self) -> List<List<u8>> {
+  lines = lines_of(@bytes)
+  if lines.size < 2 { [] } else { lines[1..lines.size - 1] }
+}
+
+// The BEGIN marker, as far as its checksum.
+spec fn title_of(header: Header) -> [u8] {
+  header.comment.bytes
+    + " BEGIN managed-section "
+    + header.name.bytes
+    + requests_of(" before=", header.before)
+    + requests_of(" after=", header.after)
+    + shares_of(header.shared_keys)
+}
+
+spec fn requests_of(label: [u8], names: [Name]) -> [u8] {
+  claim if not label.has('\n') { not result.has('\n') }
+  claim result.is_empty() or result.starts_with(label)
+
+  last = names.last() else return []
+  requests_of(label, names[..names.size - 1]) + label + last.bytes
+}
+
+spec fn shares_of(keys: [List<u8>]) -> [u8] {
+  claim not result.has('\n')
+  claim result.is_empty() or result[0] == ' '
+
+  last = keys.last() else return []
+  proof url_coded_plain(last)
+  shares_of(keys[..keys.size - 1]) + " share=" + last.url_coded()
+}
+
+spec fn summed_text(header: Header, body: [[u8]]) -> [u8] {
+  title_of(header) + body.flat_map(line => ['\n'] + line)
+}
+
+spec fn digest_of(header: Header, body: [[u8]]) -> [u8] {
+  sha256.sha256_of(summed_text(header, body))[..8]
+}
+
+// An edit that leaves the 16 digits of the checksum alone, and changes anything but line endings,
+// only goes unnoticed if two different texts' SHA-256 digests begin with the same 8 bytes.
+pub proof fn an_edit_is_noticed(was: Section, now: Section) {
+  require was.is_intact(), now.is_intact()
+  require lines_of(was.bytes)[0].last_items(16) == lines_of(now.bytes)[0].last_items(16)
+
+  spec first = summed_text(was.header, was.inner_lines())
+  spec second = summed_text(now.header, now.inner_lines())
+  claim lines_of(now.bytes) == lines_of(was.bytes)
+    or (first != second and sha256.sha256_of(first)[..8] == sha256.sha256_of(second)[..8])
+
+  carries_checksum(was)
+  carries_checksum(now)
+  if first == second { same_text_same_lines(was, now) }
+}

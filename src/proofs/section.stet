@@ -33,3 +33,89 @@ proof fn lines_join(text: [u8], rest: [u8]) {
   prove (text + rest)[end + 1..] == text[end + 1..] + rest
   lines_join(text[end + 1..], rest)
 }
+
+proof fn title_is_one_line(header: Header) { claim not title_of(header).has('\n') }
+
+proof fn carries_checksum(section: Section) {
+  require section.is_intact()
+  claim codec.hex_decoded(lines_of(section.bytes)[0].last_items(16))
+    == some(digest_of(section.header, section.inner_lines()))
+
+  spec digest = digest_of(section.header, section.inner_lines())
+  codec.hex_round_trip(digest)
+  prove lines_of(section.bytes)[0].last_items(16) == codec.hex_of(digest)
+}
+
+proof fn same_text_same_lines(was: Section, now: Section) {
+  require was.is_intact(), now.is_intact()
+  require summed_text(was.header, was.inner_lines()) == summed_text(now.header, now.inner_lines())
+  claim lines_of(now.bytes) == lines_of(was.bytes)
+
+  title_is_one_line(was.header)
+  title_is_one_line(now.header)
+  lines_are_bare(was.bytes)
+  lines_are_bare(now.bytes)
+  joining_is_injective(
+    title_of(was.header),
+    was.inner_lines(),
+    title_of(now.header),
+    now.inner_lines(),
+  )
+  title_names_its_section(was.header)
+  title_names_its_section(now.header)
+  prove was.header.comment == now.header.comment and was.header.name == now.header.name
+  spec lines = lines_of(was.bytes)
+  prove lines == [lines[0]] + was.inner_lines() + [lines[lines.size - 1]]
+  spec others = lines_of(now.bytes)
+  prove others == [others[0]] + now.inner_lines() + [others[others.size - 1]]
+}
+
+proof fn joining_is_injective(first: [u8], rest: [[u8]], other_first: [u8], other_rest: [[u8]]) {
+  decreases rest.size
+  require not first.has('\n'), every line in rest { not line.has('\n') }
+  require not other_first.has('\n'), every line in other_rest { not line.has('\n') }
+  require first + rest.flat_map(line => ['\n'] + line)
+    == other_first + other_rest.flat_map(line => ['\n'] + line)
+  claim first == other_first and rest == other_rest
+
+  first_line_ends(first, rest)
+  first_line_ends(other_first, other_rest)
+  prove first == other_first
+  if rest.size > 0 and other_rest.size > 0 {
+    joining_is_injective(rest[0], rest[1..], other_rest[0], other_rest[1..])
+  }
+}
+
+proof fn first_line_ends(first: [u8], rest: [[u8]]) {
+  require not first.has('\n')
+
+  spec text = first + rest.flat_map(line => ['\n'] + line)
+  claim text.find_or_end('\n') == first.size and text[..first.size] == first
+  claim rest.is_empty() == (text.size == first.size)
+  claim if rest.size > 0 {
+    text[first.size + 1..] == rest[0] + rest[1..].flat_map(line => ['\n'] + line)
+  }
+
+  if rest.size > 0 {
+    prove rest == [rest[0]] + rest[1..]
+    prove rest.flat_map(line => ['\n'] + line)
+      == ['\n'] + rest[0] + rest[1..].flat_map(line => ['\n'] + line)
+  }
+}
+
+proof fn title_names_its_section(header: Header) {
+  spec title = title_of(header)
+  spec rest = title[header.comment.size + 23..]
+  claim header.comment == title[..title.find_or_end(' ')]
+  claim header.name == rest[..rest.find_or_end(' ')]
+
+  spec before = requests_of(" before=", header.before)
+  spec after = requests_of(" after=", header.after)
+  spec shares = shares_of(header.shared_keys)
+  prove before.is_empty() or before[0] == ' '
+  prove after.is_empty() or after[0] == ' '
+  prove shares.is_empty() or shares[0] == ' '
+  prove rest == header.name.bytes + (before + after + shares)
+  prove rest.find_or_end(' ') == header.name.size
+  prove title.find_or_end(' ') == header.comment.size
+}
