@@ -3,9 +3,19 @@ import ./document { Document }
 import ./keys
 import ./order
 import ./problem { Problem }
+import ./section { Name }
 
 // Hand edits come first, then clashes, and then the order.
 pub fn problems(file: Document) -> List<Problem> {
+  // A file that passes has no hand edit, no clash and no misplaced section.
+  claim if result.is_empty() {
+    (every placed in file.sections { placed.section.is_intact() })
+      and (every owner: Name? {
+        not keys.is_clashing(file.sections, keys.all_settings(file), owner)
+      })
+      and order.honors_requests(file.sections)
+  }
+
   var found = List<Problem>()
   for placed in file.sections {
     if placed.section.is_edited() {

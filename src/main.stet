@@ -9,6 +9,7 @@ import ./document { Damage }
 import ./problem { Problem }
 import ./section { CommentMark, Header, Name }
 import ./shared_file
+import ./swap
 
 // Maintains marked sections of a configuration file that several installers share.
 type Command =
@@ -41,7 +42,22 @@ SetOptions is cli.Cli {
   comment as "--comment MARK"
 }
 
+// No command writes in any other way.
+claim never uses files except [files.read, shared_file.update]
+claim never uses shared_file.update except [make_change]
+
 fn set(path: Path, name: Name, options: SetOptions) {
+  claim before make_change(_, change, write) {
+    write == options.write
+      and change is :set(header, settings)
+      and header.name == name
+      and header.comment == options.comment
+      and header.before == options.before
+      and header.after == options.after
+      and last io.read_stdin returned input
+      and settings == input
+  }
+
   // This is read before the lock is taken, so that a slow pipe holds nobody else up.
   settings = io.read_stdin()
   shared_keys = options.share.map(key => system.raw_name_bytes(key))
@@ -58,6 +74,16 @@ fn set(path: Path, name: Name, options: SetOptions) {
 
 fn make_change(path: Path, change: Change, options: WriteOptions) {
   claim if options.dry_run { shared_file.update never called }
+
+  // What's saved is this change, made to the version that it replaces, with no more permission than
+  // was given. So all that `changes.apply` claims is true of it.
+  claim before swap.replace_if_unchanged(_, _, seen, saved) {
+    last changes.apply(contents, made, force) returned written
+      and contents == (seen?.bytes else [])
+      and made == change
+      and force == options.force
+      and saved == written
+  }
 
   outcome = if options.dry_run {
     shared_file.preview(path, contents => changes.apply(contents, change, options.force))

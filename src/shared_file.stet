@@ -22,6 +22,16 @@ pub fn preview<E>(path: Path, change: fn([u8]) -> List<u8> fails E) -> Outcome {
 // Replaces the file with what `change` makes of it. A missing file counts as empty. If another
 // program changes the file meanwhile, this starts again from that program's version.
 pub fn update<E>(path: Path, wait: Duration, change: fn([u8]) -> List<u8> fails E) -> Outcome {
+  claim never uses files except [
+    files.read,
+    io.Folder.lock,
+    io.Folder.sync,
+    file_details.with_parent,
+    swap.clear_leftovers,
+    swap.replace_if_unchanged,
+    change,
+  ]
+
   deadline = Clock.monotonic() + wait
   loop {
     // A symbolic link stays, and runs that come by different links take the same lock.
