@@ -26,8 +26,12 @@ test "setting what's there, or removing what isn't, changes nothing" {
 }
 
 test "adding a section and removing it gives back the same bytes" (start: List<u8>) {
-  contents = start + each("", "\n", "\r\n", "\r", "\r\nx", "\nx\r").bytes
-  added = apply(contents, :set(Header { name: "a" }, []), false)
+  contents = start + each("", "\n", "\r\n", "\r", "\r\nx", "\nx\r", "\n! END managed-section").bytes
+  added = apply(contents, :set(Header { name: "a" }, []), false) catch document.Damage(_) {
+    expect contents.contains("managed-section")  // A stray marker is rightly refused.
+    return
+  }
+
   expect added.starts_with(contents)
   expect apply(added, :remove("a"), false) == contents
 }
@@ -102,7 +106,8 @@ test "any other lines between a section's markers are a hand edit" (
 ) {
   edited = submitted.first_items(kept) + typed
   if section.bare_lines(edited) == section.bare_lines(submitted) { return }
-  lines = apply("", :set(Header { name: "a" }, submitted), false).lines()
+  bytes = Section.new(Header { name: "a" }, section.bare_lines(submitted), "\n").bytes
+  lines = bytes.lines()
   body = section.bare_lines(edited).flat_map(line => concat([line, "\n"]))
   expect_refusal_for_edit(concat([lines[0], "\n", body, lines[lines.size - 1]]))
 }

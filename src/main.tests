@@ -35,6 +35,19 @@ test "a missing file, damaged markers and a bad name each have an exit code" wit
   })
 }
 
+test "damaged markers stop every change, even with --force" with scenarios {
+  (contents, message) = each(
+    ("# END managed-section\n", "line 1: a marker has no valid section name"),
+    ("# END managed-section a\n", "line 1: section a has no BEGIN marker"),
+    (written("a", "").repeat(2), "line 3: section a appears a second time"),
+  )
+
+  with_conf(contents, () => {
+    expect run_command(each("set conf b --force", "remove conf a --force")) == refused(6, message)
+    expect read_file("conf") == contents
+  })
+}
+
 test "set and remove print the change that they make" with scenarios {
   with_conf("top\n", () => {
     lines = written("web", "port = 80").lines().map(line => "{line}\n")
@@ -56,6 +69,7 @@ test "set and remove print the change that they make" with scenarios {
 test "set creates a missing file, and remove doesn't" with scenarios {
   with_conf("", () => {
     expect run_command("remove new web") == CommandResult {}
+    expect run_command("set new web --dry-run").stdout.contains("+# END managed-section web")
     expect read_file("new") is none
     expect run_command("set new web --comment ';'", input: "port = 80").exit_code == 0
     expect read_file("new") is some(text) and text.starts_with("; BEGIN managed-section web ")
@@ -67,6 +81,8 @@ test "a refusal shows the hand edit that would be lost" with scenarios {
   with_conf(edited, () => {
     refusal = run_command("set conf web", input: "port = 80")
     expect refusal.exit_code == 3 and refusal.stderr.contains("\n-port = 81\n+port = 80\n")
+    expect run_command("remove conf web").exit_code == 3
+    expect run_command("set conf web --dry-run").exit_code == 3
     expect read_file("conf") == edited
 
     expect run_command("set conf web --force", input: "port = 80").exit_code == 0
@@ -249,6 +265,33 @@ test "a hand edit of the section at any moment of its update isn't overwritten" 
     body = if outcome.exit_code == 0 { "x = 2" } else { "x = 1" }
     expect outcome.exit_code is 0 | 3
     expect read_file("conf") == written("a", body).replace("x = ", "x=  ")
+    expect hidden_files() == []
+  })
+}
+
+test "a file that's created at any moment of its first update isn't overwritten" with scenarios {
+  with_conf("", () => {
+    outcome = run_with_editor("set new a", "x = 1", () => main_host()
+        .run_function(() => { io.append_lines("new", "mine\n") }))
+      else return
+
+    a = written("a", "x = 1")
+    expect outcome.exit_code == 0
+    expect read_file("new") == "mine\n{a}" or read_file("new") == "{a}mine\n"
+    expect hidden_files() == []
+  })
+}
+
+test "text that's deleted with its file at any moment of an update doesn't come back"
+    with scenarios {
+  with_conf("top\n", () => {
+    outcome = run_with_editor("set conf a", "x = 1", () => main_host()
+        .run_function(() => { io.remove("conf") }))
+      else return
+
+    // The file is missing if the update was finished first.
+    expect outcome.exit_code == 0
+    expect read_file("conf") is none or read_file("conf") == written("a", "x = 1")
     expect hidden_files() == []
   })
 }
