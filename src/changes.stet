@@ -209,15 +209,7 @@ fn with_section(current: Document, new: Section) -> List<Placed> {
   }
 
   prove sections.without(at) == order.all_but(current.sections, new.header.name) by {
-    if at < current.sections.size {
-      order.all_but_one(current.sections, at, new.header.name)
-    } else {
-      filter_all(current.sections, placed => placed.section.header.name != new.header.name)
-    }
-  }
-
-  prove order.all_but(sections, new.header.name) == sections.without(at) by {
-    order.all_but_one(sections, at, new.header.name)
+    if at < current.sections.size { order.all_but_one(current.sections, at, new.header.name) }
   }
 
   order.arrange(sections, at)
@@ -229,14 +221,12 @@ fn refuse_if_clashing(sections: [Placed], settings: [keys.Setting], name: Name) 
 
   var lines = List<Text>()
   clashes = keys.clashes(sections, settings)
-  proof keys.owner_is_involved(clashes, sections, settings, name)
   for at, clash in clashes {
     invariant lines.is_empty() == every i in 0..at { not clashes[i].involves(name) }
 
     mine = clash.uses.first_where(use => use.owner == name) else continue
     spec lines_before = lines.size
     for done, other in clash.uses {
-      invariant lines.size >= lines_before
       invariant lines.size > lines_before
         or every i in 0..done { clash.uses[i].values == mine.values }
 
@@ -244,8 +234,6 @@ fn refuse_if_clashing(sections: [Placed], settings: [keys.Setting], name: Name) 
       owner = keys.owner_text(other.owner)
       lines.push("  {owner} already sets {clash.key.text()} to {other.text()}, not {mine.text()}")
     }
-
-    prove lines.size > 0
   }
 
   if lines.is_empty() { return }

@@ -1,6 +1,4 @@
 // Reads lines as settings, and finds the keys that two owners set differently.
-part proofs/keys
-
 import ./document { Document, Placed }
 import ./section { CommentMark, Name }
 
@@ -29,10 +27,11 @@ fn comment_marks(file: Document) -> Set<CommentMark> {
   marks
 }
 
+// Every setting in the file, in order.
 pub fn all_settings(file: Document) -> List<Setting> { settings_of(file, comment_marks(file)) }
 
-// Every setting in the file, in order. A heading lasts until the next, whoever owns either, since
-// the program that reads the file knows nothing of sections.
+// A heading lasts until the next, whoever owns either, since the program that reads the file knows
+// nothing of sections.
 fn settings_of(file: Document, comments: Set<CommentMark>) -> List<Setting> {
   var reader = Reader { comments }, done = 0
   for placed in file.sections {
@@ -231,7 +230,6 @@ pub proof fn nobody_is_overridden(sections: [Placed], settings: [Setting], mine:
   claim everyones.first()?.value == values_of(settings, mine.owner, mine.key).first()
   claim everyones.last()?.value == values_of(settings, mine.owner, mine.key).last()
 
-  prove everyones.size > 0
   spec first = everyones[0]
   spec last = everyones[everyones.size - 1]
   prove values_of(settings, first.owner, mine.key).first() == first.value

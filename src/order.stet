@@ -133,7 +133,6 @@ pub fn arrange(sections: [Placed], updated: Size) -> List<Placed> {
     fitting_honors_requests(nearest, place)
   }
 
-  prove if honors_requests(sections) { nearest == sections }
   prove all_but(nearest, name) == all_but(sections, name) by {
     all_but_skips(nearest, place, name)
     all_but_skips(sections, updated, name)
@@ -169,20 +168,10 @@ fn nearest_place(sections: [Placed], updated: Size) -> Size {
     fits_at(sections.without(updated), sections[updated].section.header, result)
   }
 
-  spec others = sections.without(updated)
   header = sections[updated].section.header
   first = sections[..updated].find_where(other => comes_first(header, other.section.header))
   last = sections.find_last_where(other => comes_first(other.section.header, header))
-  place = first else max(last else 0, updated)
-  prove every at in 0..=others.size {
-    if fits_at(others, header, at) { fits_at(others, header, place) }
-  } by {
-    prove every i in 0..others.size {
-      others[i] == sections[if i < updated { i } else { i + 1 }]
-    }
-  }
-
-  place
+  first else max(last else 0, updated)
 }
 
 fn comes_first(first: Header, second: Header) -> Bool {

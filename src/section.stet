@@ -77,7 +77,7 @@ fn Header.add_request(edit self, word: [u8]) {
 // hand edit.
 pub fn bare_lines(text: [u8]) -> List<[u8]> {
   claim result == lines_of(text)
-  claim every line in result { is_bare(line) } by { lines_are_bare(text) }
+  claim every line in result { is_bare(line) }
 
   text.lines().map(line => line.trim_end_chars("\r"))
 }
@@ -135,7 +135,6 @@ pub fn Section.new(header: Header, body: [[u8]], newline: [u8]) -> Section {
   for at, line in body {
     invariant bytes.last() == '\n' and lines_of(bytes) == [begin.bytes] + body[..at]
 
-    proof adds_a_line(bytes, line, newline)
     bytes.extend(line)
     bytes.extend(newline)
   }

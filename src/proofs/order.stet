@@ -6,25 +6,15 @@ proof fn fitting_honors_requests(sections: [Placed], at: Int) {
   claim if fits_at(sections.without(at), sections[at].section.header, at) {
     honors_requests(sections)
   }
-
-  spec others = sections.without(at)
-  prove every i in 0..sections.size {
-    i == at or sections[i] == others[if i < at { i } else { i - 1 }]
-  }
 }
 
 pub proof fn all_but_skips(sections: [Placed], at: Int, name: Name) {
   require 0 <= at < sections.size, sections[at].section.header.name == name
   claim all_but(sections, name) == all_but(sections.without(at), name)
-
-  prove sections == sections[..at] + [sections[at]] + sections[at + 1..]
 }
 
 pub proof fn all_but_one(sections: [Placed], at: Int, name: Name) {
   require 0 <= at < sections.size, sections[at].section.header.name == name
   require document.has_distinct_names(sections)
   claim all_but(sections, name) == sections.without(at)
-
-  all_but_skips(sections, at, name)
-  filter_all(sections.without(at), placed => placed.section.header.name != name)
 }

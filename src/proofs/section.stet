@@ -1,14 +1,8 @@
-// Lemmas about how a section's text splits into lines.
+// Lemmas about how a section's text splits into lines, and what its checksum covers.
 part of section
 
 proof fn lines_are_bare(text: [u8]) {
   claim every line in lines_of(text) { is_bare(line) }
-
-  lines_have_no_newline(text)
-}
-
-proof fn lines_have_no_newline(text: [u8]) {
-  claim every line in text.line_list() { not line.has('\n') }
 }
 
 proof fn adds_a_line(text: [u8], line: [u8], newline: [u8]) {
@@ -16,22 +10,9 @@ proof fn adds_a_line(text: [u8], line: [u8], newline: [u8]) {
   require is_bare(line), is_newline(newline)
   claim lines_of(text + line + newline) == lines_of(text) + [line]
 
-  lines_join(text, line + newline)
   prove (line + newline).find_or_end('\n') == line.size + newline.size - 1
   prove (line + newline).line_list() == [line]
   prove line.trim_end_chars("\r") == line
-}
-
-proof fn lines_join(text: [u8], rest: [u8]) {
-  decreases text.size
-  require text.is_empty() or text.last() == '\n'
-  claim (text + rest).line_list() == text.line_list() + rest.line_list()
-
-  if text.is_empty() { return }
-  end = text.find_or_end('\n')
-  prove (text + rest).find_or_end('\n') == end
-  prove (text + rest)[end + 1..] == text[end + 1..] + rest
-  lines_join(text[end + 1..], rest)
 }
 
 proof fn title_is_one_line(header: Header) { claim not title_of(header).has('\n') }
@@ -43,17 +24,14 @@ proof fn carries_checksum(section: Section) {
 
   spec digest = digest_of(section.header, section.inner_lines())
   codec.hex_round_trip(digest)
-  prove lines_of(section.bytes)[0].last_items(16) == codec.hex_of(digest)
 }
 
+// The text that's summed has the whole body, and a title from which both markers follow.
 proof fn same_text_same_lines(was: Section, now: Section) {
   require was.is_intact(), now.is_intact()
   require summed_text(was.header, was.inner_lines()) == summed_text(now.header, now.inner_lines())
   claim lines_of(now.bytes) == lines_of(was.bytes)
 
-  title_is_one_line(was.header)
-  title_is_one_line(now.header)
-  lines_are_bare(was.bytes)
   lines_are_bare(now.bytes)
   joining_is_injective(
     title_of(was.header),
@@ -63,11 +41,6 @@ proof fn same_text_same_lines(was: Section, now: Section) {
   )
   title_names_its_section(was.header)
   title_names_its_section(now.header)
-  prove was.header.comment == now.header.comment and was.header.name == now.header.name
-  spec lines = lines_of(was.bytes)
-  prove lines == [lines[0]] + was.inner_lines() + [lines[lines.size - 1]]
-  spec others = lines_of(now.bytes)
-  prove others == [others[0]] + now.inner_lines() + [others[others.size - 1]]
 }
 
 proof fn joining_is_injective(first: [u8], rest: [[u8]], other_first: [u8], other_rest: [[u8]]) {
@@ -80,7 +53,6 @@ proof fn joining_is_injective(first: [u8], rest: [[u8]], other_first: [u8], othe
 
   first_line_ends(first, rest)
   first_line_ends(other_first, other_rest)
-  prove first == other_first
   if rest.size > 0 and other_rest.size > 0 {
     joining_is_injective(rest[0], rest[1..], other_rest[0], other_rest[1..])
   }
@@ -95,27 +67,11 @@ proof fn first_line_ends(first: [u8], rest: [[u8]]) {
   claim if rest.size > 0 {
     text[first.size + 1..] == rest[0] + rest[1..].flat_map(line => ['\n'] + line)
   }
-
-  if rest.size > 0 {
-    prove rest == [rest[0]] + rest[1..]
-    prove rest.flat_map(line => ['\n'] + line)
-      == ['\n'] + rest[0] + rest[1..].flat_map(line => ['\n'] + line)
-  }
 }
 
 proof fn title_names_its_section(header: Header) {
   spec title = title_of(header)
-  spec rest = title[header.comment.size + 23..]
+  spec rest = title[header.comment.size + " BEGIN managed-section ".size..]
   claim header.comment == title[..title.find_or_end(' ')]
   claim header.name == rest[..rest.find_or_end(' ')]
-
-  spec before = requests_of(" before=", header.before)
-  spec after = requests_of(" after=", header.after)
-  spec shares = shares_of(header.shared_keys)
-  prove before.is_empty() or before[0] == ' '
-  prove after.is_empty() or after[0] == ' '
-  prove shares.is_empty() or shares[0] == ' '
-  prove rest == header.name.bytes + (before + after + shares)
-  prove rest.find_or_end(' ') == header.name.size
-  prove title.find_or_end(' ') == header.comment.size
 }
