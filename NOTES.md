@@ -1,7 +1,7 @@
 # Notes
 
 ## Open questions about the spec
-- **Which syntax do settings have?** The spec doesn't say. A line is read as `key = value`, `key: value` or `key value`, under the latest `[heading]`. Blocks such as ssh's `Host` or nginx's braces aren't understood, so the same key in two blocks counts as a clash until a section shares it.
+- **Which syntax do settings have?** The spec doesn't say. A line is read as `key = value`, `key: value` or `key value`, under the latest `[heading]`. Blocks such as ssh's `Host` or nginx's braces aren't understood, so the same key in two blocks counts as a clash until a section shares it. A colon only separates if it ends the first word, so `port:80` is a key with no value, and doesn't clash with `port:81`.
 - **Is the text outside the sections an owner?** It's taken to be one, so an installer can't quietly override what the administrator set.
 - **Do requests about a section that isn't installed count?** They do. "a before x" and "b after x" put a before b, and requests that x could never satisfy are refused at once, so that x's installer doesn't get the blame.
 
@@ -15,11 +15,11 @@
 
 ## Other rules that a user would notice
 - Each `set` replaces the section's requests and shared keys along with its settings. Empty input makes an empty section.
-- A new section goes at the end of the file, and an old one keeps its place. If the order requires it, the section being set moves down to the last one that it has to follow, and then any that's still too late moves up to just before the first one that it has to precede.
+- A new section goes at the end of the file, and an old one keeps its place. If the order requires it, the section being set moves down to the last one that it has to follow, and then any that's still too late moves up to just before the first one that it has to precede. Those that move up to the same section keep their order as far as their own requests allow, but any that's only tied to it by an absent name comes after the rest.
 - Any `set` puts back sections that were moved out of order by hand. `remove` moves nothing.
 - Any change to a section's lines or markers is a hand edit, except to its line endings. Lines in an edited section count for clashes and ordering as they now stand.
 - New lines get the file's last line ending, LF or CR LF. A file with no final newline stays without one, and the newline before a section that's added to it goes when that section does. That newline is CR LF after a line that ends in a bare CR. It stays if it ends a blank line, or a section whose line before has the other ending.
-- Keys, headings and values are compared exactly, apart from surrounding whitespace, so case and quotes matter. An owner that repeats a key clashes unless the other gives the same values in the same order.
+- Keys, headings and values are compared exactly, apart from surrounding whitespace and the spacing between a key's words, so case and quotes matter. An owner that repeats a key clashes unless the other gives the same values in the same order.
 - A line is a comment if it begins with `#`, `;` or any section's comment mark. A comment after a value is part of the value.
 - A key is shared, under any heading, if any section that sets it there has `--share` for it. Clashes between other owners don't block a change.
 - A symbolic link is followed, and stays. The file keeps its mode, group, ACL and, under root, its owner. Its other hard links keep the old contents.

@@ -75,17 +75,27 @@ Three things are beyond it:
 
 **Proved**
 - Taking a file apart into sections and outside text, and putting it back together, changes no byte.
-- Without `--force`, no change is computed for a section that counts as edited by hand. That an edit makes it count, by its checksum, is only tested.
-- A dry run never calls the code that updates the file.
+- Without `--force`, a section is only replaced or removed if its markers are exactly as the tool writes them, with the checksum of the lines that it has now. An edit that leaves the checksum alone, and changes more than line endings, can only meet that if two different texts' SHA-256 digests begin with the same 8 bytes. Someone who recomputes the checksum isn't noticed.
+- What's handed to the code that replaces the file is the requested change, made to the version that it's told to replace, and forced only by `--force`. A dry run writes no file.
+- The search for clashes finds every one, and gives each owner of the key with its values. It refuses a section just when that section has one.
+- A section that fits somewhere among the others isn't refused as a contradiction.
+- If `check` finds nothing, there's no hand edit, no clash and no unmet request.
 
-**Proved, with the help of a check on every call.** The tool checks the order that it chose and parses its own output, and would panic before saving if either were wrong. In the new contents:
-- The outside text is the same, byte for byte, apart from a newline after a last line that had none.
-- Every other section is there, byte for byte, and no other has appeared.
-- After a `set`, every request between two installed sections holds.
+**Proved, with the help of a check on every call.** The tool parses its own output, and checks the order and the headings in it. It would refuse or panic before saving if one were wrong. In the new contents:
+- After a `set`, the section is there once, with the submitted lines and requests, and doesn't count as edited. After a `remove`, it's gone.
+- The outside text is the same, byte for byte. Only in a file with no final newline may its last line gain or lose an ending, when a section is put after it or goes from there.
+- Every other section is there, byte for byte, and no other has appeared. In a file with no final newline, an END marker loses its ending when it becomes the last line, and gains one when it stops being that.
+- The other sections keep their order and their places in the outside text, unless that leaves no room for the one that's set. Even then, none moves down past any outside text.
+- Every other owner's settings are under the same headings as before.
+- After a `set`, every request between two installed sections holds, and "a before x" with "b after x" puts a before b even if there's no x.
+- Nobody else sets one of the section's keys differently, unless it's shared. So it gets its own value, whether the file's reader takes a key's first line or its last.
 
-Recognizing marker lines and reading the requests in them, which all of these rest on, is only tested.
+These proofs stop at two readers, which are only tested: the one that recognizes marker lines and the requests in them, and the one that reads lines as settings, headings and comments. Both are tried on examples and through the models below.
 
 **Only tested**
-- That a fair change is accepted and writes the submitted settings, and that clashes are found and blamed on the right owner (examples and a model).
-- That only real contradictions are refused (against trying every order), and which sections move.
-- All of the file handling: simultaneous runs, an editor's save, a kill, a power cut and a failing disk, each at every file operation on a simulated machine. The scripts in test/ also race real processes, and run a 12 MB file with 20,000 sections.
+- That a fair change is accepted, where the section itself goes, which line endings it gets, and that `check` reports nothing false. A model runs histories that mix commands with hand edits, requests, `--force`, CR LF and a missing final newline.
+- That a refusal's message names the right owners and values, and that only a real change of heading is refused. A second model draws headings, repeated and shared keys, each form of line, and settings in the outside text.
+- When other sections have to move: that only real contradictions are refused, and that each moves no further than it must (against trying every order of four names).
+- That every edit of one byte of a sample section is noticed, or leaves the markers damaged.
+- Parsing the command line, passing on `--share`, the diffs and the exit codes.
+- All of the file handling: simultaneous runs, an editor that saves, creates or deletes the file, a kill, a power cut and a failing disk, each at every file operation on a simulated machine. The scripts in test/ also race real processes, which is all that tries two saves within one swap, and run a 12 MB file with 20,000 sections.

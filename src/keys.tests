@@ -13,6 +13,7 @@ fn clashing_keys(contents: Str) -> List<Text> {
 test "each common way to write a setting is read" {
   expect read_back("a=1\n  b  =  2 \r\nc: x=3\nPort\t22\nflag\nexport  PATH=/a:/b\nd=e: f")
     == ["a|1", "b|2", "c|x=3", "Port|22", "flag|", "export PATH|/a:/b", "d|e: f"]
+  expect read_back("port:80") == ["port:80|"]
   expect read_back("\u{feff}a=1") == ["a|1"]
 }
 

@@ -51,6 +51,7 @@ test "other sections move when they have to" {
 test "requests about an absent section still order the others" {
   expect arranged("a>x . b<x", 1) == "b a ."
   expect arranged("a>x . b<x", 0) == ". b a"
+  expect arranged("a>x>c . b<x c", 2) == "c b a ."
 }
 
 test "a contradiction names each request in it" {
