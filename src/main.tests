@@ -1,4 +1,5 @@
 // These tests run the real main on a simulated machine.
+import file_details
 import io
 import sim
 import tasks
@@ -332,5 +333,23 @@ test "a save survives even if the disk fails before the update can put it back" 
       expect rerun.exit_code == 0
       expect read_file("conf") == "TOP\n{written("a", "x = 1")}"
     }
+  })
+}
+
+test "an update that waits for the lock follows a link that's changed meanwhile" with scenarios {
+  scenarios.run(main, autostart: false, files: [("v1", "one\n"), ("v2", "two\n")], () => {
+    main_host().run_function(() => file_details.make_symlink("v1", "conf"))
+    lock = main_host().run_function(() => io.lock("./"))
+    process = start_command("set conf a", piped_input: "")
+    _ = tasks.sleep(1s)
+    main_host().run_function(() => {
+      io.remove("conf")
+      file_details.make_symlink("v2", "conf")
+    })
+
+    _ = take lock
+    expect process.wait_for_exit(1m) == 0
+    expect read_file("v2") == "two\n{written("a", "")}"
+    expect read_file("v1") == "one\n"
   })
 }
