@@ -353,3 +353,66 @@ test "an update that waits for the lock follows a link that's changed meanwhile"
     expect read_file("v1") == "one\n"
   })
 }
+
+// The ways in which the path live/conf can come to lead to another file. At first, live is a link
+// to the folder old, and conf is a link to the file beside it.
+type Redirection = link_to_sibling | link_to_elsewhere | link_to_file | new_folder | folder_link
+
+fn with_linked_conf(scene: fn()) {
+  scenarios.run(main, autostart: false, files: [("old/v1", "top\n")], () => {
+    main_host().run_function(() => {
+      io.make_folders("new")
+      file_details.make_symlink("v1", "old/conf")
+      file_details.make_symlink("old", "live")
+    })
+
+    scene()
+  })
+}
+
+fn relink(at: Path, target: Path) {
+  file_details.make_symlink(target, "{at}.new")
+  io.rename("{at}.new", at)
+}
+
+// Makes live/conf lead to an edited copy of what it holds.
+fn redirect(how: Redirection) {
+  main_host().run_function(() => {
+    edited = io.read_text("live/conf").replace("top", "TOP")
+    match how {
+      :link_to_sibling => {
+        io.save("old/v2", edited)
+        relink("old/conf", "v2")
+      }
+      :link_to_elsewhere => {
+        io.save("new/v1", edited)
+        relink("old/conf", "../new/v1")
+      }
+      :link_to_file => {
+        io.save("old/v2", edited)
+        io.rename("old/v2", "old/conf")
+      }
+      :new_folder => {
+        io.save("new/v1", edited)
+        file_details.make_symlink("v1", "new/conf")
+        io.rename("old", "older")
+        io.rename("new", "old")
+      }
+      :folder_link => {
+        io.save("new/conf", edited)
+        relink("live", "new")
+      }
+    }
+  })
+}
+
+test "an update ends up in the file that its path leads to, whenever that changes" with scenarios {
+  set_time_limit(120s)
+  how = each(Redirection.all)
+  with_linked_conf(() => {
+    outcome = run_with_editor("set live/conf a", "x = 1", () => redirect(how)) else return
+    expect outcome.exit_code == 0
+    expect main_host().run_function(() => io.read_text("live/conf"))
+      == "TOP\n{written("a", "x = 1")}"
+  })
+}
