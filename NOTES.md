@@ -22,5 +22,6 @@
 - Keys, headings and values are compared exactly, apart from surrounding whitespace and the spacing between a key's words, so case and quotes matter. An owner that repeats a key clashes unless the other gives the same values in the same order.
 - A line is a comment if it begins with `#`, `;` or any section's comment mark. A comment after a value is part of the value.
 - A key is shared, under any heading, if any section that sets it there has `--share` for it. Clashes between other owners don't block a change.
+- If the path comes to lead to another file during an update, as when a link or a folder is replaced, the change is made again there. The diff is of that file alone, and the earlier one may have the change too.
 - A symbolic link is followed, and stays. The file keeps its mode, group, ACL and, under root, its owner. Its other hard links keep the old contents.
 - The user needs permission to write both the file and its folder. A file that's a mount point can't be replaced.

@@ -20,7 +20,8 @@ pub fn preview<E>(path: Path, change: fn([u8]) -> List<u8> fails E) -> Outcome {
 }
 
 // Replaces the file with what `change` makes of it. A missing file counts as empty. If another
-// program changes the file meanwhile, this starts again from that program's version.
+// program changes the file meanwhile, or where the path leads, this starts again from that
+// program's version.
 pub fn update<E>(path: Path, wait: Duration, change: fn([u8]) -> List<u8> fails E) -> Outcome {
   claim never uses files except [
     files.read,
@@ -46,7 +47,11 @@ pub fn update<E>(path: Path, wait: Duration, change: fn([u8]) -> List<u8> fails 
         fail Problem { kind: :busy, message: "the file's folder was still locked after {wait}" }
       }
 
-      try_update(folder, name, change) catch io.Error { reason: :changed, .. } { none }
+      // The path may have come to lead elsewhere during the wait, and a program that ignores the
+      // lock can redirect it at any time.
+      if not leads_to(path, folder, name) { return none }
+      outcome = try_update(folder, name, change) catch io.Error { reason: :changed, .. } { none }
+      if leads_to(path, folder, name) { outcome } else { none }
     })
 
     if attempt is some(outcome) { return outcome }
@@ -56,6 +61,14 @@ pub fn update<E>(path: Path, wait: Duration, change: fn([u8]) -> List<u8> fails 
       fail Problem { kind: :busy, message: "the file was still busy after {wait}: {causes}" }
     }
   }
+}
+
+// Whether the path, with its links followed, still ends at this name in this folder.
+fn leads_to(path: Path, folder: io.Folder, name: Str) -> Bool {
+  file_details.with_parent(file_details.resolve_link(path), (found, found_name) => {
+    (was, now) = (file_details.metadata_of(folder), file_details.metadata_of(found))
+    found_name == name and (now.device, now.inode) == (was.device, was.inode)
+  })
 }
 
 // Returns none if another program got in the way.
