@@ -416,3 +416,14 @@ test "an update ends up in the file that its path leads to, whenever that change
       == "TOP\n{written("a", "x = 1")}"
   })
 }
+
+test "a link that takes the file's place during an update stays there" with scenarios {
+  with_conf("top\n", () => {
+    _ = run_with_editor("set conf a", "x = 1", () => {
+      main_host().run_function(() => relink("conf", "v2"))
+    }) else return
+
+    expect hidden_files() == []
+    expect main_host().run_function(() => file_details.link_target("conf")) == "v2".bytes
+  })
+}
