@@ -427,3 +427,40 @@ test "a link that takes the file's place during an update stays there" with scen
     expect main_host().run_function(() => file_details.link_target("conf")) == "v2".bytes
   })
 }
+
+type Intruder = link | dangling_link | folder | pipe
+
+// Puts something that isn't a regular file in place of "conf".
+fn intrude(intruder: Intruder) {
+  main_host().run_function(() => {
+    if intruder == :link { io.save("v2", io.read_text("conf").replace("top", "TOP")) }
+    io.remove("conf")
+    match intruder {
+      :link | :dangling_link => file_details.make_symlink("v2", "conf")
+      :folder => io.make_folders("conf")
+      :pipe => file_details.make_pipe("conf", 0o600)
+    }
+  })
+}
+
+fn kind_of_conf() -> system.FileKind? {
+  main_host().run_function(() => file_details.metadata("conf", false)?.kind)
+}
+
+test "whatever takes the file's place at any moment stays, and a link is followed" with scenarios {
+  set_time_limit(120s)
+  intruder = each(Intruder.all)
+  with_conf("top\n", () => {
+    outcome = run_with_editor("set conf a", "x = 1", () => intrude(intruder)) else return
+    expect hidden_files() == []
+    match intruder {
+      :link => expect kind_of_conf() == :link and read_file("v2") == "TOP\n{written("a", "x = 1")}"
+      :dangling_link => expect kind_of_conf() == :link
+      :folder => expect kind_of_conf() == :folder
+      :pipe => expect kind_of_conf() == :pipe
+    }
+
+    // A folder or a pipe is refused, unless the update was finished first.
+    expect outcome.exit_code == 0 or (outcome.exit_code == 1 and intruder is :folder | :pipe)
+  })
+}

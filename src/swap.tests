@@ -52,3 +52,16 @@ test "what a killed run left is removed, unless it holds an edit" {
   clear_leftovers(folder, "other")
   expect folder.read_text(spare) == "old, and edited"
 }
+
+test "a link or a folder that a killed run had swapped out counts as an edit" {
+  folder = folder_with("new")
+  spare = "{spare_prefix("conf")}{digest("old")}-{digest("new")}"
+  if each(true, false) {
+    file_details.make_symlink_below(folder, spare, "conf")
+  } else {
+    folder.make_folders(spare)
+  }
+
+  expect clear_leftovers(folder, "conf") fails Problem { kind: :set_aside, .. }
+  expect folder.list_names() == [spare, "conf"]
+}
