@@ -208,6 +208,7 @@ test "two commands at once act as if one ran after the other" (
 }
 
 test "whatever fails, the file is the old one or the new one" with scenarios {
+  set_time_limit(120s)
   command = each("set conf a", "remove conf old", "set new a")
   with_conf("top\n{written("old", "c = 0")}", () => check_all_or_nothing(command, input: "a = 1"))
 }

@@ -36,7 +36,7 @@ pub fn update<E>(path: Path, wait: Duration, change: fn([u8]) -> List<u8> fails 
   deadline = Clock.monotonic() + wait
   loop {
     // A symbolic link stays, and runs that come by different links take the same lock.
-    attempt = file_details.with_parent(file_details.resolve_link(path), (folder, name) => {
+    attempt = file_details.with_parent(resolve(path), (folder, name) => {
       if name.is_empty() { fail io.error(path, :is_folder) }
 
       // A lock on the file would stay behind with the old version, and a lock file would be litter
@@ -50,7 +50,11 @@ pub fn update<E>(path: Path, wait: Duration, change: fn([u8]) -> List<u8> fails 
       // The path may have come to lead elsewhere during the wait, and a program that ignores the
       // lock can redirect it at any time.
       if not leads_to(path, folder, name) { return none }
-      outcome = try_update(folder, name, change) catch io.Error { reason: :changed, .. } { none }
+      outcome = try_update(folder, name, change) catch io.Error(error) {
+        if error.reason != :changed and leads_to(path, folder, name) { fail error }
+        return none
+      }
+
       if leads_to(path, folder, name) { outcome } else { none }
     })
 
@@ -63,9 +67,17 @@ pub fn update<E>(path: Path, wait: Duration, change: fn([u8]) -> List<u8> fails 
   }
 }
 
+// A link that takes the file's place during the call is reported as denied. One that really is
+// denied fails the second call too.
+fn resolve(path: Path) -> Path {
+  file_details.resolve_link(path) catch io.Error { reason: :denied, .. } {
+    file_details.resolve_link(path)
+  }
+}
+
 // Whether the path, with its links followed, still ends at this name in this folder.
 fn leads_to(path: Path, folder: io.Folder, name: Str) -> Bool {
-  file_details.with_parent(file_details.resolve_link(path), (found, found_name) => {
+  file_details.with_parent(resolve(path), (found, found_name) => {
     (was, now) = (file_details.metadata_of(folder), file_details.metadata_of(found))
     found_name == name and (now.device, now.inode) == (was.device, was.inode)
   })

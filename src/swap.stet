@@ -75,7 +75,9 @@ fn put_in_place(folder: io.Folder, spare: Str, name: Str, seen: Version?) -> Boo
     return true
   }
 
-  if still_holds(folder, spare, seen) { return true }
+  // What can't be read, such as a link that has just taken the file's place, goes back too.
+  is_unchanged = still_holds(folder, spare, seen) catch io.Error(_) { false }
+  if is_unchanged { return true }
 
   // If a second edit prevents this, the first stays in the spare, which `clear_leftovers` reports.
   _ = folder.swap(spare, name) catch io.Error { reason: :busy | :missing, .. } { false }
@@ -90,7 +92,8 @@ pub fn clear_leftovers(folder: io.Folder, name: Str) {
   for entry in folder.list_names() {
     if entry == draft { folder.remove(entry) }
     digests = entry.strip_prefix(prefix) else continue
-    if folder.is_open_for_writing(entry) == true
+    if folder.stat(entry)?.kind != :file
+        or folder.is_open_for_writing(entry) == true
         or not digests.split('-').has(digest(folder.read(entry))) {
       edit_path = folder.name_of(entry)
       advice = "Copy what you need from it into {folder.name_of(name)}, and then delete it."
