@@ -128,6 +128,16 @@ test "a clash is refused even with permission to overwrite, unless it's between 
   expect set(contents, "a", "y = 2") == "x = 0\n{written("a", "y = 2")}"
 }
 
+test "an equals sign in a value doesn't hide a clash" {
+  (theirs, mine) = each(
+    ("proxy http://one/?v=1", "proxy http://two/?v=1"),
+    ("port 80 # default=22", "port 81"),
+    ("ProxyCommand ssh -o User=me gateway", "ProxyCommand nc gateway"),
+  )
+
+  expect set(written("a", theirs), "b", mine) fails Problem { kind: :clash, .. }
+}
+
 test "nobody else's setting ends up under another heading" {
   contents = "[main]\n{written("a", "x = 1")}y = 2\n"
   harm = "this would turn [main] y into [other] y in the text outside the sections"
