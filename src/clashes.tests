@@ -19,6 +19,11 @@ table Value | text: Str {
   plain     | "80"
   quoted    | `"80"`
   remarked  | "80 # why"
+  explained | "on # default = off"
+  url       | "http://host:80/?a=1"
+  command   | "run --port=80"
+  tuned     | "80 backlog=5"
+  assigning | `"a=1 b=2"`
 }
 
 table Form | indent: Str | separator: Str | end: Str {

@@ -34,3 +34,26 @@ test "a key clashes only if two owners give it different values" {
   expect clashing_keys(written("s", "a=1\na=2") + written("t", "a=1")) == ["a"]
   expect clashing_keys(written("s", "[x]\na=1") + written("t", "[y]\na=2")) == []
 }
+
+table Spelling | text: Str {
+  one_word     | "port"
+  dotted       | "net.ipv4/conf"
+  scoped       | "fruit:metadata"
+  exported     | "export PATH"
+  phrase       | "max open files"
+  numbered     | "Server 1"
+  starred      | "idmap config * : backend"
+}
+
+test "whatever follows a key's equals sign is its value" (key: Spelling, drawn: Text) {
+  value = drawn.replace("\n", " ").trim()
+  for separator in ["=", " = ", "\t="] {
+    expect read_back("{key.text}{separator}{value}") == ["{key.text}|{value}"]
+  }
+}
+
+test "once a value has begun, nothing later in the line changes the key" (drawn: Text) {
+  start = each("80 ms", "/srv", "http://host", "-v", `"a`, "'a", "on #", "on ;", "run --now")
+  value = "{start}{each("", "=", " = ", " a=")}{drawn.replace("\n", " ")}".trim()
+  expect read_back("key {value}") == ["key|{value}"]
+}
