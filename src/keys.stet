@@ -53,7 +53,7 @@ fn Reader.read(edit self, owner: Name?, lines: [[u8]]) {
     if @parse_heading(line) is some(heading) {
       @heading = heading
     } else {
-      (name, value) = split_setting(line)
+      (name, value) = @split_setting(line)
       @settings.push(Setting { owner, key: Key { heading: @heading, name }, value })
     }
   }
@@ -69,17 +69,29 @@ fn Reader.parse_heading(self, line: [u8]) -> List<u8>? {
 
 // Splits `key: value`, `key = value` or `key value`. What's before an equals sign may be several
 // words, as in `export PATH=/bin`.
-fn split_setting(line: [u8]) -> (List<u8>, [u8]) {
+fn Reader.split_setting(self, line: [u8]) -> (List<u8>, [u8]) {
   (first_word, rest) = line.cut_in(ascii_set(" \t"))
   (name, value) = if not first_word.has('=') and first_word.strip_suffix(":") is some(label) {
     (label, rest)
-  } else if line.has('=') {
+  } else if line.has('=') and not @runs_into_value(line.cut('=').0) {
     line.cut('=')
   } else {
     (first_word, rest)
   }
 
   (name.words().list().join(" "), (value else []).trim())
+}
+
+// Whether a word after the first looks like part of a value, as in `proxy http://host/?a` or
+// `listen 80 backlog`. A key may end in a number, as `Server 1` does.
+fn Reader.runs_into_value(self, text: [u8]) -> Bool {
+  words = text.words().list()
+  any at in 1..words.size {
+    words[at].has('/')
+      or words[at][0] is '-' | '"' | '\''
+      or @is_comment(words[at])
+      or (words[at][0].is_digit() and at < words.size - 1)
+  }
 }
 
 // The values that one owner gives a key. There are several if it repeats the key.
