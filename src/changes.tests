@@ -138,6 +138,11 @@ test "an equals sign in a value doesn't hide a clash" {
   expect set(written("a", theirs), "b", mine) fails Problem { kind: :clash, .. }
 }
 
+test "the spaces around a colon neither hide a clash nor make one" {
+  expect set(written("a", "port:80"), "b", "port:81") fails Problem { kind: :clash, .. }
+  expect set(written("a", "port : 80"), "b", "port: 80").contains("port: 80")
+}
+
 test "nobody else's setting ends up under another heading" {
   contents = "[main]\n{written("a", "x = 1")}y = 2\n"
   harm = "this would turn [main] y into [other] y in the text outside the sections"
