@@ -30,6 +30,8 @@ table Form | indent: Str | separator: Str | end: Str {
   spaced   | ""          | " = "          | ""
   tight    | ""          | "="            | " \t"
   colon    | "  "        | ": "           | ""
+  joined   | ""          | ":"            | ""
+  apart    | ""          | " : "          | ""
   space    | ""          | " "            | " "
   tab      | "\t"        | "\t"           | ""
 }
