@@ -1,7 +1,7 @@
 # Notes
 
 ## Open questions about the spec
-- **Which syntax do settings have?** The spec doesn't say. A line is read as `key = value`, `key: value` or `key value`, under the latest `[heading]`. Blocks such as ssh's `Host` or nginx's braces aren't understood, so the same key in two blocks counts as a clash until a section shares it. A colon only separates if it ends the first word, so `port:80` is a key with no value, and doesn't clash with `port:81`.
+- **Which syntax do settings have?** The spec doesn't say. A line is read as `key = value`, `key: value` or `key value`, under the latest `[heading]`. Blocks such as ssh's `Host` or nginx's braces aren't understood, so the same key in two blocks counts as a clash until a section shares it.
 - **Is the text outside the sections an owner?** It's taken to be one, so an installer can't quietly override what the administrator set.
 - **Do requests about a section that isn't installed count?** They do. "a before x" and "b after x" put a before b, and requests that x could never satisfy are refused at once, so that x's installer doesn't get the blame.
 
@@ -20,7 +20,7 @@
 - Any change to a section's lines or markers is a hand edit, except to its line endings. Lines in an edited section count for clashes and ordering as they now stand.
 - New lines get the file's last line ending, LF or CR LF. A file with no final newline stays without one, and the newline before a section that's added to it goes when that section does. That newline is CR LF after a line that ends in a bare CR. It stays if it ends a blank line, or a section whose line before has the other ending.
 - Keys, headings and values are compared exactly, apart from surrounding whitespace and the spacing between a key's words, so case and quotes matter. An owner that repeats a key clashes unless the other gives the same values in the same order.
-- A key may be several words before an equals sign, as in `export PATH=/bin`. But the key is just the first word if a later one looks like a value: it has a slash, or begins with a dash, a quote or a comment mark, or begins with a digit and isn't the last.
+- A key ends at the first space or colon, though not at a colon in a URL or a numeric address. It goes on to an equals sign, as in `export PATH=/bin`, or to a colon that ends the first word, as in `dc:title: a`, unless a word on the way looks like a value. That's one that has a slash, begins with a dash, a quote or a comment mark, or begins with a digit and isn't the last. After `key: ` or `key : `, everything is the value.
 - A line is a comment if it begins with `#`, `;` or any section's comment mark. A comment after a value is part of the value.
 - A key is shared, under any heading, if any section that sets it there has `--share` for it. Clashes between other owners don't block a change.
 - If the path comes to lead to another file during an update, as when a link or a folder is replaced, the change is made again there. The diff is of that file alone, and the earlier one may have the change too.

@@ -3,6 +3,7 @@ import ./document { Document, Placed }
 import ./section { CommentMark, Name }
 
 const byte_order_mark: [u8] = [0xef, 0xbb, 0xbf]
+const blanks = ascii_set(" \t")
 
 // `heading` is the latest line such as [server], without its brackets. It's empty above the first.
 pub data Key { heading: List<u8>, name: List<u8> }
@@ -67,30 +68,52 @@ fn Reader.parse_heading(self, line: [u8]) -> List<u8>? {
   if rest.is_empty() or @is_comment(rest) { inside.trim() } else { none }
 }
 
-// Splits `key: value`, `key = value` or `key value`. What's before an equals sign may be several
-// words, as in `export PATH=/bin`.
+// Splits `key: value`, `key = value` or `key value`.
 fn Reader.split_setting(self, line: [u8]) -> (List<u8>, [u8]) {
-  (first_word, rest) = line.cut_in(ascii_set(" \t"))
-  (name, value) = if not first_word.has('=') and first_word.strip_suffix(":") is some(label) {
-    (label, rest)
-  } else if line.has('=') and not @runs_into_value(line.cut('=').0) {
-    line.cut('=')
-  } else {
-    (first_word, rest)
-  }
-
+  (name, value) = @cut_at_spaced_colon(line) else @cut_after_key(line)
   (name.words().list().join(" "), (value else []).trim())
 }
 
-// Whether a word after the first looks like part of a value, as in `proxy http://host/?a` or
-// `listen 80 backlog`. A key may end in a number, as `Server 1` does.
-fn Reader.runs_into_value(self, text: [u8]) -> Bool {
+// Cuts `key: value` or `key : value`, whatever the value holds.
+fn Reader.cut_at_spaced_colon(self, line: [u8]) -> ([u8], [u8]?)? {
+  (first_word, rest) = line.cut_in(blanks)
+
+  // The value has begun already in `a=b: c` and `path:/bin: c`, but not in `dc:title: c`.
+  if first_word.has('=') or (has_label(first_word) and @has_value(first_word.cut(':').1 else [])) {
+    return none
+  }
+
+  if first_word.strip_suffix(":") is some(label) { return (label, rest) }
+  (second_word, value) = (try rest).trim_start().cut_in(blanks)
+  if second_word == ":".bytes { (first_word, value) } else { none }
+}
+
+// A key ends at the first space or colon. But it goes on to an equals sign if no value has begun by
+// then, as in `export PATH=/bin` or `fruit:metadata = stream`.
+fn Reader.cut_after_key(self, line: [u8]) -> ([u8], [u8]?) {
+  (first_word, _) = line.cut_in(blanks)
+  (name, value) = if has_label(first_word) { line.cut(':') } else { line.cut_in(blanks) }
+  is_assignment = name.has('=') or (line.has('=') and not @has_value((value else []).cut('=').0))
+  if is_assignment { line.cut('=') } else { (name, value) }
+}
+
+// Whether a word is like `port:80`, and isn't a URL or a numeric address.
+fn has_label(word: [u8]) -> Bool {
+  (label, some(rest)) = word.cut(':') else return false
+  if label.is_empty() or label[0] is '0'..='9' | '[' { return false }
+  is_hex_address = rest.has(':') and word.all(c => c == ':' or c.to_digit(16) is not none)
+  not (is_hex_address or rest.starts_with(":") or rest.starts_with("//"))
+}
+
+// Whether any of these words looks like part of a value, as in `http://host/?a` or `80 backlog`. A
+// key may end in a number, as `Server 1` does.
+fn Reader.has_value(self, text: [u8]) -> Bool {
   words = text.words().list()
-  any at in 1..words.size {
-    words[at].has('/')
-      or words[at][0] is '-' | '"' | '\''
-      or @is_comment(words[at])
-      or (words[at][0].is_digit() and at < words.size - 1)
+  any at, word in words {
+    word.has('/')
+      or word[0] is '-' | '"' | '\''
+      or @is_comment(word)
+      or (word[0].is_digit() and at < words.size - 1)
   }
 }
 

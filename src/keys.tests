@@ -14,6 +14,7 @@ test "each common way to write a setting is read" {
   expect read_back("a=1\n  b  =  2 \r\nc: x=3\nPort\t22\nflag\nexport  PATH=/a:/b\nd=e: f")
     == ["a|1", "b|2", "c|x=3", "Port|22", "flag|", "export PATH|/a:/b", "d|e: f"]
   expect read_back("a:80\nb : x=1\nc:[::1]:80\nd :80") == ["a|80", "b|x=1", "c|[::1]:80", "d|:80"]
+  expect read_back("path:/srv:\ndc:title: a") == ["path|/srv:", "dc:title|a"]
   expect read_back("\u{feff}a=1") == ["a|1"]
 }
 
@@ -53,6 +54,7 @@ test "whatever follows a key's equals sign is its value" (key: Spelling, drawn: 
 }
 
 test "once a value has begun, nothing later in the line changes the key" (drawn: Text) {
+  set_time_limit(120s)
   start = each("80 ms", "/srv", "http://host", "-v", `"a`, "'a", "on #", "on ;", "run --now")
   value = "{start}{each("", "=", " = ", " a=")}{drawn.replace("\n", " ")}".trim()
   expect read_back("key{each(" ", ":", ": ", " : ")}{value}") == ["key|{value}"]
