@@ -123,12 +123,32 @@ fn list(path: Path) {
 }
 
 fn check(path: Path) {
+  // It only passes if the audit of the file that it read found nothing.
+  claim if succeeds {
+    last shared_file.read(read_path) returned contents
+      and read_path == path
+      and last audit.problems(audited) returned problems
+      and document.parse(contents) returns parsed
+      and audited == parsed
+      and problems.is_empty()
+  }
+
   found = audit.problems(document.parse(shared_file.read(path)))
   first = found.first() else return
   fail Problem { kind: first.kind, message: found.map(item => item.message).join("\nsections: ") }
 }
 
 fn run(command: Command) {
+  // A file is only changed by the command for that, with the name and the permission that it gave.
+  claim before make_change(_, change, write) {
+    match command {
+      :set(_, name, options) =>
+        write == options.write and change is :set(header, _) and header.name == name
+      :remove(_, name, options) => write == options and change == :remove(name)
+      else => false
+    }
+  }
+
   match command {
     :set(file, name, options) => set(file.path(), name, options)
     :remove(file, name, options) => make_change(file.path(), :remove(name), options)
