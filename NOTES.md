@@ -1,7 +1,15 @@
 # Notes
 
 ## Open questions about the spec
-- **Which syntax do settings have?** The spec doesn't say. A line is read as `key = value`, `key: value` or `key value`, under the latest `[heading]`. Blocks such as ssh's `Host` or nginx's braces aren't understood, so the same key in two blocks counts as a clash until a section shares it.
+- **Which syntax do settings have?** The spec doesn't say. A line is read as `key = value`, `key: value` or `key value`, under the latest `[heading]`. One reading can't suit every file, and the alternative is an option that names the format.
+  - These clashes are missed: `Port 22` with `port 23`, `export P=1` with `P=2`, `X := 1` with `X = 2`, values that go on over several lines, and `key value` lines that look like `export PATH=/bin`, such as `binddn cn=a` with `binddn uid=b`, or `password abc=` with `password xyz=`.
+  - These are refused until a section shares the key: the same key in two blocks (ssh's `Host`, nginx's braces, TOML's `[[table]]`), and lines that only begin alike, such as `declare -x A=1` with `declare -x B=1`, or two NFS mounts of one host.
+- **Should a section's own settings keep their heading?** Only other owners' do. A section with no heading takes the one above it, even if that's another section's, which then can't be removed. Its own `--after` can also move it under another heading. The alternative is to refuse both.
+- **May one owner share a key alone?** It may, so a newcomer with `--share port` can override another's port, and `check` passes. The alternative is that every section that sets the key has to share it.
+- **Should a section that was deleted or commented out by hand stay away?** The tool keeps nothing beside the file, so the next `set` adds it again, and `check` can't tell that an editor's stale buffer undid an update.
+- **Should it refuse a file that it can't fully protect?** It goes ahead on a disk that can't swap or can't report writers, where a save can be lost, and on a file with other hard links, which then part ways.
+- **Should `check` and `--dry-run` report an edit that was set aside?** Only a real change does.
+- **Which encodings count?** The file is taken as bytes, with markers in ASCII. A byte order mark that an editor puts before a marker on the first line makes the markers damaged, and a UTF-16 file gets a section that its reader can't read.
 - **Is the text outside the sections an owner?** It's taken to be one, so an installer can't quietly override what the administrator set.
 - **Do requests about a section that isn't installed count?** They do. "a before x" and "b after x" put a before b, and requests that x could never satisfy are refused at once, so that x's installer doesn't get the blame.
 
@@ -22,7 +30,7 @@
 - Keys, headings and values are compared exactly, apart from surrounding whitespace and the spacing between a key's words, so case and quotes matter. An owner that repeats a key clashes unless the other gives the same values in the same order.
 - A key ends at the first space or colon, though not at a colon in a URL or a numeric address. It goes on to an equals sign, as in `export PATH=/bin`, or to a colon that ends the first word, as in `dc:title: a`, unless a word on the way looks like a value. That's one that has a slash, begins with a dash, a quote or a comment mark, or begins with a digit and isn't the last. After `key: ` or `key : `, everything is the value.
 - A line is a comment if it begins with `#`, `;` or any section's comment mark. A comment after a value is part of the value.
-- A key is shared, under any heading, if any section that sets it there has `--share` for it. Clashes between other owners don't block a change.
+- A key is shared, under any heading, if any section that sets it there has `--share` for it. That takes the key without its heading. Clashes between other owners don't block a change.
 - If the path comes to lead to another file during an update, as when a link or a folder is replaced, the change is made again there. The diff is of that file alone, and the earlier one may have the change too.
-- A symbolic link is followed, and stays. The file keeps its mode, group, ACL and, under root, its owner. Its other hard links keep the old contents.
+- A symbolic link is followed, and stays. The file keeps its permissions, group, ACL and, under root, its owner, but not a setuid, setgid or sticky bit. Its other hard links keep the old contents.
 - The user needs permission to write both the file and its folder. A file that's a mount point can't be replaced.

@@ -62,9 +62,9 @@ With codes 2 to 8, the file is untouched.
 
 ## Locks and editors
 
-The lock is an flock on the file's folder, so `flock /etc vi /etc/app.conf` keeps installers out while you edit.
+The lock is an flock on the file's folder, so `flock /etc vi /etc/app.conf` keeps installers out while you edit. If the file is a symbolic link, lock the folder that it leads to instead.
 
-An editor that ignores the lock is safe too. The tool waits while anything has the file open for writing, and checks the file again just before replacing it. It then swaps the new version with the old in one step, and checks the old one once more. If a save got in, it swaps back and starts over from that save. If a crash or a second save prevents the swap back, the edit stays in a hidden `.sections-…` file in the same folder. Changes to the file then exit with 10 and name it, until you've merged and deleted it.
+A save by an editor that ignores the lock is kept too. The tool waits while anything has the file open for writing, and checks the file again just before replacing it. It then swaps the new version with the old in one step, and checks the old one once more. If a save got in, it swaps back and starts over from that save. If a crash or a second save prevents the swap back, the edit stays in a hidden `.sections-…` file in the same folder. Changes to the file then exit with 10 and name it, until you've merged and deleted it.
 
 Three things are beyond it:
 - An editor that saves a buffer from before an update undoes that update.
@@ -86,16 +86,16 @@ Three things are beyond it:
 - The outside text is the same, byte for byte. Only in a file with no final newline may its last line gain or lose an ending, when a section is put after it or goes from there.
 - Every other section is there, byte for byte, and no other has appeared. In a file with no final newline, an END marker loses its ending when it becomes the last line, and gains one when it stops being that.
 - The other sections keep their order and their places in the outside text, unless that leaves no room for the one that's set. Even then, none moves down past any outside text.
-- Every other owner's settings are under the same headings as before.
+- Every other owner's settings are under the same headings as before. The section's own may not be.
 - After a `set`, every request between two installed sections holds, and "a before x" with "b after x" puts a before b even if there's no x.
-- Nobody else sets one of the section's keys differently, unless it's shared. So it gets its own value, whether the file's reader takes a key's first line or its last.
+- Nobody else sets one of the section's keys differently, unless it's shared. So it gets its own value, whether the program that uses the file takes a key's first line or its last, as long as that program reads keys as this tool does.
 
-These proofs stop at two readers, which are only tested: the one that recognizes marker lines and the requests in them, and the one that reads lines as settings, headings and comments. Both are tried on examples and through the models below.
+These proofs stop at two readers, which are only tested: the one that recognizes marker lines and the requests in them, and the one that reads lines as settings, headings and comments. Both are tried on examples and through the models below. A clash goes unnoticed if the second doesn't read both lines as one key, and NOTES.md lists the known cases.
 
 **Only tested**
 - That a fair change is accepted, where the section itself goes, which line endings it gets, and that `check` reports nothing false. A model runs histories that mix commands with hand edits, requests, `--force`, CR LF and a missing final newline.
 - That a refusal's message names the right owners and values, and that only a real change of heading is refused. A second model draws headings, repeated and shared keys, each form of line, and settings in the outside text.
 - When other sections have to move: that only real contradictions are refused, and that each moves no further than it must (against trying every order of four names).
 - That every edit of one byte of a sample section is noticed, or leaves the markers damaged.
-- Parsing the command line, passing on `--share`, the diffs and the exit codes.
-- All of the file handling: simultaneous runs, an editor that saves, creates or deletes the file, a kill, a power cut and a failing disk, each at every file operation on a simulated machine. The scripts in test/ also race real processes, which is all that tries two saves within one swap, and run a 12 MB file with 20,000 sections.
+- Parsing the command line, passing on the file's path and `--share`, the diffs and the exit codes.
+- All of the file handling, including that a change which succeeds is saved at all: simultaneous runs, an editor that saves, creates or deletes the file, a link or a folder that's replaced, a kill, a power cut and a failing disk, each at every file operation on a simulated machine. The scripts in test/ also race real processes, which is all that tries two saves within one swap, and run a 12 MB file with 20,000 sections.
