@@ -140,6 +140,30 @@ test "a key is shared for as long as the section that shares it sets it" with sc
   })
 }
 
+test "one owner's share doesn't let a third override another" with scenarios {
+  api = written_as(Header { name: "api", shared_keys: ["port".bytes] }, "port = 81")
+  contents = written("web", "port = 80") + api
+  with_conf(contents, () => {
+    lines = [
+      "section db has clashing settings:",
+      `  section web already sets port to "80", not "82"`,
+      "If a key is meant to be repeated or overridden, pass --share KEY.",
+    ]
+
+    expect run_command("set conf db", input: "port = 82\n") == refused(4, lines.join("\n"))
+    expect read_file("conf") == contents
+
+    db = written_as(Header { name: "db", shared_keys: ["port".bytes] }, "port = 82")
+    expect run_command("set conf db --share port", input: "port = 82\n").exit_code == 0
+    expect read_file("conf") == contents + db
+    expect run_command("check conf") == CommandResult {}
+
+    write_file("conf", contents + written("db", "port = 82"))
+    expect run_command("check conf")
+      == refused(4, `port is set to "80" by section web, and to "82" by section db`)
+  })
+}
+
 test "check reports every hand edit and clash" with scenarios {
   edited = written("web", "port = 80").replace("port = 80", "port = 81")
   with_conf("port = 80\n{edited}", () => {
