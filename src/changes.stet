@@ -34,7 +34,7 @@ pub fn apply(contents: [u8], change: Change, force: Bool) -> List<u8> {
     }
   }
 
-  // Nobody else sets one of the section's keys differently, unless it's shared.
+  // Nobody else sets one of the section's keys differently, unless one of the two shares it.
   claim if succeeds {
     document.parse(result) returns next
       and not keys.is_clashing(next.sections, keys.all_settings(next), change.name())

@@ -113,7 +113,7 @@ fn values(entries: [Entry], of: Entry) -> Text {
 fn clash(entries: [Entry], first: Entry, second: Entry) -> Bool {
   first.key == second.key
     and values(entries, first) != values(entries, second)
-    and not entries.any(entry => entry.key == first.key and entry.is_shared)
+    and not (first.is_shared or second.is_shared)
 }
 
 fn owner_text(owner: Owner?) -> Text {
@@ -198,20 +198,39 @@ test "remove is only refused if others need the section's heading" (drawn: Block
   expect_outcome(before, :remove(owner.name), after, owner, false)
 }
 
-test "check reports just the keys that clash in the model" (drawn: Blocks) {
-  blocks = without_repeats(drawn)
+fn expect_report(blocks: [Block]) {
   entries = entries_of(blocks)
   var expected = List<Text>()
   for first in entries {
-    if not entries.any(second => clash(entries, first, second)) { continue }
     var uses = List<Text>()
     for entry in entries.filter(entry => entry.key == first.key) {
+      if not entries.any(other => clash(entries, entry, other)) { continue }
       uses.push_unique("{values(entries, entry)} by {owner_text(entry.owner)}")
     }
 
-    expected.push_unique("{first.key} is set to {uses.join(", and to ")}")
+    if uses.size > 0 {
+      expected.push_unique("{first.key} is set to {uses.join(", and to ")}")
+    }
   }
 
   expect audit.problems(document.parse(file_of(blocks)))
     == expected.map(message => Problem { kind: :clash, message })
+}
+
+test "check reports just the keys that clash in the model" (drawn: Blocks) {
+  expect_report(without_repeats(drawn))
+}
+
+// Sets one key to either of two values, and shares it or doesn't.
+fn each_use(owner: Owner?) -> Block {
+  line: Line = :setting(:lower, each(Value.plain, Value.quoted), :spaced)
+  Block { owner, lines: [line], shared: if each(false, true) { :lower } else { none } }
+}
+
+test "however four owners set and share one key, each pair is judged by itself" {
+  before = [each_use(none), each_use(:a), each_use(:b)]
+  new = each_use(:c)
+  after = before[..] + [new]
+  expect_outcome(before, :set(new.header(:c), new.settings().bytes), after, :c, false)
+  expect_report(after)
 }

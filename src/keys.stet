@@ -124,10 +124,10 @@ pub fn Use.text(self) -> Text {
   @values.map(value => "\"{value.utf8_lossy()}\"").join(" and ")
 }
 
-// A key whose owners don't all give it the same values.
+// A key, and those of its owners who haven't shared it. They don't all give it the same values.
 pub data Clash { key: Key, uses: List<Use> }
 
-// Whether somebody else gives one of this owner's keys other values, without its being shared.
+// Whether somebody else gives one of this owner's keys other values, and neither has shared it.
 pub spec fn is_clashing(sections: [Placed], settings: [Setting], owner: Name?) -> Bool {
   any mine in settings {
     mine.owner == owner and is_contested(sections, settings, mine)
@@ -135,10 +135,15 @@ pub spec fn is_clashing(sections: [Placed], settings: [Setting], owner: Name?) -
 }
 
 spec fn is_contested(sections: [Placed], settings: [Setting], mine: Setting) -> Bool {
-  not is_shared(sections, settings, mine.key) and any theirs in settings {
-    theirs.key == mine.key
-      and values_of(settings, theirs.owner, mine.key) != values_of(settings, mine.owner, mine.key)
-  }
+  any theirs in settings { is_clash(sections, settings, mine, theirs) }
+}
+
+// Two owners may give a key different values only if one of those two shares it.
+spec fn is_clash(sections: [Placed], settings: [Setting], mine: Setting, theirs: Setting) -> Bool {
+  theirs.key == mine.key
+    and not has_shared(sections, mine.owner, mine.key.name)
+    and not has_shared(sections, theirs.owner, mine.key.name)
+    and values_of(settings, theirs.owner, mine.key) != values_of(settings, mine.owner, mine.key)
 }
 
 spec fn values_of(settings: [Setting], owner: Name?, key: Key) -> List<List<u8>> {
@@ -148,32 +153,29 @@ spec fn values_of(settings: [Setting], owner: Name?, key: Key) -> List<List<u8>>
     .map(setting => setting.value)
 }
 
-// A key is let off if any section that sets it has shared it.
-spec fn is_shared(sections: [Placed], settings: [Setting], key: Key) -> Bool {
-  any setting in settings {
-    setting.key == key and has_shared(sections, setting.owner, key.name)
-  }
-}
-
+// The outside text shares nothing.
 spec fn has_shared(sections: [Placed], owner: Name?, name: [u8]) -> Bool {
   any placed in sections {
     placed.section.header.name == owner and placed.section.header.shared_keys.has(name)
   }
 }
 
-// The clash is real, and names just the owners who set its key, each with its own values.
+// The clash is real, and names just the owners who set its key without sharing it, each with its
+// own values.
 spec fn is_accurate(clash: Clash, sections: [Placed], settings: [Setting]) -> Bool {
-  not is_shared(sections, settings, clash.key)
-    and lists_owners(clash.uses, settings, clash.key)
+  lists_owners(clash.uses, sections, settings, clash.key)
     and any use in clash.uses { use.values != clash.uses[0].values }
 }
 
-spec fn lists_owners(uses: [Use], settings: [Setting], key: Key) -> Bool {
+spec fn lists_owners(uses: [Use], sections: [Placed], settings: [Setting], key: Key) -> Bool {
   (every setting in settings {
-    setting.key != key or any use in uses { use.owner == setting.owner }
+    if setting.key == key and not has_shared(sections, setting.owner, key.name) {
+      any use in uses { use.owner == setting.owner }
+    }
   })
     and every use in uses {
       use.values == values_of(settings, use.owner, key)
+        and not has_shared(sections, use.owner, key.name)
         and any setting in settings { setting.key == key and setting.owner == use.owner }
     }
 }
@@ -211,8 +213,7 @@ pub fn clashes(sections: [Placed], settings: [Setting]) -> List<Clash> {
     }
 
     uses = uses_of(same_key)
-    prove lists_owners(uses, settings, key)
-    prove not is_shared(sections, settings, key)
+    prove lists_owners(uses, sections, settings, key)
     if uses.any(use => use.values != uses[0].values) { found.push(Clash { key, uses }) }
   }
 
@@ -256,19 +257,49 @@ fn uses_of(same_key: [Setting]) -> List<Use> {
 }
 
 // Whether the program that reads the file takes a key's first line or its last, an owner with no
-// clash gets what it would have if it were alone, unless the key is shared.
+// clash gets what it would have if it were alone, unless it or that line's owner shares the key.
 pub proof fn nobody_is_overridden(sections: [Placed], settings: [Setting], mine: Setting) {
-  require settings.has(mine), not is_shared(sections, settings, mine.key)
+  require settings.has(mine), not has_shared(sections, mine.owner, mine.key.name)
   require not is_clashing(sections, settings, mine.owner)
 
   spec everyones = settings.filter(setting => setting.key == mine.key)
-  claim everyones.first()?.value == values_of(settings, mine.owner, mine.key).first()
-  claim everyones.last()?.value == values_of(settings, mine.owner, mine.key).last()
-
   spec first = everyones[0]
   spec last = everyones[everyones.size - 1]
+  claim has_shared(sections, first.owner, mine.key.name)
+    or first.value == values_of(settings, mine.owner, mine.key).first()
+  claim has_shared(sections, last.owner, mine.key.name)
+    or last.value == values_of(settings, mine.owner, mine.key).last()
+
   prove values_of(settings, first.owner, mine.key).first() == first.value
   prove values_of(settings, last.owner, mine.key).last() == last.value
+}
+
+// Whether two owners are found to clash doesn't depend on what anybody else has shared.
+pub proof fn a_third_owner_has_no_say(
+  sections: [Placed],
+  reshared: [Placed],
+  settings: [Setting],
+  mine: Setting,
+  theirs: Setting,
+) {
+  require settings.has(mine), settings.has(theirs), theirs.key == mine.key
+  require every owner in [mine.owner, theirs.owner] {
+    has_shared(sections, owner, mine.key.name) == has_shared(reshared, owner, mine.key.name)
+  }
+
+  claim sets_apart(clashes(sections, settings), mine, theirs)
+    == sets_apart(clashes(reshared, settings), mine, theirs)
+}
+
+// Whether a clash over this key has both owners, with different values.
+spec fn sets_apart(found: [Clash], mine: Setting, theirs: Setting) -> Bool {
+  any clash in found {
+    clash.key == mine.key and any first in clash.uses {
+      first.owner == mine.owner and any second in clash.uses {
+        second.owner == theirs.owner and second.values != first.values
+      }
+    }
+  }
 }
 
 // A setting whose line is untouched, but which has ended up under another heading.
