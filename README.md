@@ -38,7 +38,7 @@ A third installer can't take the port:
 | Option | For | Meaning |
 |-|-|-|
 | `--before NAME`, `--after NAME` | set | Where the section has to be. Each may be repeated, and NAME needn't be installed yet. |
-| `--share KEY` | set | Other owners may set KEY differently, as with `include`. It may be repeated. |
+| `--share KEY` | set | This section and any other owner may set KEY differently, as with `include`. That settles nothing between two others. It may be repeated. |
 | `--comment MARK` | set | What begins a comment in this file, `#` by default. Write `--comment=--` for SQL or Lua. |
 | `--force` | set, remove | Permission to discard hand edits of this section, and nothing more. |
 | `--dry-run` | set, remove | Prints the change without making it. |
@@ -77,7 +77,7 @@ Three things are beyond it:
 - Taking a file apart into sections and outside text, and putting it back together, changes no byte.
 - Without `--force`, a section is only replaced or removed if its markers are exactly as the tool writes them, with the checksum of the lines that it has now. An edit that leaves the checksum alone, and changes more than line endings, can only meet that if two different texts' SHA-256 digests begin with the same 8 bytes. Someone who recomputes the checksum isn't noticed.
 - What's handed to the code that replaces the file is the requested change, made to the version that it's told to replace, and forced only by `--force`. A dry run writes no file.
-- The search for clashes finds every one, and gives each owner of the key with its values. It refuses a section just when that section has one.
+- The search for clashes finds every one, and gives each owner who sets the key without sharing it, with its values. It refuses a section just when that section has one. Whether two owners clash doesn't depend on what a third has shared.
 - A section that fits somewhere among the others isn't refused as a contradiction.
 - If `check` finds nothing, there's no hand edit, no clash and no unmet request.
 
@@ -88,7 +88,7 @@ Three things are beyond it:
 - The other sections keep their order and their places in the outside text, unless that leaves no room for the one that's set. Even then, none moves down past any outside text.
 - Every other owner's settings are under the same headings as before. The section's own may not be.
 - After a `set`, every request between two installed sections holds, and "a before x" with "b after x" puts a before b even if there's no x.
-- Nobody else sets one of the section's keys differently, unless it's shared. So it gets its own value, whether the program that uses the file takes a key's first line or its last, as long as that program reads keys as this tool does.
+- Nobody else sets one of the section's keys differently, unless one of the two shares it. So, sharing aside, it gets its own value, whether the program that uses the file takes a key's first line or its last, as long as that program reads keys as this tool does.
 
 These proofs stop at two readers, which are only tested: the one that recognizes marker lines and the requests in them, and the one that reads lines as settings, headings and comments. Both are tried on examples and through the models below. A clash goes unnoticed if the second doesn't read both lines as one key, and NOTES.md lists the known cases.
 

@@ -208,11 +208,9 @@ pub fn clashes(sections: [Placed], settings: [Setting]) -> List<Clash> {
     }
 
     prove same_key == settings.filter(setting => setting.key == key)
-    if same_key.size == 1 or same_key.any(setting => shares.has((setting.owner, key.name))) {
-      continue
-    }
-
-    uses = uses_of(same_key)
+    if same_key.size == 1 { continue }
+    var uses = uses_of(same_key)
+    uses.retain(use => not shares.has((use.owner, key.name)))
     prove lists_owners(uses, sections, settings, key)
     if uses.any(use => use.values != uses[0].values) { found.push(Clash { key, uses }) }
   }
