@@ -164,6 +164,19 @@ test "one owner's share doesn't let a third override another" with scenarios {
   })
 }
 
+test "a section isn't moved away from the heading that its settings rely on" with scenarios {
+  contents = "[db]\nhost = a\n{written("pg", "port = 5432")}{written("web", "[web]\nroot = /srv")}"
+  with_conf(contents, () => {
+    harm = "this would move section pg from under [db] to under [web]"
+    expect run_command("set conf pg --after web {each("", "--force")}", input: "port = 5432\n")
+      == refused(4, "{harm}, so its settings need a [heading] of their own")
+    expect read_file("conf") == contents
+
+    expect run_command("set conf pg --after web", input: "[db]\nport = 5432\n").exit_code == 0
+    expect run_command("list conf").stdout == "web\npg\n"
+  })
+}
+
 test "check reports every hand edit and clash" with scenarios {
   edited = written("web", "port = 80").replace("port = 80", "port = 81")
   with_conf("port = 80\n{edited}", () => {
