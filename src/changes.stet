@@ -52,6 +52,18 @@ pub fn apply(contents: [u8], change: Change, force: Bool) -> List<u8> {
     }
   }
 
+  // Nor do the section's own, while they rely on the heading above it.
+  claim if succeeds {
+    if document.parse(contents) returns current {
+      document.parse(result) returns next
+        and keys.keeps_own_heading(
+          keys.settings_of_both(current, next).0,
+          keys.settings_of_both(current, next).1,
+          change.name(),
+        )
+    }
+  }
+
   // Without permission, a section that was edited by hand is neither replaced nor removed.
   claim if succeeds and not force {
     if document.parse(contents) returns current {

@@ -56,6 +56,8 @@ fn Line.text(self) -> Text {
   }
 }
 
+type Request = before(Owner) | after(Owner)
+
 // A section, or with no owner, some of the outside text.
 data Block { owner: Owner?, lines: Lines, shared: Word? = none }
 
@@ -67,9 +69,12 @@ fn Block.header(self, owner: Owner) -> Header {
   header
 }
 
-fn file_of(blocks: [Block]) -> Text {
+// `changed` takes the place of its section's header.
+fn file_of(blocks: [Block], changed: Header? = none) -> Text {
   blocks
     .map(block => match block.owner {
+      some(owner) if changed is some(header) and header.name == owner.name =>
+        written_as(header, block.settings())
       some(owner) => written_as(block.header(owner), block.settings())
       none => block.settings()
     })
@@ -146,6 +151,30 @@ fn is_regrouping(before: [Block], after: [Block], owner: Owner) -> Bool {
   was != now
 }
 
+// The heading above a section, if the section has a setting before any heading of its own.
+fn heading_needed(blocks: [Block], owner: Owner, is_slash_comment: Bool) -> Text? {
+  at = try blocks.find_where(block => block.owner == owner)
+  first = try blocks[at].lines.first_where(line => {
+    line is not :filler(_) or (line == :filler(:slashes) and not is_slash_comment)
+  })
+
+  if first is :heading(_, _) { return none }
+  var above = "no heading"
+  for line in blocks[..at].flat_map(block => block.lines) {
+    if line is :heading(heading, _) { above = "[{heading.name}]" }
+  }
+
+  above
+}
+
+// What the owner has to be told if its own settings would change their heading.
+fn own_regrouping(before: [Block], after: [Block], owner: Owner) -> Text? {
+  is_comment = has_slashes(before) or has_slashes(after)
+  was = try heading_needed(before, owner, is_comment)
+  now = try heading_needed(after, owner, is_comment)
+  if was == now { none } else { "from under {was} to under {now}," }
+}
+
 fn without_repeats(drawn: [Block]) -> List<Block> {
   var blocks = List<Block>()
   for block in drawn {
@@ -159,16 +188,39 @@ fn expect_outcome(before: [Block], change: Change, after: [Block], owner: Owner,
   newline = if file_of(before).is_empty() { "\n" } else { each("\n", "\r\n") }
   contents = file_of(before).replace("\n", newline)
   told = blame(after, owner)
-  if is_regrouping(before, after, owner) {
+  if own_regrouping(before, after, owner) is some(headings) {
+    expect changes.apply(contents, change, force) fails Problem { kind: :clash, message }
+      and message.contains(headings)
+  } else if is_regrouping(before, after, owner) {
     expect changes.apply(contents, change, force) fails Problem { kind: :clash, message }
       and message.ends_with("needs a [heading] of its own")
   } else if told.is_empty() {
-    expect changes.apply(contents, change, force) == file_of(after).replace("\n", newline).bytes
+    saved = file_of(after, if change is :set(header, _) { header } else { none })
+    expect changes.apply(contents, change, force) == saved.replace("\n", newline).bytes
   } else {
     expect changes.apply(contents, change, force) fails Problem { kind: :clash, message }
       and message.lines().filter(line => line.starts_with("  ")).sorted().join("\n")
         == told.join("\n")
   }
+}
+
+fn expect_set(before: [Block], owner: Owner, new: Block, request: Request?, force: Bool) {
+  var header = new.header(owner), after = before.filter(block => block.owner != owner)
+  var at = before.find_where(block => block.owner == owner) else before.size
+  match request {
+    some(:before(other)) if other != owner => {
+      header.before.push(other.name)
+      if after.find_where(block => block.owner == other) is some(found) { at = min(at, found) }
+    }
+    some(:after(other)) if other != owner => {
+      header.after.push(other.name)
+      if after.find_where(block => block.owner == other) is some(found) { at = max(at, found + 1) }
+    }
+    else => {}
+  }
+
+  after.insert(at, new)
+  expect_outcome(before, :set(header, new.settings().bytes), after, owner, force)
 }
 
 type Blocks = List<Block> where it.size <= 6
@@ -178,18 +230,10 @@ test "set refuses just the clashes that the model does, and blames the same owne
   owner: Owner,
   lines: Lines,
   shared: Word?,
+  request: Request?,
   force: Bool,
 ) {
-  before = without_repeats(drawn)
-  new = Block { owner, lines, shared }
-  var after = copy before
-  if before.find_where(block => block.owner == owner) is some(at) {
-    after[at] = new
-  } else {
-    after.push(new)
-  }
-
-  expect_outcome(before, :set(new.header(owner), new.settings().bytes), after, owner, force)
+  expect_set(without_repeats(drawn), owner, Block { owner, lines, shared }, request, force)
 }
 
 test "remove is only refused if others need the section's heading" (drawn: Blocks, owner: Owner) {
@@ -230,7 +274,23 @@ fn each_use(owner: Owner?) -> Block {
 test "however four owners set and share one key, each pair is judged by itself" {
   before = [each_use(none), each_use(:a), each_use(:b)]
   new = each_use(:c)
-  after = before[..] + [new]
-  expect_outcome(before, :set(new.header(:c), new.settings().bytes), after, :c, false)
-  expect_report(after)
+  expect_set(before, :c, new, none, false)
+  expect_report(before[..] + [new])
+}
+
+test "wherever a section is moved, the heading that it relies on stays the same" {
+  set_time_limit(120s)
+  (one, two) = (Line.heading(:one, false), Line.heading(:two, false))
+  port: Line = :setting(:lower, :plain, :spaced)
+  bodies: List<Lines> = [[:filler(:hash)], [port], [one, port], [port, two]]
+  headings: List<Lines> = [[], [one], [two]]
+  top = Block { owner: none, lines: each(headings[..2]) }
+  mine = Block { owner: :a, lines: each(bodies) }
+  other = Block { owner: :b, lines: each(headings) }
+  new = Block { owner: :a, lines: each(bodies) }
+  if each(true, false) {
+    expect_set([top, mine, other], :a, new, :after(:b), true)
+  } else {
+    expect_set([top, other, mine], :a, new, :before(:b), true)
+  }
 }

@@ -8,8 +8,12 @@ const blanks = ascii_set(" \t")
 // `heading` is the latest line such as [server], without its brackets. It's empty above the first.
 pub data Key { heading: List<u8>, name: List<u8> }
 
-// `owner` is none for the text outside the sections.
-pub data Setting { owner: Name?, key: Key, value: List<u8> }
+pub data Setting {
+  owner: Name?,  // none for the text outside the sections
+  key: Key,
+  value: List<u8>,
+  inherits_heading: Bool,  // whether it's above every heading in its own block of lines
+}
 
 pub fn Key.text(self) -> Text {
   name = @name.utf8_lossy()
@@ -48,14 +52,16 @@ fn settings_of(file: Document, comments: Set<CommentMark>) -> List<Setting> {
 data Reader { comments: Set<CommentMark>, heading: List<u8> = [], settings: List<Setting> = [] }
 
 fn Reader.read(edit self, owner: Name?, lines: [[u8]]) {
+  var inherits_heading = true
   for whole in lines {
     line = (whole.strip_prefix(byte_order_mark) else whole).trim()
     if line.is_empty() or @is_comment(line) { continue }
     if @parse_heading(line) is some(heading) {
       @heading = heading
+      inherits_heading = false
     } else {
       (name, value) = @split_setting(line)
-      @settings.push(Setting { owner, key: Key { heading: @heading, name }, value })
+      @settings.push(Setting { owner, key: Key { heading: @heading, name }, value, inherits_heading })
     }
   }
 }
@@ -354,4 +360,20 @@ fn keys_by_owner(take settings: List<Setting>, changed: Name) -> Map<Name?, List
   }
 
   found
+}
+
+// If both versions of the section have settings above any heading of their own, those are under the
+// same heading.
+pub spec fn keeps_own_heading(before: [Setting], after: [Setting], changed: Name) -> Bool {
+  every was in before {
+    every now in after {
+      if was.relies_on_heading(changed) and now.relies_on_heading(changed) {
+        was.key.heading == now.key.heading
+      }
+    }
+  }
+}
+
+spec fn Setting.relies_on_heading(self, owner: Name) -> Bool {
+  @owner == owner and @inherits_heading
 }
