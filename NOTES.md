@@ -4,7 +4,6 @@
 - **Which syntax do settings have?** The spec doesn't say. A line is read as `key = value`, `key: value` or `key value`, under the latest `[heading]`. One reading can't suit every file, and the alternative is an option that names the format.
   - These clashes are missed: `Port 22` with `port 23`, `export P=1` with `P=2`, `X := 1` with `X = 2`, values that go on over several lines, and `key value` lines that look like `export PATH=/bin`, such as `binddn cn=a` with `binddn uid=b`, or `password abc=` with `password xyz=`.
   - These are refused until a section shares the key: the same key in two blocks (ssh's `Host`, nginx's braces, TOML's `[[table]]`), and lines that only begin alike, such as `declare -x A=1` with `declare -x B=1`, or two NFS mounts of one host.
-- **Should a section's own settings keep their heading?** Only other owners' do. A section with no heading takes the one above it, even if that's another section's, which then can't be removed. Its own `--after` can also move it under another heading. The alternative is to refuse both.
 - **Should a section that was deleted or commented out by hand stay away?** The tool keeps nothing beside the file, so the next `set` adds it again, and `check` can't tell that an editor's stale buffer undid an update.
 - **Should it refuse a file that it can't fully protect?** It goes ahead on a disk that can't swap or can't report writers, where a save can be lost, and on a file with other hard links, which then part ways.
 - **Should `check` and `--dry-run` report an edit that was set aside?** Only a real change does.
@@ -19,6 +18,7 @@
 4. After a section is set, every ordering request holds. If they contradict each other, the file isn't touched.
 5. A section isn't accepted if another owner already sets one of its keys differently, and I'm told who does, unless one of those two shares the key. Whether two owners clash never depends on what a third has shared.
 6. After a crash, a power cut or a full disk, the file is the old one or the new one, and never a mix.
+7. While my section relies on the heading above it, setting it again never changes that heading.
 
 ## Other rules that a user would notice
 - Each `set` replaces the section's requests and shared keys along with its settings. Empty input makes an empty section.
@@ -28,6 +28,7 @@
 - New lines get the file's last line ending, LF or CR LF. A file with no final newline stays without one, and the newline before a section that's added to it goes when that section does. That newline is CR LF after a line that ends in a bare CR. It stays if it ends a blank line, or a section whose line before has the other ending.
 - Keys, headings and values are compared exactly, apart from surrounding whitespace and the spacing between a key's words, so case and quotes matter. An owner that repeats a key clashes unless the other gives the same values in the same order.
 - A key ends at the first space or colon, though not at a colon in a URL or a numeric address. It goes on to an equals sign, as in `export PATH=/bin`, or to a colon that ends the first word, as in `dc:title: a`, unless a word on the way looks like a value. That's one that has a slash, begins with a dash, a quote or a comment mark, or begins with a digit and isn't the last. After `key: ` or `key : `, everything is the value.
+- A section relies on the heading above it, or on having none, if it has settings above any heading of its own. If its old and new text both do, a `set` that would change that heading is refused, even with `--force`. Headings are compared by name. A new section takes the heading above it, even if that's another section's, which then can't be removed.
 - A line is a comment if it begins with `#`, `;` or any section's comment mark. A comment after a value is part of the value.
 - `--share` takes a key without its heading, and shares it under any heading. The outside text shares nothing. A refusal and `check` name only the owners that clash. Clashes between other owners don't block a change.
 - If the path comes to lead to another file during an update, as when a link or a folder is replaced, the change is made again there. The diff is of that file alone, and the earlier one may have the change too.

@@ -50,7 +50,7 @@ A third installer can't take the port:
 | 1 | Reading or writing failed. After a disk error the change may have been made, so run it again |
 | 2 | The command line is wrong, or the settings hold a marker line |
 | 3 | The section was edited by hand |
-| 4 | A key clashes, or another owner's setting would end up under a different `[heading]` |
+| 4 | A key clashes, or a setting would end up under a different `[heading]` |
 | 5 | The ordering requests contradict each other |
 | 6 | The file's markers are damaged, and have to be mended by hand |
 | 7 | The file was still busy after `--wait` |
@@ -86,7 +86,7 @@ Three things are beyond it:
 - The outside text is the same, byte for byte. Only in a file with no final newline may its last line gain or lose an ending, when a section is put after it or goes from there.
 - Every other section is there, byte for byte, and no other has appeared. In a file with no final newline, an END marker loses its ending when it becomes the last line, and gains one when it stops being that.
 - The other sections keep their order and their places in the outside text, unless that leaves no room for the one that's set. Even then, none moves down past any outside text.
-- Every other owner's settings are under the same headings as before. The section's own may not be.
+- Every other owner's settings are under the same headings as before. So are the section's own that come before any heading in it, if its old and new text both have some.
 - After a `set`, every request between two installed sections holds, and "a before x" with "b after x" puts a before b even if there's no x.
 - Nobody else sets one of the section's keys differently, unless one of the two shares it. So, sharing aside, it gets its own value, whether the program that uses the file takes a key's first line or its last, as long as that program reads keys as this tool does.
 
@@ -94,7 +94,7 @@ These proofs stop at two readers, which are only tested: the one that recognizes
 
 **Only tested**
 - That a fair change is accepted, where the section itself goes, which line endings it gets, and that `check` reports nothing false. A model runs histories that mix commands with hand edits, requests, `--force`, CR LF and a missing final newline.
-- That a refusal's message names the right owners and values, and that only a real change of heading is refused. A second model draws headings, repeated and shared keys, each form of line, and settings in the outside text.
+- That a refusal's message names the right owners and values, and that only a real change of heading is refused. A second model draws headings, repeated and shared keys, each form of line, settings in the outside text, and requests that move the section.
 - When other sections have to move: that only real contradictions are refused, and that each moves no further than it must (against trying every order of four names).
 - That every edit of one byte of a sample section is noticed, or leaves the markers damaged.
 - Parsing the command line, passing on the file's path and `--share`, the diffs and the exit codes.

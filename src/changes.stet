@@ -256,9 +256,16 @@ fn refuse_if_clashing(sections: [Placed], settings: [keys.Setting], name: Name) 
   }
 }
 
-// Adding, moving or removing a [heading] can change what other owners' lines mean.
+// Adding, moving or removing a [heading] can change what other owners' lines mean, and moving a
+// section can change what its own do.
 fn refuse_if_regrouping(current: Document, next: Document, name: Name) {
   (before, after) = keys.settings_of_both(current, next)
+  if keys.own_regrouping(before, after, name) is some((was, now)) {
+    move = "from under {keys.heading_text(was)} to under {keys.heading_text(now)}"
+    advice = "so its settings need a [heading] of their own"
+    fail Problem { kind: :clash, message: "this would move section {name} {move}, {advice}" }
+  }
+
   found = keys.first_regrouped(before, after, name) else return
   harm =
     "this would turn {found.was.text()} into {found.now.text()} in {keys.owner_text(found.owner)}"

@@ -17,7 +17,11 @@ pub data Setting {
 
 pub fn Key.text(self) -> Text {
   name = @name.utf8_lossy()
-  if @heading.is_empty() { name } else { "[{@heading.utf8_lossy()}] {name}" }
+  if @heading.is_empty() { name } else { "{heading_text(@heading)} {name}" }
+}
+
+pub fn heading_text(heading: [u8]) -> Text {
+  if heading.is_empty() { "no heading" } else { "[{heading.utf8_lossy()}]" }
 }
 
 pub fn owner_text(owner: Name?) -> Text {
@@ -61,7 +65,8 @@ fn Reader.read(edit self, owner: Name?, lines: [[u8]]) {
       inherits_heading = false
     } else {
       (name, value) = @split_setting(line)
-      @settings.push(Setting { owner, key: Key { heading: @heading, name }, value, inherits_heading })
+      key = Key { heading: @heading, name }
+      @settings.push(Setting { owner, key, value, inherits_heading })
     }
   }
 }
@@ -376,4 +381,35 @@ pub spec fn keeps_own_heading(before: [Setting], after: [Setting], changed: Name
 
 spec fn Setting.relies_on_heading(self, owner: Name) -> Bool {
   @owner == owner and @inherits_heading
+}
+
+// Returns the heading that the section relied on and the one that it would get, if they differ.
+pub fn own_regrouping(before: [Setting], after: [Setting], changed: Name) -> (List<u8>, List<u8>)? {
+  claim (result is none) == keeps_own_heading(before, after, changed)
+
+  (earlier, later) = (inherited_headings(before, changed), inherited_headings(after, changed))
+  was = try earlier.first_where(heading => later.any(other => other != heading))
+  now = try later.first_where(heading => heading != was)
+  (was, now)
+}
+
+fn inherited_headings(settings: [Setting], owner: Name) -> List<List<u8>> {
+  claim every setting in settings {
+    if setting.relies_on_heading(owner) { result.has(setting.key.heading) }
+  }
+
+  claim every heading in result {
+    any setting in settings {
+      setting.relies_on_heading(owner) and setting.key.heading == heading
+    }
+  }
+
+  var headings = List<List<u8>>()
+  for setting in settings {
+    if setting.owner == owner and setting.inherits_heading {
+      headings.push_unique(setting.key.heading)
+    }
+  }
+
+  headings
 }
