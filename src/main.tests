@@ -91,6 +91,24 @@ test "a refusal shows the hand edit that would be lost" with scenarios {
   })
 }
 
+test "a section that was commented out only comes back with permission" with scenarios {
+  off = written("web", "debug = on").lines().map(line => "# {line}\n").join("")
+  with_conf(off, () => {
+    expect run_command("set conf web {each("", "--dry-run")}", input: "debug = on\n")
+      == refused(3, "section web was commented out by hand. With --force, it would be added again.")
+    for command in ["check conf", "list conf", "remove conf web"] {
+      expect run_command(command) == CommandResult {}
+    }
+
+    expect run_command("show conf web").exit_code == 8
+    expect read_file("conf") == off
+
+    expect run_command("set conf web --force", input: "debug = on\n").exit_code == 0
+    expect read_file("conf") == off + written("web", "debug = on")
+    expect run_command("set conf web", input: "debug = off\n").exit_code == 0
+  })
+}
+
 test "a diff that can't be printed isn't mistaken for a change that wasn't made" with scenarios {
   with_conf(written("web", ""), () => {
     process = start_command("remove conf web")
