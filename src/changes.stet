@@ -73,6 +73,13 @@ pub fn apply(contents: [u8], change: Change, force: Bool) -> List<u8> {
     }
   }
 
+  // Nor does one that was commented out come back.
+  claim if succeeds and not force {
+    if document.parse(contents) returns current and current.has_commented_out(change.name()) {
+      document.parse(result) returns next and next.find(change.name()) is none
+    }
+  }
+
   current = document.parse(contents)
   (written, next) = read_back(changed(current, change, force, document.newline_of(contents)))
   refuse_if_regrouping(current, next, change.name())

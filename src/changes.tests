@@ -117,6 +117,46 @@ test "another section's hand edit is kept, and still noticed" {
   expect set(edited, "b", "y = 1", force: each(false, true)) == edited + written("b", "y = 1")
 }
 
+table Prefix | text: Str {
+  hash       | "# "
+  slashes    | "//\t"
+  dashes     | "  --  "
+  mixed      | ";#! "
+}
+
+type Prefixes = List<Prefix> where 1 <= it.size <= 4
+
+test "however a section is commented out, it stays off, and no other is held up" (
+  prefixes: Prefixes,
+  is_crlf: Bool,
+  is_unended: Bool,
+) {
+  prefix = prefixes.map(item => item.text).join("")
+  header = Header { name: "web", comment: each("#", "--"), after: ["base"] }
+  lines = written_as(header, "").lines().map(line => prefix + line)
+  newline = if is_crlf { "\r\n" } else { "\n" }
+  off = each(lines.join(newline), lines[0]) + if is_unended { "" } else { newline }
+  contents = each("", "top\n", written("a", "")) + off
+
+  expect set(contents, "web", "x = 1") fails Problem { kind: :edited, .. }
+  expect remove(contents, "web") == contents
+  expect remove(set(contents, "web", "x = 1", force: true), "web") == contents
+  for other in ["we", "web2", "base"] { expect set(contents, other, "x = 1").starts_with(contents) }
+}
+
+test "a line that only looks like a commented marker holds nothing up" {
+  contents = each(
+    "# see # BEGIN managed-section web\n",
+    "x # # BEGIN managed-section web\n",
+    "# # END managed-section web\n",
+    "# # BEGIN managed-section\n",
+    "# # BEGIN managed-sections web\n",
+    written("a", "# # BEGIN managed-section web"),
+  )
+
+  expect set(contents, "web", "") == contents + written("web", "")
+}
+
 test "settings can't hold a marker" {
   expect set("", "a", "x = 1\n# END managed-section a") fails Problem { kind: :bad_input, .. }
 }

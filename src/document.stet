@@ -179,6 +179,11 @@ pub fn Document.find(self, name: Str) -> Int? {
   @sections.find_where(placed => placed.section.header.name == name)
 }
 
+// Whether all that's left of this section is a BEGIN marker that somebody has commented out.
+pub fn Document.has_commented_out(self, name: Name) -> Bool {
+  @find(name) is none and @outside.split('\n').any(line => section.is_commented_begin(line, name))
+}
+
 pub proof fn reading_and_writing_changes_no_byte(contents: [u8]) {
   claim if parse(contents) returns file {
     if file.render() returns written { written == contents }

@@ -27,7 +27,8 @@ table Note | text: Str {
   blank    | ""
 }
 
-type Lines = note(Note) | owned(Owned)
+// A commented line has an owner if it was that section's BEGIN marker.
+type Lines = note(Note) | owned(Owned) | commented(Text, Owner?)
 data Block { lines: Lines, newline: Text = "\n" }
 
 type Step =
@@ -35,6 +36,7 @@ type Step =
   | remove(Owner, force: Bool)
   | edit_section(Owner, Content)
   | undo_edit(Owner)
+  | comment_out(Owner)
   | add_note(Note, Position)
   | move(from: Position, to: Position)
   | convert(Position?, is_crlf: Bool)  // one block, or the whole file
@@ -57,6 +59,7 @@ fn Block.owned(self) -> Owned? {
 fn Block.text(self) -> Text {
   match @lines {
     :note(note) => note.text + @newline
+    :commented(line, _) => "# {line}{@newline}"
     :owned(Owned { owner, submitted, now }) => {
       sum = codec.hex(sha256.sha256("{title(owner, submitted)}\n{submitted.body()}"))[..16]
       "{title(owner, now)} sum={sum}\n{now.body()}\n# END managed-section {owner.name}\n".replace(
@@ -178,6 +181,9 @@ fn Model.run(edit self, owner: Owner, content: Content?, force: Bool) {
     refusal = :edited
   }
 
+  is_off = @blocks.any(block => block.lines is :commented(_, begun) and begun == owner)
+  if not force and content is not none and @find(owner) is none and is_off { refusal = :edited }
+
   if refusal is some(expected) {
     expect changes.apply(@text(), change, force) fails Problem { kind, .. } and kind == expected
   } else {
@@ -192,12 +198,22 @@ fn Model.edit_section(edit self, owner: Owner, content: Content?) {
   if edit @blocks[at].lines is :owned(owned) { owned.now = content else owned.submitted }
 }
 
+fn Model.comment_out(edit self, owner: Owner) {
+  at = @find(owner) else return
+  block = @blocks.remove(at)
+  for number, line in block.text().lines() {
+    lines: Lines = :commented(line, if number == 0 { owner } else { none })
+    @blocks.insert(at + number, Block { lines, newline: block.newline })
+  }
+}
+
 fn Model.take_step(edit self, step: Step) {
   match step {
     :set(owner, content, force) => @run(owner, content, force)
     :remove(owner, force) => @run(owner, none, force)
     :edit_section(owner, content) => @edit_section(owner, content)
     :undo_edit(owner) => @edit_section(owner, none)
+    :comment_out(owner) => @comment_out(owner)
     :add_note(note, at) => @blocks.insert(min(Int(at), @blocks.size), Block { lines: :note(note) })
     :move(from, to) => if max(from, to) < @blocks.size {
       moved = @blocks.remove(from)

@@ -58,6 +58,16 @@ pub fn parse_marker(line: [u8]) -> Marker? {
   :begin(header)
 }
 
+// Whether the line is this section's BEGIN marker behind one or more extra comment marks.
+pub fn is_commented_begin(line: [u8], name: Name) -> Bool {
+  if not line.contains(tag) { return false }
+  words = line.words().list()
+  marks = words.find_where(word => not is_comment_mark(word)) else return false
+  marks >= 2
+    and parse_marker(words[marks - 1..].join(" ")) is some(:begin(header))
+    and header.name == name
+}
+
 // A word that can't be read is skipped here, and then makes the section count as edited.
 fn Header.add_request(edit self, word: [u8]) {
   if word.strip_prefix("before=") is some(rest) and parse_name(rest) is some(name) {
