@@ -4,7 +4,6 @@
 - **Which syntax do settings have?** The spec doesn't say. A line is read as `key = value`, `key: value` or `key value`, under the latest `[heading]`. One reading can't suit every file, and the alternative is an option that names the format.
   - These clashes are missed: `Port 22` with `port 23`, `export P=1` with `P=2`, `X := 1` with `X = 2`, values that go on over several lines, and `key value` lines that look like `export PATH=/bin`, such as `binddn cn=a` with `binddn uid=b`, or `password abc=` with `password xyz=`.
   - These are refused until a section shares the key: the same key in two blocks (ssh's `Host`, nginx's braces, TOML's `[[table]]`), and lines that only begin alike, such as `declare -x A=1` with `declare -x B=1`, or two NFS mounts of one host.
-- **Should a section that was deleted or commented out by hand stay away?** The tool keeps nothing beside the file, so the next `set` adds it again, and `check` can't tell that an editor's stale buffer undid an update.
 - **Should it refuse a file that it can't fully protect?** It goes ahead on a disk that can't swap or can't report writers, where a save can be lost, and on a file with other hard links, which then part ways.
 - **Should `check` and `--dry-run` report an edit that was set aside?** Only a real change does.
 - **Which encodings count?** The file is taken as bytes, with markers in ASCII. A byte order mark that an editor puts before a marker on the first line makes the markers damaged, and a UTF-16 file gets a section that its reader can't read.
@@ -19,12 +18,15 @@
 5. A section isn't accepted if another owner already sets one of its keys differently, and I'm told who does, unless one of those two shares the key. Whether two owners clash never depends on what a third has shared.
 6. After a crash, a power cut or a full disk, the file is the old one or the new one, and never a mix.
 7. While my section relies on the heading above it, setting it again never changes that heading.
+8. A section that I commented out stays off until somebody gives permission.
 
 ## Other rules that a user would notice
 - Each `set` replaces the section's requests and shared keys along with its settings. Empty input makes an empty section.
 - A new section goes at the end of the file, and an old one keeps its place. If the order requires it, the section being set moves down to the last one that it has to follow, and then any that's still too late moves up to just before the first one that it has to precede. Those that move up to the same section keep their order as far as their own requests allow, but any that's only tied to it by an absent name comes after the rest.
 - Any `set` puts back sections that were moved out of order by hand. `remove` moves nothing.
 - Any change to a section's lines or markers is a hand edit, except to its line endings. Lines in an edited section count for clashes and ordering as they now stand.
+- A section is commented out if the file doesn't have it, but a line of the outside text is its BEGIN marker behind one or more extra comment marks, each of them punctuation followed by blanks. `set --force` adds it as a new section. The commented lines stay as outside text, which no other command treats specially.
+- A section that was deleted outright comes back at the next `set`. The tool keeps nothing beside the file, so `check` can't tell that one is gone, or that an editor's stale buffer undid an update.
 - New lines get the file's last line ending, LF or CR LF. A file with no final newline stays without one, and the newline before a section that's added to it goes when that section does. That newline is CR LF after a line that ends in a bare CR. It stays if it ends a blank line, or a section whose line before has the other ending.
 - Keys, headings and values are compared exactly, apart from surrounding whitespace and the spacing between a key's words, so case and quotes matter. An owner that repeats a key clashes unless the other gives the same values in the same order.
 - A key ends at the first space or colon, though not at a colon in a URL or a numeric address. It goes on to an equals sign, as in `export PATH=/bin`, or to a colon that ends the first word, as in `dc:title: a`, unless a word on the way looks like a value. That's one that has a slash, begins with a dash, a quote or a comment mark, or begins with a digit and isn't the last. After `key: ` or `key : `, everything is the value.

@@ -40,7 +40,7 @@ A third installer can't take the port:
 | `--before NAME`, `--after NAME` | set | Where the section has to be. Each may be repeated, and NAME needn't be installed yet. |
 | `--share KEY` | set | This section and any other owner may set KEY differently, as with `include`. That settles nothing between two others. It may be repeated. |
 | `--comment MARK` | set | What begins a comment in this file, `#` by default. Write `--comment=--` for SQL or Lua. |
-| `--force` | set, remove | Permission to discard hand edits of this section, and nothing more. |
+| `--force` | set, remove | Permission to discard hand edits of this section, or to add it again if it was commented out, and nothing more. |
 | `--dry-run` | set, remove | Prints the change without making it. |
 | `--wait 30s` | set, remove | How long to wait for the lock, or for a program that's writing the file. |
 
@@ -49,7 +49,7 @@ A third installer can't take the port:
 | 0 | Done, or there was nothing to do |
 | 1 | Reading or writing failed. After a disk error the change may have been made, so run it again |
 | 2 | The command line is wrong, or the settings hold a marker line |
-| 3 | The section was edited by hand |
+| 3 | The section was edited by hand, or commented out |
 | 4 | A key clashes, or a setting would end up under a different `[heading]` |
 | 5 | The ordering requests contradict each other |
 | 6 | The file's markers are damaged, and have to be mended by hand |
@@ -76,6 +76,7 @@ Three things are beyond it:
 **Proved**
 - Taking a file apart into sections and outside text, and putting it back together, changes no byte.
 - Without `--force`, a section is only replaced or removed if its markers are exactly as the tool writes them, with the checksum of the lines that it has now. An edit that leaves the checksum alone, and changes more than line endings, can only meet that if two different texts' SHA-256 digests begin with the same 8 bytes. Someone who recomputes the checksum isn't noticed.
+- Without `--force`, a section that's found to be commented out isn't added again. Finding its commented marker is only tested.
 - What's handed to the code that replaces the file is the requested change, made to the version that it's told to replace, and forced only by `--force`. A dry run writes no file.
 - The search for clashes finds every one, and gives each owner who sets the key without sharing it, with its values. It refuses a section just when that section has one. Whether two owners clash doesn't depend on what a third has shared.
 - A section that fits somewhere among the others isn't refused as a contradiction.
@@ -93,7 +94,7 @@ Three things are beyond it:
 These proofs stop at two readers, which are only tested: the one that recognizes marker lines and the requests in them, and the one that reads lines as settings, headings and comments. Both are tried on examples and through the models below. A clash goes unnoticed if the second doesn't read both lines as one key, and NOTES.md lists the known cases.
 
 **Only tested**
-- That a fair change is accepted, where the section itself goes, which line endings it gets, and that `check` reports nothing false. A model runs histories that mix commands with hand edits, requests, `--force`, CR LF and a missing final newline.
+- That a fair change is accepted, where the section itself goes, which line endings it gets, and that `check` reports nothing false. A model runs histories that mix commands with hand edits, sections that are commented out, requests, `--force`, CR LF and a missing final newline.
 - That a refusal's message names the right owners and values, and that only a real change of heading is refused. A second model draws headings, repeated and shared keys, each form of line, settings in the outside text, and requests that move the section.
 - When other sections have to move: that only real contradictions are refused, and that each moves no further than it must (against trying every order of four names).
 - That every edit of one byte of a sample section is noticed, or leaves the markers damaged.

@@ -156,6 +156,10 @@ fn changed(current: Document, change: Change, force: Bool, newline: [u8]) -> Doc
     }
   }
 
+  claim if succeeds and not force and current.has_commented_out(change.name()) {
+    result.find(change.name()) is none
+  }
+
   replacement = match change {
     :set(header, settings) => some(Section.new(header, body_of(settings), newline))
     :remove(_) => none
@@ -166,6 +170,8 @@ fn changed(current: Document, change: Change, force: Bool, newline: [u8]) -> Doc
       refuse_if_edited(placed.section, replacement)
     }
   }
+
+  if change is :set(header, _) and not force { refuse_if_commented_out(current, header.name) }
 
   sections = if replacement is some(new) {
     with_section(current, new)
@@ -194,6 +200,12 @@ fn refuse_if_edited(existing: Section, replacement: Section?) {
     kind: :edited,
     message: "section {existing.header.name} {advice}\n{lost.replace("\r\n", "\n").trim_end()}",
   }
+}
+
+fn refuse_if_commented_out(current: Document, name: Name) {
+  if not current.has_commented_out(name) { return }
+  advice = "With --force, it would be added again."
+  fail Problem { kind: :edited, message: "section {name} was commented out by hand. {advice}" }
 }
 
 // As far as the ordering requests allow, a section that's already there keeps its place, and a new
