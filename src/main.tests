@@ -392,6 +392,21 @@ test "a save survives even if the disk fails before the update can put it back" 
   })
 }
 
+// What an update of a.conf leaves if it can't put back a save that it swapped out.
+const spare_of_a = ".sections-1c95593e6856eeca-spare-9e26bf369911c45c-a4993af99b85f475"
+
+test "check and a dry run report an edit that was set aside" with scenarios {
+  files: List<(Str, [u8])> = [
+    ("a.conf", "x = 1\n{written("web", "y = 1")}"),
+    (spare_of_a, "x = 2\n"),
+  ]
+  scenarios.run(main, autostart: false, files: files, () => {
+    report = run_command(each("check a.conf", "set a.conf b --dry-run"))
+    expect report.exit_code == 10 and report.stderr.contains(spare_of_a)
+    expect read_file(spare_of_a) == "x = 2\n"
+  })
+}
+
 test "an update that waits for the lock follows a link that's changed meanwhile" with scenarios {
   scenarios.run(main, autostart: false, files: [("v1", "one\n"), ("v2", "two\n")], () => {
     main_host().run_function(() => file_details.make_symlink("v1", "conf"))
