@@ -56,8 +56,15 @@ def no_appended_line_is_lost():
                 file.write(line + "\n")
             time.sleep(n % 10 / 1000)
 
-    with ThreadPoolExecutor(1) as pool:
+    def check_codes():
+        codes = set()
+        while not editor.done():
+            codes.add(run("check", conf).returncode)
+        return codes
+
+    with ThreadPoolExecutor(2) as pool:
         editor = pool.submit(append_lines)
+        checker = pool.submit(check_codes)
         while not editor.done():
             result = run("set", conf, "web", "--wait", "5m", settings=f"time = {time.time()}")
             # Two saves within one swap leave a version set aside, and the tool says where it is.
@@ -65,6 +72,8 @@ def no_appended_line_is_lost():
         editor.result()
 
     is_set_aside = len(os.listdir(conf.parent)) > 1
+    assert checker.result() <= ({0, 10} if is_set_aside else {0}), checker.result()
+    assert run("check", conf).returncode == (10 if is_set_aside else 0)
     assert run("set", conf, "web").returncode == (10 if is_set_aside else 0)
     kept = {line for file in conf.parent.iterdir() for line in file.read_text().splitlines()}
     assert kept >= set(lines), set(lines) - kept
