@@ -5,7 +5,6 @@
   - These clashes are missed: `Port 22` with `port 23`, `export P=1` with `P=2`, `X := 1` with `X = 2`, values that go on over several lines, and `key value` lines that look like `export PATH=/bin`, such as `binddn cn=a` with `binddn uid=b`, or `password abc=` with `password xyz=`.
   - These are refused until a section shares the key: the same key in two blocks (ssh's `Host`, nginx's braces, TOML's `[[table]]`), and lines that only begin alike, such as `declare -x A=1` with `declare -x B=1`, or two NFS mounts of one host.
 - **Should it refuse a file that it can't fully protect?** It goes ahead on a disk that can't swap or can't report writers, where a save can be lost, and on a file with other hard links, which then part ways.
-- **Should `check` and `--dry-run` report an edit that was set aside?** Only a real change does.
 - **Which encodings count?** The file is taken as bytes, with markers in ASCII. A byte order mark that an editor puts before a marker on the first line makes the markers damaged, and a UTF-16 file gets a section that its reader can't read.
 - **Is the text outside the sections an owner?** It's taken to be one, so an installer can't quietly override what the administrator set.
 - **Do requests about a section that isn't installed count?** They do. "a before x" and "b after x" put a before b, and requests that x could never satisfy are refused at once, so that x's installer doesn't get the blame.
@@ -33,6 +32,7 @@
 - A section relies on the heading above it, or on having none, if it has settings above any heading of its own. If its old and new text both do, a `set` that would change that heading is refused, even with `--force`. Headings are compared by name. A new section takes the heading above it, even if that's another section's, which then can't be removed.
 - A line is a comment if it begins with `#`, `;` or any section's comment mark. A comment after a value is part of the value.
 - `--share` takes a key without its heading, and shares it under any heading. The outside text shares nothing. A refusal and `check` name only the owners that clash. Clashes between other owners don't block a change.
+- `check` and `--dry-run` report an edit that was set aside ahead of anything else about the file. If they find one while the folder is locked, they first give a running update up to 3 seconds to put it back. Otherwise they never wait. They can't find one in a folder that the user may not list, or through a link that a change would refuse to follow, such as another user's in /tmp.
 - If the path comes to lead to another file during an update, as when a link or a folder is replaced, the change is made again there. The diff is of that file alone, and the earlier one may have the change too.
 - A symbolic link is followed, and stays. The file keeps its permissions, group, ACL and, under root, its owner, but not a setuid, setgid or sticky bit. Its other hard links keep the old contents.
 - The user needs permission to write both the file and its folder. A file that's a mount point can't be replaced.

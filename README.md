@@ -33,7 +33,7 @@ A third installer can't take the port:
 | `remove FILE NAME` | Removes a section, if it's there. |
 | `show FILE NAME` | Prints a section's settings. |
 | `list FILE` | Lists the sections in order, and says which were edited by hand. |
-| `check FILE` | Reports hand edits, clashes and misplaced sections, and exits with the first one's code. |
+| `check FILE` | Reports an edit that was set aside, or else hand edits, clashes and misplaced sections, and exits with the first one's code. |
 
 | Option | For | Meaning |
 |-|-|-|
@@ -64,7 +64,7 @@ With codes 2 to 8, the file is untouched.
 
 The lock is an flock on the file's folder, so `flock /etc vi /etc/app.conf` keeps installers out while you edit. If the file is a symbolic link, lock the folder that it leads to instead.
 
-A save by an editor that ignores the lock is kept too. The tool waits while anything has the file open for writing, and checks the file again just before replacing it. It then swaps the new version with the old in one step, and checks the old one once more. If a save got in, it swaps back and starts over from that save. If a crash or a second save prevents the swap back, the edit stays in a hidden `.sections-…` file in the same folder. Changes to the file then exit with 10 and name it, until you've merged and deleted it.
+A save by an editor that ignores the lock is kept too. The tool waits while anything has the file open for writing, and checks the file again just before replacing it. It then swaps the new version with the old in one step, and checks the old one once more. If a save got in, it swaps back and starts over from that save. If a crash or a second save prevents the swap back, the edit stays in a hidden `.sections-…` file in the same folder. Changes to the file, dry runs and `check` then exit with 10 and name it, until you've merged and deleted it.
 
 Three things are beyond it:
 - An editor that saves a buffer from before an update undoes that update.
@@ -99,4 +99,5 @@ These proofs stop at two readers, which are only tested: the one that recognizes
 - When other sections have to move: that only real contradictions are refused, and that each moves no further than it must (against trying every order of four names).
 - That every edit of one byte of a sample section is noticed, or leaves the markers damaged.
 - Parsing the command line, passing on the file's path and `--share`, the diffs and the exit codes.
+- That `check` and a dry run report an edit that was set aside, and not an update that's running or was killed.
 - All of the file handling, including that a change which succeeds is saved at all: simultaneous runs, an editor that saves, creates or deletes the file, a link or a folder that's replaced, a kill, a power cut and a failing disk, each at every file operation on a simulated machine. The scripts in test/ also race real processes, which is all that tries two saves within one swap, and run a 12 MB file with 20,000 sections.

@@ -43,7 +43,7 @@ SetOptions is cli.Cli {
 }
 
 // No command writes in any other way.
-claim never uses files except [files.read, shared_file.update]
+claim never uses files except [files.read, shared_file.fail_if_set_aside, shared_file.update]
 claim never uses shared_file.update except [make_change]
 
 fn set(path: Path, name: Name, options: SetOptions) {
@@ -133,6 +133,7 @@ fn check(path: Path) {
       and problems.is_empty()
   }
 
+  shared_file.fail_if_set_aside(path)
   found = audit.problems(document.parse(shared_file.read(path)))
   first = found.first() else return
   fail Problem { kind: first.kind, message: found.map(item => item.message).join("\nsections: ") }

@@ -498,6 +498,14 @@ test "check and a dry run only need to read the file" with scenarios {
   })
 }
 
+test "check doesn't pass over a hidden version that it can't read" with scenarios {
+  scenarios.run(main, autostart: false, files: [("a.conf", ""), (spare_of_a, "x = 2\n")], () => {
+    main_host().run_function(() => file_details.chmod("./{spare_of_a}", 0o200))
+    report = run_command("check a.conf")
+    expect report.exit_code == 1 and report.stderr.contains(spare_of_a)
+  })
+}
+
 test "an update that waits for the lock follows a link that's changed meanwhile" with scenarios {
   scenarios.run(main, autostart: false, files: [("v1", "one\n"), ("v2", "two\n")], () => {
     main_host().run_function(() => file_details.make_symlink("v1", "conf"))

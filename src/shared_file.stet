@@ -7,16 +7,41 @@ import ./swap
 
 const retry_delay = 20ms
 
+// Ample for a running update to put back a save that it swapped out, which takes one read.
+const put_back_time = 3s
+
 pub data Outcome { before: List<u8>, after: List<u8> }
 
 pub fn read(path: Path) -> List<u8> { io.read(path) }
 
 // Says what `update` would do, and writes nothing.
 pub fn preview<E>(path: Path, change: fn([u8]) -> List<u8> fails E) -> Outcome {
-  claim never uses files except [files.read]
+  claim never uses files except [files.read, fail_if_set_aside]
 
+  fail_if_set_aside(path)
   before = io.read(path) catch io.Error { reason: :missing, .. } { List<u8>() }
   Outcome { after: change(before), before }
+}
+
+// Fails as `update` would if an edit of the file has been set aside, and writes nothing.
+pub fn fail_if_set_aside(path: Path) {
+  claim never uses files except [files.read, io.Folder.lock, file_details.with_parent]
+
+  found = file_details.with_parent(resolve(path), (folder, name) => {
+    if swap.find_set_aside(folder, name) is none { return none }
+
+    // An update that's running holds the lock. So may a person, for much longer.
+    _lock = some(folder.lock(put_back_time, shared: true)) catch io.Error { reason: :busy, .. } {
+      none
+    }
+
+    swap.find_set_aside(folder, name)
+  }) catch io.Error { reason: :missing | :not_folder | :denied, .. } {
+    // A file can be read without a folder that can be listed, and a dry run needs no file at all.
+    return
+  }
+
+  if found is some(failure) { fail failure }
 }
 
 // Replaces the file with what `change` makes of it. A missing file counts as empty. If another

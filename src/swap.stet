@@ -5,7 +5,7 @@
 // checked again afterward, when nobody can reach it by its name any more. If it has changed, it's
 // exchanged back.
 //
-// Callers have to hold the folder's lock.
+// Callers have to hold the folder's lock to change anything.
 import codec
 import file_details
 import io
@@ -84,26 +84,49 @@ fn put_in_place(folder: io.Folder, spare: Str, name: Str, seen: Version?) -> Boo
   false
 }
 
-// Removes the hidden files that a replacement made, even one that was killed. A spare is named
-// after the two versions that it's meant to hold. If it holds anything else, that's somebody's
-// edit, and the file isn't changed again until they've dealt with it.
+// Removes the hidden files that a replacement made, even one that was killed. If one holds an edit,
+// the file isn't changed again until somebody has dealt with it.
 pub fn clear_leftovers(folder: io.Folder, name: Str) {
   (draft, prefix) = (draft_name(name), spare_prefix(name))
   for entry in folder.list_names() {
     if entry == draft { folder.remove(entry) }
     digests = entry.strip_prefix(prefix) else continue
-    if folder.stat(entry)?.kind != :file
-        or folder.is_open_for_writing(entry) == true
-        or not digests.split('-').has(digest(folder.read(entry))) {
-      edit_path = folder.name_of(entry)
-      advice = "Copy what you need from it into {folder.name_of(name)}, and then delete it."
-      fail Problem {
-        kind: :set_aside,
-        message: "an edit that raced with an update is in {edit_path}\n{advice}",
-      }
+    if holds_edit(folder, entry, digests) { fail set_aside(folder, entry, name) }
+    folder.remove(entry)
+  }
+}
+
+// Returns what `clear_leftovers` would fail with. Without the lock, that may be an edit that a
+// running replacement is about to put back.
+pub fn find_set_aside(folder: io.Folder, name: Str) -> Problem? {
+  prefix = spare_prefix(name)
+  for entry in folder.list_names() {
+    digests = entry.strip_prefix(prefix) else continue
+    is_edit = holds_edit(folder, entry, digests) catch io.Error(error) {
+      if error.reason == :missing { continue }  // A running replacement has just removed it.
+      return Problem { kind: :io_failed, message: error.unquoted() }
     }
 
-    folder.remove(entry)
+    if is_edit { return set_aside(folder, entry, name) }
+  }
+
+  none
+}
+
+// A spare is named after the two versions that it's meant to hold. If it holds anything else,
+// that's somebody's edit.
+fn holds_edit(folder: io.Folder, spare: Str, digests: Str) -> Bool {
+  stat = folder.stat(spare) else return false
+  stat.kind != :file
+    or folder.is_open_for_writing(spare) == true
+    or not digests.split('-').has(digest(folder.read(spare)))
+}
+
+fn set_aside(folder: io.Folder, spare: Str, name: Str) -> Problem {
+  advice = "Copy what you need from it into {folder.name_of(name)}, and then delete it."
+  Problem {
+    kind: :set_aside,
+    message: "an edit that raced with an update is in {folder.name_of(spare)}\n{advice}",
   }
 }
 

@@ -53,6 +53,9 @@ test -p pipe
 expect_exit 1 "$PROGRAM" set real/ web < settings
 expect_text err "real/: it's a folder"
 
+# check can read what has no folder to look in.
+cat settings | expect_exit 0 "$PROGRAM" check /dev/fd/0
+
 # The diff names the file by its own bytes.
 latin_name=$(printf 'caf\351')
 expect_exit 0 "$PROGRAM" set "$latin_name" web < settings
