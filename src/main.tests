@@ -69,6 +69,22 @@ test "set and remove print the change that they make" with scenarios {
   })
 }
 
+test "a byte order mark before a marker is no damage, and stays first" with scenarios {
+  web = written("web", "port = 80")
+  with_conf("\u{feff}{web}user = www\n", () => {
+    expect run_command("list conf") == CommandResult { stdout: "web\n" }
+    expect run_command("show conf web") == CommandResult { stdout: "port = 80\n" }
+    expect run_command("check conf") == CommandResult {}
+
+    removed = "-\u{feff}{web.replace("\n", "\n-")}user = www\n"
+    expect run_command("remove conf web") == CommandResult {
+      stdout: "--- conf\n+++ conf\n@@ -1,4 +1 @@\n{removed}+\u{feff}user = www\n",
+    }
+
+    expect read_file("conf") == "\u{feff}user = www\n"
+  })
+}
+
 test "set creates a missing file, and remove doesn't" with scenarios {
   with_conf("", () => {
     expect run_command("remove new web") == CommandResult {}
