@@ -60,6 +60,60 @@ test "a section that becomes the last one keeps an ending that's unlike its othe
   expect remove(b + written("a", "").trim_end(), "a") == b
 }
 
+table Piece | text: Str {
+  setting   | "x = 1"
+  heading   | "[one]"
+  blank     | ""
+  commented | "# # BEGIN managed-section a"
+  stray     | "# END managed-section a"
+  section_a | "# BEGIN managed-section a sum=c7c754d2165593b0\n# END managed-section a"
+  section_b | "# BEGIN managed-section b\ny = 1\n# END managed-section b"
+}
+
+type Outcome = saved(Text) | refused(Text)
+
+fn outcome(contents: Str, change: Change, force: Bool) -> Outcome {
+  saved = apply(contents, change, force) catch e {
+    return match e {
+      Problem(refusal) => :refused(refusal.message)
+      document.Damage(damage) => :refused(damage.message())
+    }
+  }
+
+  :saved(saved.utf8_lossy())
+}
+
+type Pieces = List<Piece> where it.size <= 4
+
+test "a byte order mark stays first, and the rest is as it would be without it" (
+  pieces: Pieces,
+  is_crlf: Bool,
+  is_unended: Bool,
+  force: Bool,
+) {
+  lines = pieces.map(piece => piece.text).join("\n") + if is_unended { "" } else { "\n" }
+  contents = if is_crlf { lines.replace("\n", "\r\n") } else { lines }
+  changes: List<Change> = [
+    :remove("a"),
+    :remove("b"),
+    :set(Header { name: "a", before: ["b"] }, []),
+    :set(Header { name: "a", after: ["b"] }, "x = 2".bytes),
+  ]
+
+  for change in changes {
+    var expected = outcome(contents, change, force)
+    if edit expected is :saved(text) { text.insert(0, "\u{feff}") }
+    expect outcome("\u{feff}{contents}", change, force) == expected
+  }
+}
+
+test "a byte order mark further down is ordinary text, even if it then comes first" {
+  rest = "\u{feff}{each("", "\n", "\r", "x = 1", "x = 1\n", "\n{written("b", "")}")}"
+  contents = written("a", "") + rest
+  expect remove(contents, "a") == rest
+  expect remove(set(contents, "c", ""), "c") == contents
+}
+
 test "a hand edit is only overwritten or removed with permission" {
   edited = written("a", "x = 1").replace("x = 1", "x = 5")
   expect set(edited, "a", "x = 1") fails Problem { kind: :edited, .. }

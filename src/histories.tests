@@ -41,6 +41,7 @@ type Step =
   | move(from: Position, to: Position)
   | convert(Position?, is_crlf: Bool)  // one block, or the whole file
   | toggle_final_newline
+  | toggle_byte_order_mark
 
 fn title(owner: Owner, content: Content) -> Text {
   before = content.before.map(target => " before={target.text()}") else ""
@@ -70,10 +71,10 @@ fn Block.text(self) -> Text {
   }
 }
 
-data Model { blocks: List<Block> = [], is_unended: Bool = false }
+data Model { blocks: List<Block> = [], is_unended: Bool = false, is_marked: Bool = false }
 
 fn Model.text(self) -> Text {
-  text = @blocks.map(block => block.text()).join("")
+  text = (if @is_marked { "\u{feff}" } else { "" }) + @blocks.map(block => block.text()).join("")
   if @is_unended { text.trim_end_chars(ascii_set("\r\n")) } else { text }
 }
 
@@ -225,6 +226,7 @@ fn Model.take_step(edit self, step: Step) {
       }
     }
     :toggle_final_newline => @is_unended = not @is_unended
+    :toggle_byte_order_mark => @is_marked = not @is_marked
   }
 
   @settle_last_line()
