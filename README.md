@@ -94,7 +94,8 @@ Three things are beyond it:
 These proofs stop at two readers, which are only tested: the one that recognizes marker lines and the requests in them, and the one that reads lines as settings, headings and comments. Both are tried on examples and through the models below. A clash goes unnoticed if the second doesn't read both lines as one key, and NOTES.md lists the known cases.
 
 **Only tested**
-- That a fair change is accepted, where the section itself goes, which line endings it gets, and that `check` reports nothing false. A model runs histories that mix commands with hand edits, sections that are commented out, requests, `--force`, CR LF and a missing final newline.
+- That a fair change is accepted, where the section itself goes, which line endings it gets, and that `check` reports nothing false. A model runs histories that mix commands with hand edits, sections that are commented out, requests, `--force`, CR LF, a byte order mark and a missing final newline.
+- That a byte order mark stays first, and changes nothing else.
 - That a refusal's message names the right owners and values, and that only a real change of heading is refused. A second model draws headings, repeated and shared keys, each form of line, settings in the outside text, and requests that move the section.
 - When other sections have to move: that only real contradictions are refused, and that each moves no further than it must (against trying every order of four names).
 - That every edit of one byte of a sample section is noticed, or leaves the markers damaged.

@@ -90,7 +90,15 @@ pub fn apply(contents: [u8], change: Change, force: Bool) -> List<u8> {
 // The new file's contents, and what the next run will make of them.
 fn read_back(take planned: Document) -> (List<u8>, Document) {
   written = planned.render()
-  reread = document.parse(written) catch _ { panic("the new file's markers are damaged") }
+  reread = document.parse(written) catch damage {
+    // A byte order mark from further down starts to count if it ends up first.
+    if not document.has_byte_order_mark(written) { panic("the new file's markers are damaged") }
+    fail Problem {
+      kind: :damaged,
+      message: "this would leave the file damaged: {damage.message()}",
+    }
+  }
+
   if not reread.is_same_file(planned) { panic("the new file doesn't read back as it was meant to") }
   (written, reread)
 }

@@ -114,6 +114,11 @@ test "a byte order mark further down is ordinary text, even if it then comes fir
   expect remove(set(contents, "c", ""), "c") == contents
 }
 
+test "a change doesn't turn a line of outside text into a stray marker" {
+  contents = "{written("a", "")}\u{feff}# END managed-section b\n"
+  expect remove(contents, "a") fails Problem { kind: :damaged, .. }
+}
+
 test "a hand edit is only overwritten or removed with permission" {
   edited = written("a", "x = 1").replace("x = 1", "x = 5")
   expect set(edited, "a", "x = 1") fails Problem { kind: :edited, .. }

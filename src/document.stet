@@ -1,6 +1,8 @@
 // A whole configuration file, taken apart into its sections and the text around them.
 import ./section { Header, Name, Section }
 
+const byte_order_mark: [u8] = [0xef, 0xbb, 0xbf]
+
 // A section, and how many bytes of the outside text come before it.
 pub data Placed { offset: Size, section: Section }
 
@@ -9,6 +11,9 @@ pub data Placed { offset: Size, section: Section }
 //
 // Every line here has its ending. If the file's last line had none, `parse` adds one and `render`
 // takes it off again, so that adding a section and removing it gives back the same bytes.
+//
+// A byte order mark that begins the file is outside text, but no part of a line. It stays first
+// because a section only ever goes to the end, or to where another section is.
 pub data Document { outside: List<u8>, sections: List<Placed>, lacks_final_newline: Bool }
 
 // The text that has each section at its offset in the outside text, and nothing else.
@@ -61,10 +66,14 @@ pub fn without_final_newline(text: [u8]) -> [u8] {
   text.strip_suffix("\r\n") else text.strip_suffix("\n") else text
 }
 
+pub fn has_byte_order_mark(text: [u8]) -> Bool { text.starts_with(byte_order_mark) }
+
+pub fn without_byte_order_mark(text: [u8]) -> [u8] { text.strip_prefix(byte_order_mark) else text }
+
 pub fn parse(contents: [u8]) -> Document {
   claim if succeeds { has_distinct_names(result.sections) }
 
-  missing = missing_newline(contents)
+  missing = missing_newline(without_byte_order_mark(contents))
   (outside, sections) = separate(contents + missing)
   Document { outside, sections, lacks_final_newline: not missing.is_empty() }
 }
@@ -80,8 +89,9 @@ fn separate(text: [u8]) -> (List<u8>, List<Placed>) {
   claim if succeeds { woven(result.0, result.1) == text }
   claim if succeeds { has_distinct_names(result.1) }
 
-  var outside = List<u8>(), sections = List<Placed>(), names = Set<Name>()
-  var open: Open? = none, start = 0, line_number = 0
+  var start = text.size - without_byte_order_mark(text).size, line_number = 0
+  var outside = copy text[..start], sections = List<Placed>(), names = Set<Name>()
+  var open: Open? = none
   while start < text.size {
     invariant 0 <= start <= text.size
     invariant if open is some(begun) { begun.start <= start }
@@ -151,17 +161,28 @@ pub fn Document.outside_as_written(self) -> [u8] {
   if is_unended { without_final_newline(@outside) } else { @outside }
 }
 
+// The outside text, without a byte order mark that begins the file.
+fn Document.outside_lines(self) -> [u8] {
+  if @sections.first()?.offset == 0 { @outside } else { without_byte_order_mark(@outside) }
+}
+
 // The same outside text around other sections. A file with no final newline stays without one,
 // unless another line is now last, and would be changed or lost along with its ending.
 pub fn Document.with_sections(self, take sections: List<Placed>) -> Document {
   var next = Document { outside: @outside, sections, lacks_final_newline: false }
   if not @lacks_final_newline { return next }
 
+  // A mark that's left all alone has no line to end.
+  if next.sections.is_empty() and @outside_as_written() == byte_order_mark {
+    return Document { ..next, outside: byte_order_mark }
+  }
+
   next.lacks_final_newline = if next.sections.last() is some(last) and next.ends_with_section() {
     shorter = without_final_newline(last.section.bytes)
     shorter + missing_newline(shorter) == last.section.bytes
   } else {
-    not @ends_with_section() or not missing_newline(without_final_newline(@outside)).is_empty()
+    not @ends_with_section()
+      or not missing_newline(without_final_newline(next.outside_lines())).is_empty()
   }
 
   next
@@ -181,7 +202,8 @@ pub fn Document.find(self, name: Str) -> Int? {
 
 // Whether all that's left of this section is a BEGIN marker that somebody has commented out.
 pub fn Document.has_commented_out(self, name: Name) -> Bool {
-  @find(name) is none and @outside.split('\n').any(line => section.is_commented_begin(line, name))
+  @find(name) is none
+    and @outside_lines().split('\n').any(line => section.is_commented_begin(line, name))
 }
 
 pub proof fn reading_and_writing_changes_no_byte(contents: [u8]) {

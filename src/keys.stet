@@ -2,7 +2,6 @@
 import ./document { Document, Placed }
 import ./section { CommentMark, Name }
 
-const byte_order_mark: [u8] = [0xef, 0xbb, 0xbf]
 const blanks = ascii_set(" \t")
 
 // `heading` is the latest line such as [server], without its brackets. It's empty above the first.
@@ -58,7 +57,7 @@ data Reader { comments: Set<CommentMark>, heading: List<u8> = [], settings: List
 fn Reader.read(edit self, owner: Name?, lines: [[u8]]) {
   var inherits_heading = true
   for whole in lines {
-    line = (whole.strip_prefix(byte_order_mark) else whole).trim()
+    line = document.without_byte_order_mark(whole).trim()
     if line.is_empty() or @is_comment(line) { continue }
     if @parse_heading(line) is some(heading) {
       @heading = heading
