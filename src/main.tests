@@ -85,6 +85,16 @@ test "a byte order mark before a marker is no damage, and stays first" with scen
   })
 }
 
+const utf16_message = "line 1: the file is UTF-16, which can't hold sections"
+
+test "a UTF-16 file isn't given a section" with scenarios {
+  contents: List<u8> = [0xff, 0xfe, 'a', 0, '\n', 0]
+  scenarios.run(main, autostart: false, files: [("conf", contents)], () => {
+    expect run_command("set conf a", input: "x = 1") == refused(6, utf16_message)
+    expect scenarios.read_file_bytes("conf") == contents
+  })
+}
+
 test "set creates a missing file, and remove doesn't" with scenarios {
   with_conf("", () => {
     expect run_command("remove new web") == CommandResult {}
