@@ -72,6 +72,9 @@ pub fn without_byte_order_mark(text: [u8]) -> [u8] { text.strip_prefix(byte_orde
 
 pub fn parse(contents: [u8]) -> Document {
   claim if succeeds { has_distinct_names(result.sections) }
+  claim if succeeds {
+    not contents.starts_with([0xff, 0xfe]) and not contents.starts_with([0xfe, 0xff])
+  }
 
   missing = missing_newline(without_byte_order_mark(contents))
   (outside, sections) = separate(contents + missing)

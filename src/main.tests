@@ -95,6 +95,24 @@ test "a UTF-16 file isn't given a section" with scenarios {
   })
 }
 
+test "every command refuses UTF-16 of either byte order, whatever follows" with scenarios {
+  mark: [u8; 2] = each([0xff, 0xfe], [0xfe, 0xff])
+  contents = concat([mark, each("", "\n{written("a", "")}", "\n# END managed-section a\n")])
+  scenarios.run(main, autostart: false, files: [("conf", contents)], () => {
+    for command in ["set conf a", "remove conf a"] {
+      for option in ["", "--force", "--dry-run"] {
+        expect run_command("{command} {option}") == refused(6, utf16_message)
+      }
+    }
+
+    for command in ["show conf a", "list conf", "check conf"] {
+      expect run_command(command) == refused(6, utf16_message)
+    }
+
+    expect scenarios.read_file_bytes("conf") == contents
+  })
+}
+
 test "set creates a missing file, and remove doesn't" with scenarios {
   with_conf("", () => {
     expect run_command("remove new web") == CommandResult {}
