@@ -5,7 +5,6 @@
   - These clashes are missed: `Port 22` with `port 23`, `export P=1` with `P=2`, `X := 1` with `X = 2`, values that go on over several lines, and `key value` lines that look like `export PATH=/bin`, such as `binddn cn=a` with `binddn uid=b`, or `password abc=` with `password xyz=`.
   - These are refused until a section shares the key: the same key in two blocks (ssh's `Host`, nginx's braces, TOML's `[[table]]`), and lines that only begin alike, such as `declare -x A=1` with `declare -x B=1`, or two NFS mounts of one host.
 - **Should it refuse a file that it can't fully protect?** It goes ahead on a disk that can't swap or can't report writers, where a save can be lost, and on a file with other hard links, which then part ways.
-- **Which encodings count?** The file is taken as bytes, with markers in ASCII. A UTF-16 file gets a section that its reader can't read.
 - **Is the text outside the sections an owner?** It's taken to be one, so an installer can't quietly override what the administrator set.
 - **Do requests about a section that isn't installed count?** They do. "a before x" and "b after x" put a before b, and requests that x could never satisfy are refused at once, so that x's installer doesn't get the blame.
 
@@ -27,6 +26,7 @@
 - A section is commented out if the file doesn't have it, but a line of the outside text is its BEGIN marker behind one or more extra comment marks, each of them punctuation followed by blanks. `set --force` adds it as a new section. The commented lines stay as outside text, which no other command treats specially.
 - A section that was deleted outright comes back at the next `set`. The tool keeps nothing beside the file, so `check` can't tell that one is gone, or that an editor's stale buffer undid an update.
 - New lines get the file's last line ending, LF or CR LF. A file with no final newline stays without one, and the newline before a section that's added to it goes when that section does. That newline is CR LF after a line that ends in a bare CR. It stays if it ends a blank line, or a section whose line before has the other ending.
+- The file is taken as bytes, with markers in ASCII. One that begins with FF FE or FE FF is UTF-16, and every command refuses it. UTF-16 without that mark isn't noticed.
 - A UTF-8 byte order mark at the very start of the file is outside text, and no hand edit. It stays first, and the rest is treated as if it weren't there. Diffs show the real bytes.
 - Keys, headings and values are compared exactly, apart from surrounding whitespace and the spacing between a key's words, so case and quotes matter. An owner that repeats a key clashes unless the other gives the same values in the same order.
 - A key ends at the first space or colon, though not at a colon in a URL or a numeric address. It goes on to an equals sign, as in `export PATH=/bin`, or to a colon that ends the first word, as in `dc:title: a`, unless a word on the way looks like a value. That's one that has a slash, begins with a dash, a quote or a comment mark, or begins with a digit and isn't the last. After `key: ` or `key : `, everything is the value.

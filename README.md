@@ -52,7 +52,7 @@ A third installer can't take the port:
 | 3 | The section was edited by hand, or commented out |
 | 4 | A key clashes, or a setting would end up under a different `[heading]` |
 | 5 | The ordering requests contradict each other |
-| 6 | The file's markers are damaged, and have to be mended by hand |
+| 6 | The file's markers are damaged, and have to be mended by hand, or the file is UTF-16 |
 | 7 | The file was still busy after `--wait` |
 | 8 | There's no such section to show |
 | 9 | The command worked, but its diff couldn't be printed |
@@ -75,6 +75,7 @@ Three things are beyond it:
 
 **Proved**
 - Taking a file apart into sections and outside text, and putting it back together, changes no byte.
+- A file that begins with a UTF-16 byte order mark is never taken apart. That each command then exits with 6 is only tested.
 - Without `--force`, a section is only replaced or removed if its markers are exactly as the tool writes them, with the checksum of the lines that it has now. An edit that leaves the checksum alone, and changes more than line endings, can only meet that if two different texts' SHA-256 digests begin with the same 8 bytes. Someone who recomputes the checksum isn't noticed.
 - Without `--force`, a section that's found to be commented out isn't added again. Finding its commented marker is only tested.
 - What's handed to the code that replaces the file is the requested change, made to the version that it's told to replace, and forced only by `--force`. A dry run writes no file.

@@ -28,7 +28,8 @@ test "setting what's there, or removing what isn't, changes nothing" {
 test "adding a section and removing it gives back the same bytes" (start: List<u8>) {
   contents = start + each("", "\n", "\r\n", "\r", "\r\nx", "\nx\r", "\n! END managed-section").bytes
   added = apply(contents, :set(Header { name: "a" }, []), false) catch document.Damage(_) {
-    expect contents.contains("managed-section")  // A stray marker is rightly refused.
+    // A stray marker is rightly refused, and so is UTF-16.
+    expect contents.contains("managed-section") or contents.be16(0) is some(0xfffe | 0xfeff)
     return
   }
 
@@ -117,6 +118,13 @@ test "a byte order mark further down is ordinary text, even if it then comes fir
 test "a change doesn't turn a line of outside text into a stray marker" {
   contents = "{written("a", "")}\u{feff}# END managed-section b\n"
   expect remove(contents, "a") fails Problem { kind: :damaged, .. }
+}
+
+test "a change doesn't leave the file beginning as UTF-16 does" {
+  contents = concat([written("a", ""), [0xff, 0xfe, '\n'], written("b", "")])
+  change: Change = each(:remove("a"), :set(Header { name: "a", after: ["b"] }, []))
+  expect apply(contents, change, false) fails Problem { kind: :damaged, message }
+    and message.contains("UTF-16")
 }
 
 test "a hand edit is only overwritten or removed with permission" {

@@ -31,9 +31,9 @@ pub spec fn has_distinct_names(sections: [Placed]) -> Bool {
   }
 }
 
-// With markers like these, there's no telling whose lines are whose.
+// In a file like this, there's no telling whose lines are whose.
 pub data Damage { line_number: Int, kind: DamageKind }
-pub type DamageKind = nameless | unclosed(Name) | unopened(Name) | repeated(Name)
+pub type DamageKind = nameless | unclosed(Name) | unopened(Name) | repeated(Name) | utf16
 
 pub fn Damage.message(self) -> Text {
   problem = match @kind {
@@ -41,6 +41,7 @@ pub fn Damage.message(self) -> Text {
     :unclosed(name) => "section {name} has no END marker"
     :unopened(name) => "section {name} has no BEGIN marker"
     :repeated(name) => "section {name} appears a second time"
+    :utf16 => "the file is UTF-16, which can't hold sections"
   }
 
   "line {@line_number}: {problem}"
@@ -66,7 +67,13 @@ pub fn without_final_newline(text: [u8]) -> [u8] {
   text.strip_suffix("\r\n") else text.strip_suffix("\n") else text
 }
 
-pub fn has_byte_order_mark(text: [u8]) -> Bool { text.starts_with(byte_order_mark) }
+fn is_utf16(text: [u8]) -> Bool {
+  text.starts_with([0xff, 0xfe]) or text.starts_with([0xfe, 0xff])
+}
+
+pub fn has_byte_order_mark(text: [u8]) -> Bool {
+  text.starts_with(byte_order_mark) or is_utf16(text)
+}
 
 pub fn without_byte_order_mark(text: [u8]) -> [u8] { text.strip_prefix(byte_order_mark) else text }
 
@@ -76,6 +83,7 @@ pub fn parse(contents: [u8]) -> Document {
     not contents.starts_with([0xff, 0xfe]) and not contents.starts_with([0xfe, 0xff])
   }
 
+  if is_utf16(contents) { fail Damage { line_number: 1, kind: :utf16 } }
   missing = missing_newline(without_byte_order_mark(contents))
   (outside, sections) = separate(contents + missing)
   Document { outside, sections, lacks_final_newline: not missing.is_empty() }
