@@ -113,6 +113,14 @@ test "every command refuses UTF-16 of either byte order, whatever follows" with 
   })
 }
 
+test "a file keeps its setgid bit" with scenarios {
+  with_conf("top\n", () => {
+    main_host().run_function(() => file_details.chmod("conf", 0o2750))
+    expect run_command("set conf a").exit_code == 0
+    expect main_host().run_function(() => file_details.metadata("conf", false)?.mode) == 0o2750
+  })
+}
+
 test "set creates a missing file, and remove doesn't" with scenarios {
   with_conf("", () => {
     expect run_command("remove new web") == CommandResult {}
