@@ -28,6 +28,35 @@ test "a file keeps its mode and owner, and a chmod counts as a change" {
   expect look(folder, "conf") == Version { bytes: "new".bytes, mode: 0o640, user: 7, group: 8 }
 }
 
+test "a file keeps its whole mode, but no bit that would run it as somebody else" {
+  Fs.supports_swaps = each(true, false)
+  (is_setuid, is_setgid, is_sticky) = (each(0, 1), each(0, 1), each(0, 1))
+  (user, group) = (each(5, 7), each(5, 8))
+  folder = folder_with("old")
+  mode = is_setuid * 0o4000 + is_setgid * 0o2000 + is_sticky * 0o1000 + 0o777
+  file_details.set_metadata(folder, "conf", mode: mode, user: user, group: group)
+
+  // Root can keep any owner and group, and user 5 only its own.
+  runner = each(0, 5)
+  Fs.user = runner
+  Fs.group = runner
+  expect replace_if_unchanged(folder, "conf", look(folder, "conf"), "new")
+  Disk.restart(each(0..3))
+
+  var expected = Version { bytes: "new".bytes, mode, user, group }
+  if runner == 5 and user != 5 {
+    expected.user = 5
+    expected.mode -= is_setuid * 0o4000
+  }
+
+  if runner == 5 and group != 5 {
+    expected.group = 5
+    expected.mode -= is_setgid * 0o2000
+  }
+
+  expect look(io.Folder.open_to_edit("."), "conf") == expected
+}
+
 test "a file that this user may not write isn't replaced" {
   folder = folder_with("old")
   file_details.chmod("conf", 0o444)

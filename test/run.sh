@@ -40,6 +40,13 @@ expect_exit 0 "$PROGRAM" remove link web
 cmp original real/conf
 test "$(ls -A real)" = conf
 
+for mode in 2750 4755 1644 7777; do
+  chmod "$mode" real/conf
+  expect_exit 0 "$PROGRAM" set link web < settings
+  expect_exit 0 "$PROGRAM" remove link web
+  test "$(stat -c %a real/conf)" = "$mode"
+done
+
 # The lock is the one that flock(1) takes on the folder.
 expect_exit 7 flock real "$PROGRAM" set link web --wait 100ms < settings
 cmp original real/conf
