@@ -35,5 +35,5 @@
 - `--share` takes a key without its heading, and shares it under any heading. The outside text shares nothing. A refusal and `check` name only the owners that clash. Clashes between other owners don't block a change.
 - `check` and `--dry-run` report an edit that was set aside ahead of anything else about the file. If they find one while the folder is locked, they first give a running update up to 3 seconds to put it back. Otherwise they never wait. They can't find one in a folder that the user may not list, or through a link that a change would refuse to follow, such as another user's in /tmp.
 - If the path comes to lead to another file during an update, as when a link or a folder is replaced, the change is made again there. The diff is of that file alone, and the earlier one may have the change too.
-- A symbolic link is followed, and stays. The file keeps its permissions, group, ACL and, under root, its owner, but not a setuid, setgid or sticky bit. Its other hard links keep the old contents.
+- A symbolic link is followed, and stays. The file keeps its mode, group, ACL and, under root, its owner. It only loses a setuid bit if its owner can't be kept, and a setgid bit if its group can't. Its other hard links keep the old contents.
 - The user needs permission to write both the file and its folder. A file that's a mount point can't be replaced.

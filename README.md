@@ -102,4 +102,5 @@ These proofs stop at two readers, which are only tested: the one that recognizes
 - That every edit of one byte of a sample section is noticed, or leaves the markers damaged.
 - Parsing the command line, passing on the file's path and `--share`, the diffs and the exit codes.
 - That `check` and a dry run report an edit that was set aside, and not an update that's running or was killed.
+- That the file keeps its mode, with any setuid, setgid or sticky bit.
 - All of the file handling, including that a change which succeeds is saved at all: simultaneous runs, an editor that saves, creates or deletes the file, a link or a folder that's replaced, a kill, a power cut and a failing disk, each at every file operation on a simulated machine. The scripts in test/ also race real processes, which is all that tries two saves within one swap, and run a 12 MB file with 20,000 sections.

@@ -12,6 +12,10 @@ import io
 import sha256
 import ./problem { Problem }
 
+const setuid_bit = 0o4000
+const setgid_bit = 0o2000
+const sticky_bit = 0o1000
+
 // All that a replacement would overwrite.
 pub data Version { bytes: List<u8>, mode: Int, user: Int, group: Int }
 
@@ -34,6 +38,7 @@ pub fn replace_if_unchanged(folder: io.Folder, name: Str, seen: Version?, conten
   spare = "{spare_prefix(name)}{digest(seen?.bytes else [])}-{digest(contents)}"
   is_replaced = {
     folder.stage(name, contents, at: draft_name(name))
+    if seen is some(version) { keep_special_bits(folder, draft_name(name), version) }
     folder.rename(draft_name(name), spare)
     put_in_place(folder, spare, name, seen)
   } catch io.Error(error) {
@@ -43,6 +48,21 @@ pub fn replace_if_unchanged(folder: io.Folder, name: Str, seen: Version?, conten
 
   clear_leftovers(folder, name)
   is_replaced
+}
+
+// Staging only copies the permission bits. A setuid or setgid bit is left off if the file would
+// then run as another user or group than it did.
+fn keep_special_bits(folder: io.Folder, draft: Str, seen: Version) {
+  if (seen.mode & (setuid_bit | setgid_bit | sticky_bit)) == 0 { return }
+
+  // With the file open, nobody can put another under its name between the look and the change.
+  file = folder.open(draft)
+  staged = file_details.metadata_of(file)
+  var kept = sticky_bit
+  if staged.user == seen.user { kept |= setuid_bit }
+  if staged.group == seen.group { kept |= setgid_bit }
+  file_details.set_metadata(file, mode: staged.mode | (seen.mode & kept))
+  file.sync()
 }
 
 data Writable {}
