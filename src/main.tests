@@ -203,6 +203,13 @@ test "a clash names the owner who already sets the key" with scenarios {
   })
 }
 
+test "a clash under a heading in double brackets prints all of them" with scenarios {
+  with_conf(written("a", "[[s]]\nsize = 1"), () => {
+    refusal = run_command("set conf b", input: "[[s]]\nsize = 2\n")
+    expect refusal.exit_code == 4 and refusal.stderr.contains("a already sets [[s]] size to")
+  })
+}
+
 test "a key is shared for as long as the section that shares it sets it" with scenarios {
   with_conf("", () => {
     expect run_command("set conf a --share include", input: "include a.conf").exit_code == 0
