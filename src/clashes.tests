@@ -8,7 +8,13 @@ import ./section { Header, Name }
 import ./helpers { written_as }
 
 type Owner = a | b | c
-type Heading = one | two
+
+table Heading | text: Str  | padded: Str {
+  one         | "[one]"    | "[ one ]"
+  two         | "[two]"    | "[ two ]"
+  doubled     | "[[one]]"  | "[[one ]]"
+  indexed     | "[one[0]]" | "[ one[0]]"
+}
 
 table Word | text: Str {
   lower    | "port"
@@ -50,8 +56,8 @@ type Lines = List<Line> where it.size <= 5
 fn Line.text(self) -> Text {
   match self {
     :setting(word, value, form) => "{form.indent}{word.text}{form.separator}{value.text}{form.end}"
-    :heading(heading, true) => " [ {heading.name} ] ; why"
-    :heading(heading, false) => "[{heading.name}]"
+    :heading(heading, true) => " {heading.padded} ; why"
+    :heading(heading, false) => heading.text
     :filler(filler) => filler.text
   }
 }
@@ -93,7 +99,7 @@ fn entries_of(blocks: [Block]) -> List<Entry> {
         :filler(:slashes) if not has_slashes(blocks) => ("//", "old")
         :filler(_) => continue
         :heading(heading, _) => {
-          prefix = "[{heading.name}] "
+          prefix = "{heading.text} "
           continue
         }
       }
@@ -161,7 +167,7 @@ fn heading_needed(blocks: [Block], owner: Owner, is_slash_comment: Bool) -> Text
   if first is :heading(_, _) { return none }
   var above = "no heading"
   for line in blocks[..at].flat_map(block => block.lines) {
-    if line is :heading(heading, _) { above = "[{heading.name}]" }
+    if line is :heading(heading, _) { above = heading.text }
   }
 
   above
@@ -283,7 +289,7 @@ test "wherever a section is moved, the heading that it relies on stays the same"
   (one, two) = (Line.heading(:one, false), Line.heading(:two, false))
   port: Line = :setting(:lower, :plain, :spaced)
   bodies: List<Lines> = [[:filler(:hash)], [port], [one, port], [port, two]]
-  headings: List<Lines> = [[], [one], [two]]
+  headings: List<Lines> = [[], [one], [two], [:heading(:doubled, false)]]
   top = Block { owner: none, lines: each(headings[..2]) }
   mine = Block { owner: :a, lines: each(bodies) }
   other = Block { owner: :b, lines: each(headings) }
