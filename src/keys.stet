@@ -4,7 +4,8 @@ import ./section { CommentMark, Name }
 
 const blanks = ascii_set(" \t")
 
-// `heading` is the latest line such as [server], without its brackets. It's empty above the first.
+// `heading` is the latest line such as [server], from after its first bracket to before its first
+// closing one. It's empty above the first.
 pub data Key { heading: List<u8>, name: List<u8> }
 
 pub data Setting {
@@ -20,7 +21,9 @@ pub fn Key.text(self) -> Text {
 }
 
 pub fn heading_text(heading: [u8]) -> Text {
-  if heading.is_empty() { "no heading" } else { "[{heading.utf8_lossy()}]" }
+  if heading.is_empty() { return "no heading" }
+  opened = "[{heading.utf8_lossy()}"
+  opened + "]".repeat(opened.count("["))
 }
 
 pub fn owner_text(owner: Name?) -> Text {
