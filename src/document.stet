@@ -1,7 +1,7 @@
 // A whole configuration file, taken apart into its sections and the text around them.
 import ./section { Header, Name, Section }
 
-const byte_order_mark: [u8] = [0xef, 0xbb, 0xbf]
+const utf8_mark: [u8] = [0xef, 0xbb, 0xbf]
 
 // A section, and how many bytes of the outside text come before it.
 pub data Placed { offset: Size, section: Section }
@@ -71,11 +71,9 @@ fn is_utf16(text: [u8]) -> Bool {
   text.starts_with([0xff, 0xfe]) or text.starts_with([0xfe, 0xff])
 }
 
-pub fn has_byte_order_mark(text: [u8]) -> Bool {
-  text.starts_with(byte_order_mark) or is_utf16(text)
-}
+pub fn has_byte_order_mark(text: [u8]) -> Bool { text.starts_with(utf8_mark) or is_utf16(text) }
 
-pub fn without_byte_order_mark(text: [u8]) -> [u8] { text.strip_prefix(byte_order_mark) else text }
+pub fn without_utf8_mark(text: [u8]) -> [u8] { text.strip_prefix(utf8_mark) else text }
 
 pub fn parse(contents: [u8]) -> Document {
   claim if succeeds { has_distinct_names(result.sections) }
@@ -84,7 +82,7 @@ pub fn parse(contents: [u8]) -> Document {
   }
 
   if is_utf16(contents) { fail Damage { line_number: 1, kind: :utf16 } }
-  missing = missing_newline(without_byte_order_mark(contents))
+  missing = missing_newline(without_utf8_mark(contents))
   (outside, sections) = separate(contents + missing)
   Document { outside, sections, lacks_final_newline: not missing.is_empty() }
 }
@@ -100,7 +98,7 @@ fn separate(text: [u8]) -> (List<u8>, List<Placed>) {
   claim if succeeds { woven(result.0, result.1) == text }
   claim if succeeds { has_distinct_names(result.1) }
 
-  var start = text.size - without_byte_order_mark(text).size, line_number = 0
+  var start = text.size - without_utf8_mark(text).size, line_number = 0
   var outside = copy text[..start], sections = List<Placed>(), names = Set<Name>()
   var open: Open? = none
   while start < text.size {
@@ -174,7 +172,7 @@ pub fn Document.outside_as_written(self) -> [u8] {
 
 // The outside text, without a byte order mark that begins the file.
 fn Document.outside_lines(self) -> [u8] {
-  if @sections.first()?.offset == 0 { @outside } else { without_byte_order_mark(@outside) }
+  if @sections.first()?.offset == 0 { @outside } else { without_utf8_mark(@outside) }
 }
 
 // The same outside text around other sections. A file with no final newline stays without one,
@@ -184,8 +182,8 @@ pub fn Document.with_sections(self, take sections: List<Placed>) -> Document {
   if not @lacks_final_newline { return next }
 
   // A mark that's left all alone has no line to end.
-  if next.sections.is_empty() and @outside_as_written() == byte_order_mark {
-    return Document { ..next, outside: byte_order_mark }
+  if next.sections.is_empty() and @outside_as_written() == utf8_mark {
+    return Document { ..next, outside: utf8_mark }
   }
 
   next.lacks_final_newline = if next.sections.last() is some(last) and next.ends_with_section() {

@@ -60,7 +60,7 @@ data Reader { comments: Set<CommentMark>, heading: List<u8> = [], settings: List
 fn Reader.read(edit self, owner: Name?, lines: [[u8]]) {
   var inherits_heading = true
   for whole in lines {
-    line = document.without_byte_order_mark(whole).trim()
+    line = document.without_utf8_mark(whole).trim()
     if line.is_empty() or @is_comment(line) { continue }
     if @parse_heading(line) is some(heading) {
       @heading = heading
