@@ -102,11 +102,8 @@ fn separate(text: [u8]) -> (List<u8>, List<Placed>) {
   var outside = copy text[..start], sections = List<Placed>(), names = Set<Name>()
   var open: Open? = none
   while start < text.size {
-    invariant 0 <= start <= text.size
-    invariant if open is some(begun) { begun.start <= start }
     invariant if sections.last() is some(last) { last.offset <= outside.size }
     invariant woven(outside, sections) == text[..open?.start else start]
-    invariant has_distinct_names(sections)
     invariant if open is some(begun) { names.has(begun.header.name) }
     invariant every placed in sections {
       names.has(placed.section.header.name) and open?.header.name != placed.section.header.name

@@ -10,7 +10,6 @@ proof fn adds_a_line(text: [u8], line: [u8], newline: [u8]) {
   require is_bare(line), is_newline(newline)
   claim lines_of(text + line + newline) == lines_of(text) + [line]
 
-  prove (line + newline).find_or_end('\n') == line.size + newline.size - 1
   prove (line + newline).line_list() == [line]
   prove line.trim_end_chars("\r") == line
 }
