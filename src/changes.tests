@@ -115,6 +115,12 @@ test "a byte order mark further down is ordinary text, even if it then comes fir
   expect remove(set(contents, "c", ""), "c") == contents
 }
 
+test "byte order marks that come together on one line don't change its meaning" {
+  rest = "\u{feff}".repeat(each(1..=3)) + each("", "\n", "x = 1\n", "# note\n", "[one]\nx = 1")
+  start = each("", "\u{feff}")
+  expect remove(start + written("a", "") + rest, "a") == start + rest
+}
+
 test "a change doesn't turn a line of outside text into a stray marker" {
   contents = "{written("a", "")}\u{feff}# END managed-section b\n"
   expect remove(contents, "a") fails Problem { kind: :damaged, .. }
