@@ -1,7 +1,7 @@
 // A whole configuration file, taken apart into its sections and the text around them.
 import ./section { Header, Name, Section }
 
-const utf8_mark: [u8] = [0xef, 0xbb, 0xbf]
+pub const utf8_mark: [u8] = [0xef, 0xbb, 0xbf]
 
 // A section, and how many bytes of the outside text come before it.
 pub data Placed { offset: Size, section: Section }
@@ -73,7 +73,7 @@ fn is_utf16(text: [u8]) -> Bool {
 
 pub fn has_byte_order_mark(text: [u8]) -> Bool { text.starts_with(utf8_mark) or is_utf16(text) }
 
-pub fn without_utf8_mark(text: [u8]) -> [u8] { text.strip_prefix(utf8_mark) else text }
+fn without_utf8_mark(text: [u8]) -> [u8] { text.strip_prefix(utf8_mark) else text }
 
 pub fn parse(contents: [u8]) -> Document {
   claim if succeeds { has_distinct_names(result.sections) }

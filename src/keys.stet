@@ -60,7 +60,7 @@ data Reader { comments: Set<CommentMark>, heading: List<u8> = [], settings: List
 fn Reader.read(edit self, owner: Name?, lines: [[u8]]) {
   var inherits_heading = true
   for whole in lines {
-    line = document.without_utf8_mark(whole).trim()
+    line = without_utf8_marks(whole).trim()
     if line.is_empty() or @is_comment(line) { continue }
     if @parse_heading(line) is some(heading) {
       @heading = heading
@@ -71,6 +71,13 @@ fn Reader.read(edit self, owner: Name?, lines: [[u8]]) {
       @settings.push(Setting { owner, key, value, inherits_heading })
     }
   }
+}
+
+// A line's own mark comes right after the file's once the sections between them have gone.
+fn without_utf8_marks(line: [u8]) -> [u8] {
+  var rest = line
+  while rest.strip_prefix(document.utf8_mark) is some(after) { rest = after }
+  rest
 }
 
 fn Reader.is_comment(self, text: [u8]) -> Bool { @comments.any(mark => text.starts_with(mark)) }
