@@ -1,8 +1,8 @@
 # Notes
 
 ## Open questions about the spec
-- **What if a change brings a byte order mark from further down to the start of the file?** Removing or moving the first section can. The mark then counts like any other. If that would make the file UTF-16, or uncover a stray marker, the change is refused with exit code 6, since no installer could use the file afterward.
-- **Should `check` and `--dry-run` fail if they can't look for an edit that was set aside?** They go on, as they only need to read the file. That happens in a folder that the user may not list, and through a link that a change would refuse to follow, such as another user's in /tmp.
+- **What if the last section that asks for ssh stops asking, and asks for a place in the same `set`?** Headings are still read as ssh's for that `set`, so `--under '[db]'` exits 8 until a `set` without it, or a `remove`, has dropped the syntax. With `--global`, the section has to be above the headings of both syntaxes, or the next `set` would move it again. If it isn't, it goes to the top.
+- **Should starting or ending the ssh syntax be refused if another section then turns out to be misplaced?** It isn't, since both versions are read as ssh and that section hasn't moved. One that's global and sits below a `Match` line is an example. `check` reports it, and its own next `set` puts it right.
 
 ## What must always hold
 1. Text outside the marked sections stays the same, byte for byte.
@@ -11,12 +11,20 @@
 4. After a section is set, every ordering request holds. If they contradict each other, the file isn't touched.
 5. A section isn't accepted if another owner already sets one of its keys differently, and I'm told who does, unless one of those two shares the key. Whether two owners clash never depends on what a third has shared.
 6. After a crash, a power cut or a full disk, the file is the old one or the new one, and never a mix.
-7. While my section relies on the heading above it, setting it again never changes that heading.
+7. While my section relies on the heading above it, setting it again never changes that heading, unless I ask with `--under` or `--global`.
 8. A section that I commented out stays off until somebody gives permission.
+9. After my `set` succeeds, my section is under the heading that it asked for, or above them all if it's global, and nobody else's `set` or `remove` takes it from there.
+10. Placing my section never changes which heading anybody else's settings are under.
+11. Repeating a `set` that has just succeeded changes nothing.
 
 ## Other rules that a user would notice
-- Each `set` replaces the section's requests and shared keys along with its settings. Empty input makes an empty section.
-- A new section goes at the end of the file, and an old one keeps its place. If the order requires it, the section being set moves down to the last one that it has to follow, and then any that's still too late moves up to just before the first one that it has to precede. Those that move up to the same section keep their order as far as their own requests allow, but any that's only tied to it by an absent name comes after the rest.
+- Each `set` replaces the section's requests, shared keys, heading and syntax along with its settings. Empty input makes an empty section.
+- A section that asks for a heading stays where it is if it's under that heading. Otherwise it goes to the first such block that has a place outside every section, in the file without it. It takes the last place there, and rises past outside blank lines and comments. In the ssh syntax, it takes the first place. The global block is everything above the first heading.
+- A section is under the last heading above its BEGIN marker. Even `[]` is a heading for that, though its keys are compared with those under no heading.
+- Ordering requests are met after placing. A change is refused, even with `--force`, if it takes any section from the heading that it asked for. That includes adding or dropping a comment mark that decides whether a line such as `[db] // note` is a heading. A section that's already misplaced blocks nobody, though its settings keep their heading like anybody's.
+- A `set` reports the first of these: a marker in the settings, or a heading in those of a section that asks for a place (2), a hand edit (3), `--syntax ssh` where another section asked for a bracketed heading (4), a missing heading (8), contradictory requests (5), and a change of heading or a clash (4).
+- HEADING is read with the command's own `--syntax` and `--comment`, whatever the file's sections ask for. A bracketed one is never found in a file that's read as ssh.
+- Any other new section goes at the end of the file, and an old one keeps its place. If the order requires it, the section being set moves down to the last one that it has to follow, and then any that's still too late moves up to just before the first one that it has to precede. Those that move up to the same section keep their order as far as their own requests allow, but any that's only tied to it by an absent name comes after the rest.
 - Requests about a section that isn't installed count. "a before x" and "b after x" put a before b, and requests that x could never satisfy are refused at once, so that x's installer doesn't get the blame.
 - Any `set` puts back sections that were moved out of order by hand. `remove` moves nothing.
 - Any change to a section's lines or markers is a hand edit, except to its line endings. Lines in an edited section count for clashes and ordering as they now stand.
@@ -25,16 +33,19 @@
 - New lines get the file's last line ending, LF or CR LF. A file with no final newline stays without one, and the newline before a section that's added to it goes when that section does. That newline is CR LF after a line that ends in a bare CR. It stays if it ends a blank line, or a section whose line before has the other ending.
 - The file is taken as bytes, with markers in ASCII. One that begins with FF FE or FE FF is UTF-16, and every command refuses it. UTF-16 without that mark isn't noticed.
 - A UTF-8 byte order mark at the very start of the file is outside text, and no hand edit. It stays first, and the rest is treated as if it weren't there. Diffs show the real bytes.
+- A byte order mark that a change brings from further down to the start of the file then counts like any other. If that would make the file UTF-16, or uncover a stray marker, the change exits 6.
 - The text outside the sections is an owner, so an installer can't quietly override what the administrator set.
-- Every file is read in one way, with each line as `key = value`, `key: value` or `key value`, under the latest `[heading]`. That has two limits:
+- While any section asks for the ssh syntax, the whole file is read that way, as README.md describes. If only the old or only the new version of a file asks for it, the headings of both are read that way, and clashes are judged as the new one reads. Messages give its keys in lower case.
+- Every other file is read in one way, with each line as `key = value`, `key: value` or `key value`, under the latest `[heading]`. That has two limits:
   - These clashes are missed: `Port 22` with `port 23`, `export P=1` with `P=2`, `X := 1` with `X = 2`, values that go on over several lines, and `key value` lines that look like `export PATH=/bin`, such as `binddn cn=a` with `binddn uid=b`, or `password abc=` with `password xyz=`.
-  - These are refused until one of the two owners shares the key: the same key in two blocks (ssh's `Host`, nginx's braces, TOML's `[[table]]`), and lines that only begin alike, such as `declare -x A=1` with `declare -x B=1`, or two NFS mounts of one host.
-- Keys, headings and values are compared exactly, apart from surrounding whitespace and the spacing between a key's words, so case and quotes matter. An owner that repeats a key clashes unless the other gives the same values in the same order.
-- A key ends at the first space or colon, though not at a colon in a URL or a numeric address. It goes on to an equals sign, as in `export PATH=/bin`, or to a colon that ends the first word, as in `dc:title: a`, unless a word on the way looks like a value. That's one that has a slash, begins with a dash, a quote or a comment mark, or begins with a digit and isn't the last. After `key: ` or `key : `, everything is the value.
-- A section relies on the heading above it, or on having none, if it has settings above any heading of its own. If its old and new text both do, a `set` that would change that heading is refused, even with `--force`. Headings are compared by name. A new section takes the heading above it, even if that's another section's, which then can't be removed.
+  - These are refused until one of the two owners shares the key: the same key in two blocks (ssh's `Host` without `--syntax ssh`, nginx's braces, TOML's `[[table]]`), and lines that only begin alike, such as `declare -x A=1` with `declare -x B=1`, or two NFS mounts of one host.
+- Outside the ssh syntax, keys, headings and values are compared exactly, apart from surrounding whitespace and the spacing between a key's words, so case and quotes matter. An owner that repeats a key clashes unless the other gives the same values in the same order.
+- Outside the ssh syntax, a key ends at the first space or colon, though not at a colon in a URL or a numeric address. It goes on to an equals sign, as in `export PATH=/bin`, or to a colon that ends the first word, as in `dc:title: a`, unless a word on the way looks like a value. That's one that has a slash, begins with a dash, a quote or a comment mark, or begins with a digit and isn't the last. After `key: ` or `key : `, everything is the value.
+- A section relies on the heading above it, or on having none, if it has settings above any heading of its own. If its old and new text both do, a `set` that would change that heading without asking is refused, even with `--force`. Headings are compared by name. A new section takes the heading above it, even if that's another section's, which then can't be removed.
 - A line is a comment if it begins with `#`, `;` or any section's comment mark. A comment after a value is part of the value.
 - `--share` takes a key without its heading, and shares it under any heading. The outside text shares nothing. A refusal and `check` name only the owners that clash. Clashes between other owners don't block a change.
 - `check` and `--dry-run` report an edit that was set aside ahead of anything else about the file. If they find one while the folder is locked, they first give a running update up to 3 seconds to put it back. Otherwise they never wait.
+- `check` and `--dry-run` go on without looking for an edit that was set aside in a folder that the user may not list, or through a link that a change would refuse to follow, such as another user's in /tmp.
 - If the path comes to lead to another file during an update, as when a link or a folder is replaced, the change is made again there. The diff is of that file alone, and the earlier one may have the change too.
 - A symbolic link is followed, and stays. The file keeps its mode, group, ACL and, under root, its owner. It only loses a setuid bit if its owner can't be kept, and a setgid bit if its group can't.
 - A file is still changed if it has other hard links, which keep the old contents. So is one on a disk that can't swap or can't report writers, such as NFS, where a save that races with the update can be lost.
