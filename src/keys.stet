@@ -3,10 +3,13 @@ import ./document { Document, Placed }
 import ./section { CommentMark, Name }
 
 const blanks = ascii_set(" \t")
+const usual_comments: List<CommentMark> = ["#", ";"]
 
-// `heading` is the latest line such as [server], from after its first bracket to before its first
-// closing one. It's empty above the first.
-pub data Key { heading: List<u8>, name: List<u8> }
+// A heading in its standard spelling, such as [server], so that two are the same just if they're
+// equal. It's empty for the lines above the first.
+pub type Heading = List<u8>
+
+pub data Key { heading: Heading, name: List<u8> }
 
 pub data Setting {
   owner: Name?,  // none for the text outside the sections
@@ -21,56 +24,61 @@ pub fn Key.text(self) -> Text {
 }
 
 pub fn heading_text(heading: [u8]) -> Text {
-  if heading.is_empty() { return "no heading" }
-  opened = "[{heading.utf8_lossy()}"
-  opened + "]".repeat(opened.count("["))
+  if heading.is_empty() { "no heading" } else { heading.utf8_lossy() }
 }
 
 pub fn owner_text(owner: Name?) -> Text {
   if owner is some(name) { "section {name}" } else { "the text outside the sections" }
 }
 
-fn comment_marks(file: Document) -> Set<CommentMark> {
-  var marks = Set<CommentMark>()
-  marks.add("#")
-  marks.add(";")
-  for placed in file.sections { marks.add(placed.section.header.comment) }
-  marks
+// How a file's lines are read.
+pub data Reader { comments: Set<CommentMark> }
+
+pub fn Reader.of(sections: [Placed]) -> Reader {
+  var comments = Set.of(usual_comments)
+  for placed in sections { comments.add(placed.section.header.comment) }
+  Reader { comments }
 }
 
 // Every setting in the file, in order.
-pub fn all_settings(file: Document) -> List<Setting> { settings_of(file, comment_marks(file)) }
+pub fn all_settings(file: Document) -> List<Setting> { settings_of(file, Reader.of(file.sections)) }
 
 // A heading lasts until the next, whoever owns either, since the program that reads the file knows
 // nothing of sections.
-fn settings_of(file: Document, comments: Set<CommentMark>) -> List<Setting> {
-  var reader = Reader { comments }, done = 0
+fn settings_of(file: Document, reader: Reader) -> List<Setting> {
+  var scan = Scan {}, done = 0
   for placed in file.sections {
-    reader.read(none, file.outside[done..placed.offset].lines())
-    reader.read(placed.section.header.name, placed.section.body())
+    scan.read(reader, none, file.outside[done..placed.offset].lines())
+    scan.read(reader, placed.section.header.name, placed.section.body())
     done = placed.offset
   }
 
-  reader.read(none, file.outside[done..].lines())
-  take reader.settings
+  scan.read(reader, none, file.outside[done..].lines())
+  take scan.settings
 }
 
-data Reader { comments: Set<CommentMark>, heading: List<u8> = [], settings: List<Setting> = [] }
+data Scan { heading: Heading = [], settings: List<Setting> = [] }
 
-fn Reader.read(edit self, owner: Name?, lines: [[u8]]) {
+fn Scan.read(edit self, reader: Reader, owner: Name?, lines: [[u8]]) {
   var inherits_heading = true
   for whole in lines {
-    line = without_utf8_marks(whole).trim()
-    if line.is_empty() or @is_comment(line) { continue }
-    if @parse_heading(line) is some(heading) {
-      @heading = heading
+    line = reader.content(whole) else continue
+    if reader.parse_heading(line) is some(heading) {
+      // Keys under a heading with no name are the same as those under none.
+      @heading = if heading == "[]".bytes { [] } else { heading }
       inherits_heading = false
     } else {
-      (name, value) = @split_setting(line)
+      (name, value) = reader.split_setting(line)
       key = Key { heading: @heading, name }
       @settings.push(Setting { owner, key, value, inherits_heading })
     }
   }
+}
+
+// The line without the space around it, or none if it's blank or a comment.
+pub fn Reader.content(self, whole: [u8]) -> [u8]? {
+  line = without_utf8_marks(whole).trim()
+  if line.is_empty() or @is_comment(line) { none } else { line }
 }
 
 // A line's own mark comes right after the file's once the sections between them have gone.
@@ -82,10 +90,11 @@ fn without_utf8_marks(line: [u8]) -> [u8] {
 
 fn Reader.is_comment(self, text: [u8]) -> Bool { @comments.any(mark => text.starts_with(mark)) }
 
-fn Reader.parse_heading(self, line: [u8]) -> List<u8>? {
+fn Reader.parse_heading(self, line: [u8]) -> Heading? {
   (inside, after) = (try line.strip_prefix("[")).cut(']')
   rest = (try after).trim_start_chars("]").trim()
-  if rest.is_empty() or @is_comment(rest) { inside.trim() } else { none }
+  if not (rest.is_empty() or @is_comment(rest)) { return none }
+  concat(["[", inside.trim(), "]".repeat(1 + inside.count(c => c == '['))])
 }
 
 // Splits `key: value`, `key = value` or `key value`.
@@ -325,8 +334,9 @@ pub data Regrouped { owner: Name?, was: Key, now: Key }
 
 // A change can add or remove a comment mark, so both versions are read with all of them.
 pub fn settings_of_both(before: Document, after: Document) -> (List<Setting>, List<Setting>) {
-  comments = comment_marks(before).union(comment_marks(after))
-  (settings_of(before, comments), settings_of(after, comments))
+  comments = Reader.of(before.sections).comments.union(Reader.of(after.sections).comments)
+  reader = Reader { comments }
+  (settings_of(before, reader), settings_of(after, reader))
 }
 
 // Every owner but `changed` has the same keys as it had, under the same headings.

@@ -28,6 +28,10 @@ test "a heading lasts until the next, across markers" {
     == ["a|1", "[x] b|2", "[y] c|3", "[y] [::1]|local"]
 }
 
+test "keys under a heading with no name are like those under none" {
+  expect read_back("[x]\na=1\n[ ]\nb=2") == ["[x] a|1", "b|2"]
+}
+
 test "a key clashes only if two owners give it different values" {
   expect clashing_keys(written("s", "a=1\nb=2") + written("t", "a = 1\nb = 3")) == ["b"]
   expect clashing_keys("a 1\n{written("s", "a 2")}") == ["a"]
