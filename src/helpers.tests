@@ -6,3 +6,7 @@ pub fn written(name: Name, body: Str) -> Text { written_as(Header { name }, body
 pub fn written_as(header: Header, body: Str) -> Text {
   Section.new(header, section.bare_lines(body), "\n").bytes.utf8_lossy()
 }
+
+pub fn written_as_ssh(name: Name, body: Str) -> Text {
+  written_as(Header { name, syntax: :ssh }, body)
+}

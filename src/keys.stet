@@ -1,12 +1,13 @@
 // Reads lines as settings, and finds the keys that two owners set differently.
 import ./document { Document, Placed }
-import ./section { CommentMark, Name }
+import ./section { CommentMark, Name, Syntax }
 
 const blanks = ascii_set(" \t")
+const ssh_key_ends = ascii_set(" \t=")
 const usual_comments: List<CommentMark> = ["#", ";"]
 
-// A heading in its standard spelling, such as [server], so that two are the same just if they're
-// equal. It's empty for the lines above the first.
+// A heading in its standard spelling, such as `[server]` or `Host a b`, so that two are the same
+// just if they're equal. It's empty for the lines above the first.
 pub type Heading = List<u8>
 
 pub data Key { heading: Heading, name: List<u8> }
@@ -32,12 +33,22 @@ pub fn owner_text(owner: Name?) -> Text {
 }
 
 // How a file's lines are read.
-pub data Reader { comments: Set<CommentMark> }
+pub data Reader { syntax: Syntax, comments: Set<CommentMark> }
+
+// One section that asks for ssh decides for the whole file.
+pub fn syntax_of(sections: [Placed]) -> Syntax {
+  if sections.any(placed => placed.section.header.syntax == :ssh) { :ssh } else { :general }
+}
+
+// How the headings of two versions of a file are read, so that they can be compared.
+pub fn syntax_of_both(before: [Placed], after: [Placed]) -> Syntax {
+  if syntax_of(before) == :ssh { :ssh } else { syntax_of(after) }
+}
 
 pub fn Reader.of(sections: [Placed]) -> Reader {
   var comments = Set.of(usual_comments)
   for placed in sections { comments.add(placed.section.header.comment) }
-  Reader { comments }
+  Reader { syntax: syntax_of(sections), comments }
 }
 
 // Every setting in the file, in order.
@@ -91,6 +102,41 @@ fn without_utf8_marks(line: [u8]) -> [u8] {
 fn Reader.is_comment(self, text: [u8]) -> Bool { @comments.any(mark => text.starts_with(mark)) }
 
 fn Reader.parse_heading(self, line: [u8]) -> Heading? {
+  match @syntax {
+    :general => @parse_bracketed(line)
+    :ssh => parse_ssh_heading(line)
+  }
+}
+
+fn Reader.split_setting(self, line: [u8]) -> (List<u8>, [u8]) {
+  match @syntax {
+    :general => @split_general(line)
+    :ssh => split_ssh(line)
+  }
+}
+
+fn parse_ssh_heading(line: [u8]) -> Heading? {
+  (name, value) = split_ssh(line)
+  keyword = try ["Host", "Match"].first_where(word => name.equals_no_case_ascii(word))
+  if value.is_empty() { none } else { concat([keyword, " ", value.words().list().join(" ")]) }
+}
+
+// Splits `Key value` or `Key = value`.
+fn split_ssh(line: [u8]) -> (List<u8>, [u8]) {
+  (word, _) = line.cut_in(ssh_key_ends)
+  rest = line[word.size..].trim_start()
+  (key_name(:ssh, word), (rest.strip_prefix("=") else rest).trim_start())
+}
+
+// A key in the form in which it's compared.
+fn key_name(syntax: Syntax, key: [u8]) -> List<u8> {
+  match syntax {
+    :general => key
+    :ssh => key.lower_ascii()
+  }
+}
+
+fn Reader.parse_bracketed(self, line: [u8]) -> Heading? {
   (inside, after) = (try line.strip_prefix("[")).cut(']')
   rest = (try after).trim_start_chars("]").trim()
   if not (rest.is_empty() or @is_comment(rest)) { return none }
@@ -98,7 +144,7 @@ fn Reader.parse_heading(self, line: [u8]) -> Heading? {
 }
 
 // Splits `key: value`, `key = value` or `key value`.
-fn Reader.split_setting(self, line: [u8]) -> (List<u8>, [u8]) {
+fn Reader.split_general(self, line: [u8]) -> (List<u8>, [u8]) {
   (name, value) = @cut_at_spaced_colon(line) else @cut_after_key(line)
   (name.words().list().join(" "), (value else []).trim())
 }
@@ -185,7 +231,9 @@ spec fn values_of(settings: [Setting], owner: Name?, key: Key) -> List<List<u8>>
 // The outside text shares nothing.
 spec fn has_shared(sections: [Placed], owner: Name?, name: [u8]) -> Bool {
   any placed in sections {
-    placed.section.header.name == owner and placed.section.header.shared_keys.has(name)
+    placed.section.header.name == owner and any key in placed.section.header.shared_keys {
+      key_name(syntax_of(sections), key) == name
+    }
   }
 }
 
@@ -251,14 +299,15 @@ fn shares_of(sections: [Placed]) -> Set<(Name?, List<u8>)> {
   claim every share in result { has_shared(sections, share.0, share.1) }
   claim every placed in sections {
     every name in placed.section.header.shared_keys {
-      result.has((placed.section.header.name, name))
+      result.has((placed.section.header.name, key_name(syntax_of(sections), name)))
     }
   }
 
+  syntax = syntax_of(sections)
   var shares = Set<(Name?, List<u8>)>()
   for placed in sections {
     header = placed.section.header
-    for name in header.shared_keys { shares.add((header.name, name)) }
+    for name in header.shared_keys { shares.add((header.name, key_name(syntax, name))) }
   }
 
   shares
@@ -335,7 +384,7 @@ pub data Regrouped { owner: Name?, was: Key, now: Key }
 // A change can add or remove a comment mark, so both versions are read with all of them.
 pub fn settings_of_both(before: Document, after: Document) -> (List<Setting>, List<Setting>) {
   comments = Reader.of(before.sections).comments.union(Reader.of(after.sections).comments)
-  reader = Reader { comments }
+  reader = Reader { syntax: syntax_of_both(before.sections, after.sections), comments }
   (settings_of(before, reader), settings_of(after, reader))
 }
 

@@ -1,4 +1,4 @@
-import ./helpers { written }
+import ./helpers { written, written_as_ssh }
 
 fn read_back(contents: Str) -> List<Text> {
   all_settings(document.parse(contents))
@@ -77,4 +77,26 @@ test "the colons in an address don't end a key" {
   )
 
   expect read_back("{address} name") == ["{address}|name"]
+}
+
+fn read_as_ssh(contents: Str) -> List<Text> { read_back("{contents}\n{written_as_ssh("s", "")}") }
+
+test "an ssh key is the first word, and its value follows at most one equals sign" {
+  expect read_as_ssh("{each("Port", " pORT")}{each(" ", "\t", "=", " = ", "=\t")}22 ")
+    == ["port|22"]
+  expect read_as_ssh("SetEnv A=b\na==B\nb = = c\nc:d: e  F # note\nflag\n=x\n# a\n; b")
+    == ["setenv|A=b", "a|=B", "b|= c", "c:d:|e  F # note", "flag|", "|x"]
+}
+
+test "an ssh heading is a Host or Match line with a value" {
+  expect read_as_ssh("host=a \t B\nx 1\n MATCH all\nx 2") == ["Host a B x|1", "Match all x|2"]
+  expect read_as_ssh("Host\nMatch =\n[db]\nHostName a")
+    == ["host|", "match|", "[db]|", "hostname|a"]
+}
+
+test "ssh headings are only the same if their values have the same words in order" {
+  mine = written_as_ssh("s", "Host a b\nUser me")
+  expect clashing_keys("HOST = a\tb\nuser you\n{mine}") == ["Host a b user"]
+  other = each("Host b a", "Host A b", "Host a", "Host *", "Match a b", "Host a b # note", "")
+  expect clashing_keys("{other}\nUser you\n{mine}") == []
 }

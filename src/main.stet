@@ -24,8 +24,11 @@ data SetOptions {
   after: List<Name>,           // come after this section
   share: List<Text>,           // let other owners set this key differently
   comment: CommentMark = "#",  // what begins a comment in this file
+  syntax: SyntaxName?,         // "ssh", to read the file as ssh_config or sshd_config
   write: WriteOptions,
 }
+
+type SyntaxName = Text where it == "ssh", "has to be ssh"
 
 data WriteOptions {
   force: Bool,           // discard hand edits of this section
@@ -39,7 +42,8 @@ SetOptions is cli.Cli {
   before as "--before NAME",
   after as "--after NAME",
   share as "--share KEY",
-  comment as "--comment MARK"
+  comment as "--comment MARK",
+  syntax as "--syntax NAME"
 }
 
 // No command writes in any other way.
@@ -54,6 +58,7 @@ fn set(path: Path, name: Name, options: SetOptions) {
       and header.comment == options.comment
       and header.before == options.before
       and header.after == options.after
+      and (header.syntax == :ssh) == (options.syntax is not none)
       and last io.read_stdin returned input
       and settings == input
   }
@@ -67,6 +72,7 @@ fn set(path: Path, name: Name, options: SetOptions) {
     before: options.before,
     after: options.after,
     shared_keys,
+    syntax: if options.syntax is none { :general } else { :ssh },
   }
 
   make_change(path, :set(header, settings), options.write)

@@ -9,7 +9,7 @@ import server/scenarios {
   main_host, write_file, CommandResult, check_all_or_nothing, check_concurrent, main_host,
   read_file, run_command, set_disk_fault, start_command,
 }
-import ./helpers { written, written_as }
+import ./helpers { written, written_as, written_as_ssh }
 
 // Runs a test's commands on a machine where the file "conf" has these contents.
 fn with_conf(contents: Str, scene: fn()) {
@@ -295,6 +295,44 @@ test "check reports requests that contradict each other" with scenarios {
     requests = "  a asks to come after x\n  a asks to come before x"
     expect run_command("check conf")
       == refused(5, "the ordering requests contradict each other:\n{requests}")
+  })
+}
+
+test "the same key may be set for two ssh hosts" with scenarios {
+  contents = "Host *\n  User me\n{written_as_ssh("a", "Host a\n  HostName a.example")}"
+  with_conf(contents, () => {
+    settings = "Host b\n  HostName b.example\n"
+    begin = "# BEGIN managed-section b syntax=ssh sum=dcfc729c0483da5c\n"
+    expect run_command("set conf b --syntax ssh", input: settings).exit_code == 0
+    expect read_file("conf") == "{contents}{begin}{settings}# END managed-section b\n"
+    expect run_command("set conf b --syntax {each("toml", "general", "SSH", "''")}").exit_code == 2
+  })
+}
+
+test "keys and shares ignore case for just as long as any section asks for ssh" with scenarios {
+  with_conf("Port 22\n", () => {
+    expect run_command("set conf a --syntax ssh", input: "port 23").exit_code == 4
+    expect run_command("set conf a --syntax ssh").exit_code == 0
+    expect run_command("set conf b", input: "port=23").exit_code == 4
+    expect run_command("set conf b --share PORT", input: "Port 23").exit_code == 0
+    expect read_file("conf") is some(text) and text.contains(" share=PORT ")
+    expect run_command("check conf") == CommandResult {}
+
+    expect run_command("set conf a", input: "port 24").exit_code == 0
+    expect run_command("check conf") == refused(
+      4,
+      `Port is set to "22" by the text outside the sections, and to "23" by section b`,
+    )
+  })
+}
+
+test "headings are ssh's if either version of the file asks for it" with scenarios {
+  with_conf("{written("a", "Host a")}User me\n", () => {
+    expect run_command("set conf a --syntax ssh", input: "Host b").exit_code == 4
+    expect run_command("set conf a --syntax ssh", input: "Host a").exit_code == 0
+    expect run_command("set conf a", input: "Host b").exit_code == 4
+    expect run_command("remove conf a").exit_code == 4
+    expect run_command("set conf a", input: "Host a").exit_code == 0
   })
 }
 

@@ -27,6 +27,9 @@ fn is_comment_mark(word: [u8]) -> Bool {
 
 fn parse_name(word: [u8]) -> Name? { Name.of(try word.utf8()) }
 
+// How the file's lines are read as settings and headings.
+pub type Syntax = general | ssh
+
 // What a section's first line says about it.
 pub data Header {
   name: Name,
@@ -34,6 +37,7 @@ pub data Header {
   before: List<Name> = [],           // the sections that this one has to precede
   after: List<Name> = [],            // the sections that this one has to follow
   shared_keys: List<List<u8>> = [],  // keys that other owners may set differently
+  syntax: Syntax = :general,
 }
 
 // `bytes` is every line of the section, including both markers.
@@ -81,6 +85,8 @@ fn Header.add_request(edit self, word: [u8]) {
   if word.strip_prefix("share=") is some(rest) and rest.percent_decode() is some(key) {
     @shared_keys.push(key)
   }
+
+  if word == "syntax=ssh".bytes { @syntax = :ssh }
 }
 
 // Splits text into lines without their endings, so that converting a file to or from CR LF isn't a
@@ -113,6 +119,7 @@ fn Header.text(self) -> Text {
   for name in @before { text.add(" before={name}") }
   for name in @after { text.add(" after={name}") }
   for key in @shared_keys { text.add(" share={key.percent_encode()}") }
+  if @syntax == :ssh { text.add(" syntax=ssh") }
   text
 }
 
@@ -195,6 +202,7 @@ spec fn title_of(header: Header) -> [u8] {
     + requests_of(" before=", header.before)
     + requests_of(" after=", header.after)
     + shares_of(header.shared_keys)
+    + if header.syntax == :ssh { " syntax=ssh" } else { "" }
 }
 
 spec fn requests_of(label: [u8], names: [Name]) -> [u8] {

@@ -53,8 +53,16 @@ test "any change but to line endings is a hand edit" {
   expect not with_replaced("\n", "\r\n").is_edited()
 }
 
-test "a header reads back as it was written" (shared_keys: List<List<u8>>) {
-  header = Header { name: "a", comment: "--", before: ["b", "c.d"], after: ["e-1"], shared_keys }
+test "a header reads back as it was written" (shared_keys: List<List<u8>>, syntax: Syntax) {
+  header = Header {
+    name: "a",
+    comment: "--",
+    before: ["b", "c.d"],
+    after: ["e-1"],
+    shared_keys,
+    syntax,
+  }
+
   expect parse_marker(Section.new(header, [], "\n").bytes.lines()[0]) == :begin(header)
 }
 
