@@ -2,10 +2,11 @@
 import ./document { Document }
 import ./keys
 import ./order
+import ./placement
 import ./problem { Problem }
 import ./section { Name }
 
-// Hand edits come first, then clashes, and then the order.
+// Hand edits come first, then clashes, and then the order and the headings.
 pub fn problems(file: Document) -> List<Problem> {
   // A file that passes has no hand edit, no clash and no misplaced section.
   claim if result.is_empty() {
@@ -35,6 +36,14 @@ pub fn problems(file: Document) -> List<Problem> {
   }
 
   if order_problem(file) is some(misplaced) { found.push(misplaced) }
+  for stray in placement.misplaced(file, keys.syntax_of(file.sections)) {
+    (actual, asked) = (keys.heading_text(stray.found), placement.scope_text(stray.asked))
+    found.push(Problem {
+      kind: :contradiction,
+      message: "section {stray.name} is misplaced: it's under {actual}, and should be {asked}",
+    })
+  }
+
   found
 }
 

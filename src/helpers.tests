@@ -10,3 +10,7 @@ pub fn written_as(header: Header, body: Str) -> Text {
 pub fn written_as_ssh(name: Name, body: Str) -> Text {
   written_as(Header { name, syntax: :ssh }, body)
 }
+
+pub fn written_under(name: Name, heading: Str, body: Str) -> Text {
+  written_as(Header { name, scope: :under(heading.bytes) }, body)
+}

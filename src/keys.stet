@@ -1,6 +1,6 @@
 // Reads lines as settings, and finds the keys that two owners set differently.
 import ./document { Document, Placed }
-import ./section { CommentMark, Name, Syntax }
+import ./section { CommentMark, Header, Name, Syntax }
 
 const blanks = ascii_set(" \t")
 const ssh_key_ends = ascii_set(" \t=")
@@ -49,6 +49,13 @@ pub fn Reader.of(sections: [Placed]) -> Reader {
   var comments = Set.of(usual_comments)
   for placed in sections { comments.add(placed.section.header.comment) }
   Reader { syntax: syntax_of(sections), comments }
+}
+
+// How a file would be read if this were its only section.
+pub fn Reader.of_header(header: Header) -> Reader {
+  var comments = Set.of(usual_comments)
+  comments.add(header.comment)
+  Reader { syntax: header.syntax, comments }
 }
 
 // Every setting in the file, in order.
@@ -100,6 +107,16 @@ fn without_utf8_marks(line: [u8]) -> [u8] {
 }
 
 fn Reader.is_comment(self, text: [u8]) -> Bool { @comments.any(mark => text.starts_with(mark)) }
+
+pub fn Reader.heading_of(self, line: [u8]) -> Heading? { @parse_heading(try @content(line)) }
+
+pub fn Reader.last_heading(self, lines: [[u8]]) -> Heading? {
+  for line in reverse lines {
+    if @heading_of(line) is some(heading) { return heading }
+  }
+
+  none
+}
 
 fn Reader.parse_heading(self, line: [u8]) -> Heading? {
   match @syntax {

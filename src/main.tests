@@ -9,7 +9,7 @@ import server/scenarios {
   main_host, write_file, CommandResult, check_all_or_nothing, check_concurrent, main_host,
   read_file, run_command, set_disk_fault, start_command,
 }
-import ./helpers { written, written_as, written_as_ssh }
+import ./helpers { written, written_as, written_as_ssh, written_under }
 
 // Runs a test's commands on a machine where the file "conf" has these contents.
 fn with_conf(contents: Str, scene: fn()) {
@@ -333,6 +333,15 @@ test "headings are ssh's if either version of the file asks for it" with scenari
     expect run_command("set conf a", input: "Host b").exit_code == 4
     expect run_command("remove conf a").exit_code == 4
     expect run_command("set conf a", input: "Host a").exit_code == 0
+  })
+}
+
+test "check reports a section that's away from its heading, which blocks nobody" with scenarios {
+  with_conf("[db]\nhost = a\n[log]\n{written_under("pg", "[db]", "pool = 5")}", () => {
+    expect run_command("set conf tls", input: "cert = c").exit_code == 0
+    expect run_command("check conf")
+      == refused(5, "section pg is misplaced: it's under [log], and should be under [db]")
+    expect run_command("remove conf tls").exit_code == 0
   })
 }
 

@@ -30,6 +30,9 @@ fn parse_name(word: [u8]) -> Name? { Name.of(try word.utf8()) }
 // How the file's lines are read as settings and headings.
 pub type Syntax = general | ssh
 
+// Where a section asks to be: under a heading line, kept as it was given, or above them all.
+pub type Scope = under(List<u8>) | global
+
 // What a section's first line says about it.
 pub data Header {
   name: Name,
@@ -37,6 +40,7 @@ pub data Header {
   before: List<Name> = [],           // the sections that this one has to precede
   after: List<Name> = [],            // the sections that this one has to follow
   shared_keys: List<List<u8>> = [],  // keys that other owners may set differently
+  scope: Scope? = none,
   syntax: Syntax = :general,
 }
 
@@ -86,6 +90,11 @@ fn Header.add_request(edit self, word: [u8]) {
     @shared_keys.push(key)
   }
 
+  if word.strip_prefix("under=") is some(rest) and rest.percent_decode() is some(line) {
+    @scope = :under(line)
+  }
+
+  if word == "global".bytes { @scope = :global }
   if word == "syntax=ssh".bytes { @syntax = :ssh }
 }
 
@@ -119,6 +128,8 @@ fn Header.text(self) -> Text {
   for name in @before { text.add(" before={name}") }
   for name in @after { text.add(" after={name}") }
   for key in @shared_keys { text.add(" share={key.percent_encode()}") }
+  if @scope is some(:under(line)) { text.add(" under={line.percent_encode()}") }
+  if @scope is some(:global) { text.add(" global") }
   if @syntax == :ssh { text.add(" syntax=ssh") }
   text
 }
@@ -202,6 +213,7 @@ spec fn title_of(header: Header) -> [u8] {
     + requests_of(" before=", header.before)
     + requests_of(" after=", header.after)
     + shares_of(header.shared_keys)
+    + scope_of(header.scope)
     + if header.syntax == :ssh { " syntax=ssh" } else { "" }
 }
 
@@ -220,6 +232,14 @@ spec fn shares_of(keys: [List<u8>]) -> [u8] {
   last = keys.last() else return []
   proof url_coded_plain(last)
   shares_of(keys[..keys.size - 1]) + " share=" + last.url_coded()
+}
+
+spec fn scope_of(scope: Scope?) -> [u8] {
+  match scope {
+    some(:under(line)) => " under=".bytes + line.url_coded()
+    some(:global) => " global"
+    none => []
+  }
 }
 
 spec fn summed_text(header: Header, body: [[u8]]) -> [u8] {

@@ -53,13 +53,18 @@ test "any change but to line endings is a hand edit" {
   expect not with_replaced("\n", "\r\n").is_edited()
 }
 
-test "a header reads back as it was written" (shared_keys: List<List<u8>>, syntax: Syntax) {
+test "a header reads back as it was written" (
+  shared_keys: List<List<u8>>,
+  scope: Scope?,
+  syntax: Syntax,
+) {
   header = Header {
     name: "a",
     comment: "--",
     before: ["b", "c.d"],
     after: ["e-1"],
     shared_keys,
+    scope,
     syntax,
   }
 
@@ -69,4 +74,12 @@ test "a header reads back as it was written" (shared_keys: List<List<u8>>, synta
 test "a request that's added by hand is a hand edit" {
   bytes = with_replaced(" sum=", " after=db sum=").bytes
   expect Section { header: Header { name: "web", after: ["db"] }, bytes }.is_edited()
+}
+
+test "the checksum covers the heading and the syntax" {
+  header = Header { name: "a", scope: :under("Host a".bytes), syntax: :ssh }
+  (part, by) = each(("%20a", "%20b"), ("under=Host%20a", "global"), (" syntax=ssh", ""))
+  bytes = Section.new(header, [], "\n").bytes.replace(part, by)
+  expect parse_marker(bytes.lines()[0]) is some(:begin(edited))
+    and Section { header: edited, bytes }.is_edited()
 }
