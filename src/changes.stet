@@ -3,6 +3,7 @@ import diff
 import ./document { Document, Placed }
 import ./keys
 import ./order
+import ./placement
 import ./problem { Problem }
 import ./section { Header, Name, Section }
 
@@ -82,6 +83,7 @@ pub fn apply(contents: [u8], change: Change, force: Bool) -> List<u8> {
 
   current = document.parse(contents)
   (written, next) = read_back(changed(current, change, force, document.newline_of(contents)))
+  placement.refuse_if_displacing(current, next, change.name())
   refuse_if_regrouping(current, next, change.name())
   refuse_if_clashing(next.sections, keys.all_settings(next), change.name())
   written
@@ -182,6 +184,7 @@ fn changed(current: Document, change: Change, force: Bool, newline: [u8]) -> Doc
   if change is :set(header, _) and not force { refuse_if_commented_out(current, header.name) }
 
   sections = if replacement is some(new) {
+    placement.refuse_if_mixing_syntaxes(current, new.header)
     with_section(current, new)
   } else {
     current.sections.filter(placed => placed.section.header.name != change.name())

@@ -1,4 +1,4 @@
-import ./helpers { written, written_as }
+import ./helpers { written, written_as, written_under }
 
 fn set(contents: Str, name: Name, settings: Str, force: Bool = false) -> Text {
   apply(contents, :set(Header { name }, settings.bytes), force).utf8_lossy()
@@ -282,6 +282,45 @@ test "a new comment mark doesn't look like a change to others' settings" {
   contents = "-- a note\nx = 1\n"
   added = apply(contents, :set(Header { name: "a", comment: "--" }, []), false)
   expect apply(added, :remove("a"), false) == contents.bytes
+}
+
+test "nobody takes a section from the heading that it asked for, even an empty one" {
+  contents = written("a", "[db]") + written_under("pg", "[db]", "")
+  expect set(contents, "a", "[web]", force: each(false, true)) fails Problem {
+    kind: :clash,
+    message: "this would move section pg from under [db] to under [web], against its request",
+  }
+
+  expect remove(contents, "a") fails Problem { kind: :clash, .. }
+  expect remove("[db]\n{contents}", "a") == "[db]\n{written_under("pg", "[db]", "")}"
+
+  top = written_as(Header { name: "top", scope: :global }, "")
+  expect set(written("a", "") + top, "a", "[web]") fails Problem { kind: :clash, .. }
+}
+
+test "a comment mark doesn't come or go if that takes a section from its heading" {
+  pg = written_under("pg", "[db]", "")
+  slashes = Header { name: "a", comment: "//" }
+  expect remove("[db] // note\n{pg}{written_as(slashes, "")}", "a") fails Problem {
+    kind: :clash,
+    ..,
+  }
+
+  expect apply("[db]\n[web] // note\n{pg}", :set(slashes, []), false) fails Problem {
+    kind: :clash,
+    ..,
+  }
+}
+
+test "the ssh syntax is refused if another section asked for a bracketed heading" {
+  contents = each("[db]\n", "[log]\n") + written_under("pg", "[db]", "")
+  expect apply(contents, :set(Header { name: "a", syntax: :ssh }, []), true) fails Problem {
+    kind: :clash,
+    message: "section pg asks to be under [db], which is no heading in the ssh syntax",
+  }
+
+  expect apply(contents, :set(Header { name: "pg", syntax: :ssh }, []), false)
+    .contains("pg syntax=ssh")
 }
 
 table Owner | section_name: Name {

@@ -1,6 +1,7 @@
 // Keeps sections under the headings that they ask for.
 import ./document { Document }
 import ./keys { Heading, Reader }
+import ./problem { Problem }
 import ./section { Header, Name, Scope, Syntax }
 
 // Where a section asks to be, as it wrote it.
@@ -49,4 +50,34 @@ pub fn misplaced(file: Document, syntax: Syntax) -> List<Misplaced> {
   }
 
   strays
+}
+
+// A change leaves the section `changed` where it asks to be, and every other one that was there.
+pub fn refuse_if_displacing(current: Document, next: Document, changed: Name) {
+  syntax = keys.syntax_of_both(current.sections, next.sections)
+  already = Set.of(misplaced(current, syntax).map(stray => stray.name))
+  for stray in misplaced(next, syntax) {
+    if stray.name == changed or not already.has(stray.name) { fail displacement(stray) }
+  }
+}
+
+fn displacement(stray: Misplaced) -> Problem {
+  move = "from {scope_text(stray.asked)} to under {keys.heading_text(stray.found)}"
+  Problem {
+    kind: :clash,
+    message: "this would move section {stray.name} {move}, against its request",
+  }
+}
+
+// The ssh syntax has no bracketed headings, so a section that asked for one would lose it.
+pub fn refuse_if_mixing_syntaxes(current: Document, header: Header) {
+  if header.syntax != :ssh { return }
+  for placed in current.sections {
+    other = placed.section.header
+    some(:under(line)) = other.scope else continue
+    is_bracketed = other.syntax == :general and wanted_heading(other) is not none
+    if other.name == header.name or not is_bracketed { continue }
+    request = "section {other.name} asks to be {scope_text(:under(line))}"
+    fail Problem { kind: :clash, message: "{request}, which is no heading in the ssh syntax" }
+  }
 }
