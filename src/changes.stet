@@ -16,6 +16,8 @@ fn Change.name(self) -> Name {
   }
 }
 
+fn Change.asks_for_place(self) -> Bool { self is :set(header, _) and header.scope is not none }
+
 // `force` is permission to discard hand edits of the section that's being changed.
 pub fn apply(contents: [u8], change: Change, force: Bool) -> List<u8> {
   claim if succeeds {
@@ -53,8 +55,8 @@ pub fn apply(contents: [u8], change: Change, force: Bool) -> List<u8> {
     }
   }
 
-  // Nor do the section's own, while they rely on the heading above it.
-  claim if succeeds {
+  // Nor do the section's own, while they rely on the heading above it, unless it asks for one.
+  claim if succeeds and not change.asks_for_place() {
     if document.parse(contents) returns current {
       document.parse(result) returns next
         and keys.keeps_own_heading(
@@ -84,7 +86,7 @@ pub fn apply(contents: [u8], change: Change, force: Bool) -> List<u8> {
   current = document.parse(contents)
   (written, next) = read_back(changed(current, change, force, document.newline_of(contents)))
   placement.refuse_if_displacing(current, next, change.name())
-  refuse_if_regrouping(current, next, change.name())
+  refuse_if_regrouping(current, next, change)
   refuse_if_clashing(next.sections, keys.all_settings(next), change.name())
   written
 }
@@ -175,6 +177,8 @@ fn changed(current: Document, change: Change, force: Bool, newline: [u8]) -> Doc
     :remove(_) => none
   }
 
+  if replacement is some(new) { placement.refuse_if_holding_heading(current, new) }
+
   for placed in current.sections {
     if placed.section.header.name == change.name() and not force {
       refuse_if_edited(placed.section, replacement)
@@ -185,7 +189,7 @@ fn changed(current: Document, change: Change, force: Bool, newline: [u8]) -> Doc
 
   sections = if replacement is some(new) {
     placement.refuse_if_mixing_syntaxes(current, new.header)
-    with_section(current, new)
+    with_section(current, new, placement.new_place(current, new))
   } else {
     current.sections.filter(placed => placed.section.header.name != change.name())
   }
@@ -219,9 +223,9 @@ fn refuse_if_commented_out(current: Document, name: Name) {
   fail Problem { kind: :edited, message: "section {name} was commented out by hand. {advice}" }
 }
 
-// As far as the ordering requests allow, a section that's already there keeps its place, and a new
-// one goes at the end of the file.
-fn with_section(current: Document, new: Section) -> List<Placed> {
+// As far as the ordering requests allow, the section goes to `place`. If that's none, one that's
+// already there keeps its place, and a new one goes at the end of the file.
+fn with_section(current: Document, new: Section, place: placement.Place?) -> List<Placed> {
   proved require document.has_distinct_names(current.sections)
   claim if succeeds {
     order.others_only_rise(current.sections, result, new.header.name)
@@ -241,17 +245,16 @@ fn with_section(current: Document, new: Section) -> List<Placed> {
     }
   }
 
-  var sections = copy current.sections
-  at = current.find(new.header.name) else sections.size
-  if at == sections.size {
-    sections.push(Placed { offset: current.outside.size, section: new })
-  } else if sections[at].section.header != new.header
-      or not sections[at].section.has_same_lines(new) {
-    sections[at].section = new
-  }
-
+  var sections = current.sections_with(new)
+  var at = current.find(new.header.name) else current.sections.size
   prove sections.without(at) == order.all_but(current.sections, new.header.name) by {
     if at < current.sections.size { order.all_but_one(current.sections, at, new.header.name) }
+  }
+
+  if place is some(target) {
+    moved = sections.remove(at)
+    sections.insert(target.index, Placed { ..moved, offset: target.offset })
+    at = target.index
   }
 
   order.arrange(sections, at)
@@ -288,9 +291,10 @@ fn refuse_if_clashing(sections: [Placed], settings: [keys.Setting], name: Name) 
 
 // Adding, moving or removing a [heading] can change what other owners' lines mean, and moving a
 // section can change what its own do.
-fn refuse_if_regrouping(current: Document, next: Document, name: Name) {
+fn refuse_if_regrouping(current: Document, next: Document, change: Change) {
+  name = change.name()
   (before, after) = keys.settings_of_both(current, next)
-  if keys.own_regrouping(before, after, name) is some((was, now)) {
+  if not change.asks_for_place() and keys.own_regrouping(before, after, name) is some((was, now)) {
     move = "from under {keys.heading_text(was)} to under {keys.heading_text(now)}"
     advice = "so its settings need a [heading] of their own"
     fail Problem { kind: :clash, message: "this would move section {name} {move}, {advice}" }

@@ -13,7 +13,7 @@ pub data Placed { offset: Size, section: Section }
 // takes it off again, so that adding a section and removing it gives back the same bytes.
 //
 // A byte order mark that begins the file is outside text, but no part of a line. It stays first
-// because a section only ever goes to the end, or to where another section is.
+// because no section is put before `first_offset`.
 pub data Document { outside: List<u8>, sections: List<Placed>, lacks_final_newline: Bool }
 
 // The text that has each section at its offset in the outside text, and nothing else.
@@ -170,6 +170,24 @@ pub fn Document.outside_as_written(self) -> [u8] {
 // The outside text, without a byte order mark that begins the file.
 fn Document.outside_lines(self) -> [u8] {
   if @sections.first()?.offset == 0 { @outside } else { without_utf8_mark(@outside) }
+}
+
+// The offset of the top of the file.
+pub fn Document.first_offset(self) -> Size { @outside.size - @outside_lines().size }
+
+// The sections, with `new` in place of its old version, or else at the end of the file. An old one
+// that has the same lines keeps its line endings.
+pub fn Document.sections_with(self, new: Section) -> List<Placed> {
+  var sections = copy @sections
+  at = @find(new.header.name) else sections.size
+  if at == sections.size {
+    sections.push(Placed { offset: @outside.size, section: new })
+  } else if sections[at].section.header != new.header
+      or not sections[at].section.has_same_lines(new) {
+    sections[at].section = new
+  }
+
+  sections
 }
 
 // The same outside text around other sections. A file with no final newline stays without one,

@@ -6,8 +6,9 @@ import system
 import ./audit
 import ./changes { Change }
 import ./document { Damage }
+import ./placement
 import ./problem { Problem }
-import ./section { CommentMark, Header, Name }
+import ./section { CommentMark, Header, Name, Scope }
 import ./shared_file
 import ./swap
 
@@ -24,8 +25,14 @@ data SetOptions {
   after: List<Name>,           // come after this section
   share: List<Text>,           // let other owners set this key differently
   comment: CommentMark = "#",  // what begins a comment in this file
+  under: Text?,                // go under this heading
+  global: Bool,                // go above every heading
   syntax: SyntaxName?,         // "ssh", to read the file as ssh_config or sshd_config
   write: WriteOptions,
+} where under is none or not global, "--under can't be used with --global"
+
+fn SetOptions.scope(self) -> Scope? {
+  if @global { :global } else { :under(system.raw_name_bytes(try @under)) }
 }
 
 type SyntaxName = Text where it == "ssh", "has to be ssh"
@@ -43,6 +50,7 @@ SetOptions is cli.Cli {
   after as "--after NAME",
   share as "--share KEY",
   comment as "--comment MARK",
+  under as "--under HEADING",
   syntax as "--syntax NAME"
 }
 
@@ -58,13 +66,12 @@ fn set(path: Path, name: Name, options: SetOptions) {
       and header.comment == options.comment
       and header.before == options.before
       and header.after == options.after
+      and header.scope == options.scope()
       and (header.syntax == :ssh) == (options.syntax is not none)
       and last io.read_stdin returned input
       and settings == input
   }
 
-  // This is read before the lock is taken, so that a slow pipe holds nobody else up.
-  settings = io.read_stdin()
   shared_keys = options.share.map(key => system.raw_name_bytes(key))
   header = Header {
     name,
@@ -72,9 +79,17 @@ fn set(path: Path, name: Name, options: SetOptions) {
     before: options.before,
     after: options.after,
     shared_keys,
+    scope: options.scope(),
     syntax: if options.syntax is none { :general } else { :ssh },
   }
 
+  if header.scope is not none and placement.wanted_heading(header) is none {
+    examples = "such as [db], or with --syntax ssh, a Host or Match line"
+    fail Problem { kind: :bad_input, message: "--under has to be one heading line, {examples}" }
+  }
+
+  // This is read before the lock is taken, so that a slow pipe holds nobody else up.
+  settings = io.read_stdin()
   make_change(path, :set(header, settings), options.write)
 }
 

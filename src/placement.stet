@@ -1,8 +1,8 @@
-// Keeps sections under the headings that they ask for.
+// Puts sections under the headings that they ask for, and keeps them there.
 import ./document { Document }
 import ./keys { Heading, Reader }
 import ./problem { Problem }
-import ./section { Header, Name, Scope, Syntax }
+import ./section { Header, Name, Scope, Section, Syntax }
 
 // Where a section asks to be, as it wrote it.
 pub fn scope_text(scope: Scope) -> Text {
@@ -52,12 +52,83 @@ pub fn misplaced(file: Document, syntax: Syntax) -> List<Misplaced> {
   strays
 }
 
+// A point outside every section: how many of the other sections are above it, and how many bytes of
+// the outside text.
+pub data Place { index: Size, offset: Size }
+
+// Where `new` has to go to be under its heading. Returns none if it asks for none, or is there.
+pub fn new_place(current: Document, new: Section) -> Place? {
+  asked = try new.header.scope
+  wanted = wanted_heading(new.header)
+  draft = current.sections_with(new)
+  next_reader = Reader.of(draft)
+  reader = Reader { ..next_reader, syntax: keys.syntax_of_both(current.sections, draft) }
+
+  // The two readers only differ if this change ends the ssh syntax.
+  if current.find(new.header.name) is some(at)
+      and headings_above(current, reader)[at] == wanted
+      and (reader == next_reader or headings_above(current, next_reader)[at] == wanted) {
+    return none
+  }
+
+  pieces = pieces_without(current, new.header.name, reader)
+  first = pieces.find_where(piece => piece.opens is some(heading) and heading == wanted) else {
+    note = if reader.syntax == new.header.syntax { "" } else { ", since the file is read as ssh" }
+    fail Problem { kind: :no_such_heading, message: "there's no place {scope_text(asked)}{note}" }
+  }
+
+  // ssh takes a key's first value.
+  if reader.syntax == :ssh { return pieces[first].end }
+  rest = pieces[first + 1..]
+  pieces[first + (rest.find_where(piece => piece.opens is not none) else rest.size)].end
+}
+
+// What a section can be put just after: the top of the file, another section, or an outside line
+// that's neither blank nor a comment. `opens` is the last block that begins in it, if any does.
+data Piece { opens: Heading?, end: Place }
+
+fn pieces_without(file: Document, name: Name, reader: Reader) -> List<Piece> {
+  var end = Place { index: 0, offset: file.first_offset() }
+  var pieces: List<Piece> = [Piece { opens: some([]), end }]
+  for at in 0..=file.sections.size {
+    stop = file.sections.get(at)?.offset else file.outside.size
+    while end.offset < stop {
+      (line, _) = file.outside[end.offset..].cut('\n')
+      end.offset += line.size + 1
+      if reader.content(line) is not none {
+        pieces.push(Piece { opens: reader.heading_of(line), end })
+      }
+    }
+
+    if file.sections.get(at) is some(placed) and placed.section.header.name != name {
+      end.index += 1
+      pieces.push(Piece { opens: reader.last_heading(placed.section.body()), end })
+    }
+  }
+
+  pieces
+}
+
+// The settings below a heading of the section's own wouldn't be where it asks to be.
+pub fn refuse_if_holding_heading(current: Document, new: Section) {
+  asked = new.header.scope else return
+  heading = Reader.of(current.sections_with(new)).last_heading(new.body()) else return
+  reason = "the settings hold the heading {keys.heading_text(heading)}"
+  fail Problem { kind: :bad_input, message: "{reason}, so they can't go {scope_text(asked)}" }
+}
+
 // A change leaves the section `changed` where it asks to be, and every other one that was there.
 pub fn refuse_if_displacing(current: Document, next: Document, changed: Name) {
   syntax = keys.syntax_of_both(current.sections, next.sections)
   already = Set.of(misplaced(current, syntax).map(stray => stray.name))
   for stray in misplaced(next, syntax) {
     if stray.name == changed or not already.has(stray.name) { fail displacement(stray) }
+  }
+
+  // If this change ends the ssh syntax, the next command will see other headings.
+  if keys.syntax_of(next.sections) == syntax { return }
+  for stray in misplaced(next, keys.syntax_of(next.sections)) {
+    if stray.name == changed { fail displacement(stray) }
   }
 }
 
