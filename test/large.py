@@ -4,6 +4,7 @@ import hashlib
 import os
 import subprocess
 from pathlib import Path
+from urllib.parse import quote
 
 SECTIONS = 20_000
 
@@ -13,10 +14,14 @@ def run(*arguments, settings=""):
     return subprocess.run(command, input=settings, stdout=subprocess.PIPE, text=True, check=True).stdout
 
 
-def section(n):
-    header, body = f"# BEGIN managed-section s{n} after=s{n + 1}", f"own{n} = 1\ncommon = 1"
+def marked(name, requests, body):
+    header = f"# BEGIN managed-section {name} {requests}"
     checksum = hashlib.sha256(f"{header}\n{body}".encode()).hexdigest()[:16]
-    return f"{header} sum={checksum}\n{body}\n# END managed-section s{n}\n"
+    return f"{header} sum={checksum}\n{body}\n# END managed-section {name}\n"
+
+
+def section(n):
+    return marked(f"s{n}", f"after=s{n + 1}", f"own{n} = 1\ncommon = 1")
 
 
 # The sections start in the opposite of the order that they ask for.
@@ -30,3 +35,20 @@ assert run("show", "conf", "big") == settings
 assert run("list", "conf").split() == [f"s{n}" for n in reversed(range(SECTIONS))] + ["big"]
 run("remove", "conf", "big")
 assert Path("conf").read_text() == outside + "".join(map(section, reversed(range(SECTIONS))))
+
+# In each syntax, every section asks for a heading of its own, and a new one goes in the middle.
+lines = "".join(f"key{n} = {n}\n" for n in range(25))
+for heading, syntax in [("[h{}]", []), ("Host h{}", ["syntax=ssh"])]:
+    blocks = []
+    for n in range(SECTIONS):
+        requests = " ".join([f"under={quote(heading.format(n))}", *syntax])
+        blocks.append(f"{heading.format(n)}\n{lines}" + marked(f"s{n}", requests, f"own = {n}"))
+    Path("conf").write_text("".join(blocks))
+
+    options = ["--under", heading.format(SECTIONS // 2), *(f"--{word}" for word in syntax)]
+    run("set", "conf", "big", *options, settings=settings)
+    assert run("set", "conf", "big", *options, settings=settings) == ""
+    run("check", "conf")
+    assert run("list", "conf").split().index("big") == SECTIONS // 2 + (0 if syntax else 1)
+    run("remove", "conf", "big")
+    assert Path("conf").read_text() == "".join(blocks)
