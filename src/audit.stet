@@ -15,6 +15,9 @@ pub fn problems(file: Document) -> List<Problem> {
         not keys.is_clashing(file.sections, keys.all_settings(file), owner)
       })
       and order.honors_requests(file.sections)
+      and every name: Name {
+        not placement.is_misplaced(file, keys.syntax_of(file.sections), name)
+      }
   }
 
   var found = List<Problem>()

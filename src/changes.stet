@@ -37,6 +37,13 @@ pub fn apply(contents: [u8], change: Change, force: Bool) -> List<u8> {
     }
   }
 
+  // The section is under the heading that it asked for, and no other is taken from its own.
+  claim if succeeds {
+    if document.parse(contents) returns current {
+      document.parse(result) returns next and placement.keeps_headings(current, next, change.name())
+    }
+  }
+
   // Nobody else sets one of the section's keys differently, unless one of the two shares it.
   claim if succeeds {
     document.parse(result) returns next
@@ -255,6 +262,11 @@ fn with_section(current: Document, new: Section, place: placement.Place?) -> Lis
     moved = sections.remove(at)
     sections.insert(target.index, Placed { ..moved, offset: target.offset })
     at = target.index
+  }
+
+  prove sections.without(at) == order.all_but(current.sections, new.header.name)
+  prove order.all_but(sections, new.header.name) == sections.without(at) by {
+    order.all_but_skips(sections, at, new.header.name)
   }
 
   order.arrange(sections, at)

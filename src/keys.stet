@@ -111,11 +111,7 @@ fn Reader.is_comment(self, text: [u8]) -> Bool { @comments.any(mark => text.star
 pub fn Reader.heading_of(self, line: [u8]) -> Heading? { @parse_heading(try @content(line)) }
 
 pub fn Reader.last_heading(self, lines: [[u8]]) -> Heading? {
-  for line in reverse lines {
-    if @heading_of(line) is some(heading) { return heading }
-  }
-
-  none
+  @heading_of(try lines.last_where(line => @heading_of(line) is not none))
 }
 
 fn Reader.parse_heading(self, line: [u8]) -> Heading? {

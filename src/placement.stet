@@ -20,10 +20,48 @@ pub fn wanted_heading(header: Header) -> Heading? {
   }
 }
 
-// The last heading above each section, whoever owns it.
+// The last heading above the section at `at`, whoever owns it.
+spec fn heading_above(file: Document, reader: Reader, at: Int) -> Heading {
+  placed = file.sections.get(at) else return []
+  previous = file.sections.get(at - 1)
+  between = file.outside.slice(previous?.offset else 0, placed.offset) else return []
+  if reader.last_heading(between.lines()) is some(heading) { return heading }
+  above = previous else return []
+  reader.last_heading(above.section.body()) else heading_above(file, reader, at - 1)
+}
+
+// Whether the file has this section somewhere other than where it asks to be.
+pub spec fn is_misplaced(file: Document, syntax: Syntax, name: Name) -> Bool {
+  any at, placed in file.sections {
+    placed.section.header.name == name
+      and placed.section.header.scope is not none
+      and wanted_heading(placed.section.header)
+        != heading_above(file, Reader { ..Reader.of(file.sections), syntax }, at)
+  }
+}
+
+// The section `changed` is where it asks to be, and so is every other one that was.
+pub spec fn keeps_headings(current: Document, next: Document, changed: Name) -> Bool {
+  syntax = keys.syntax_of_both(current.sections, next.sections)
+  not is_misplaced(next, keys.syntax_of(next.sections), changed) and every name: Name {
+    if is_misplaced(next, syntax, name) { name != changed and is_misplaced(current, syntax, name) }
+  }
+}
+
 fn headings_above(file: Document, reader: Reader) -> List<Heading> {
+  claim result.size == file.sections.size
+  claim every at, heading in result { heading == heading_above(file, reader, at) }
+
   var headings = List<Heading>(), heading: Heading = [], done = 0
-  for placed in file.sections {
+  for at, placed in file.sections {
+    invariant headings.size == at and done == (file.sections.get(at - 1)?.offset else 0)
+    invariant every i in 0..at { headings[i] == heading_above(file, reader, i) }
+    invariant if file.sections.get(at - 1) is some(previous) {
+      heading == (reader.last_heading(previous.section.body()) else headings[at - 1])
+    } else {
+      heading.is_empty()
+    }
+
     heading = reader.last_heading(file.outside[done..placed.offset].lines()) else heading
     headings.push(heading)
     heading = reader.last_heading(placed.section.body()) else heading
@@ -38,6 +76,10 @@ pub data Misplaced { name: Name, asked: Scope, found: Heading }
 
 // `syntax` is how the headings are read.
 pub fn misplaced(file: Document, syntax: Syntax) -> List<Misplaced> {
+  claim every name: Name {
+    is_misplaced(file, syntax, name) == any stray in result { stray.name == name }
+  }
+
   var strays = List<Misplaced>()
   if file.sections.all(placed => placed.section.header.scope is none) { return strays }
 
@@ -117,8 +159,9 @@ pub fn refuse_if_holding_heading(current: Document, new: Section) {
   fail Problem { kind: :bad_input, message: "{reason}, so they can't go {scope_text(asked)}" }
 }
 
-// A change leaves the section `changed` where it asks to be, and every other one that was there.
 pub fn refuse_if_displacing(current: Document, next: Document, changed: Name) {
+  claim succeeds == keeps_headings(current, next, changed)
+
   syntax = keys.syntax_of_both(current.sections, next.sections)
   already = Set.of(misplaced(current, syntax).map(stray => stray.name))
   for stray in misplaced(next, syntax) {
