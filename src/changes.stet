@@ -90,12 +90,39 @@ pub fn apply(contents: [u8], change: Change, force: Bool) -> List<u8> {
     }
   }
 
+  // A file that's already as a `set` asks is left alone.
+  claim if succeeds {
+    if document.parse(contents) returns current and is_settled(current, change) {
+      result == contents
+    }
+  }
+
+  proof document.reading_and_writing_changes_no_byte(contents)
   current = document.parse(contents)
   (written, next) = read_back(changed(current, change, force, document.newline_of(contents)))
   placement.refuse_if_displacing(current, next, change.name())
   refuse_if_regrouping(current, next, change)
   refuse_if_clashing(next.sections, keys.all_settings(next), change.name())
   written
+}
+
+pub proof fn repeating_a_set_changes_nothing(
+  contents: [u8],
+  change: Change,
+  force: Bool,
+  force_again: Bool,
+) {
+  require change is :set(_, _)
+  claim if apply(contents, change, force) returns once {
+    if apply(once, change, force_again) returns twice { twice == once }
+  }
+}
+
+spec fn is_settled(file: Document, change: Change) -> Bool {
+  change is :set(header, _)
+    and is_made(file.sections, change)
+    and order.honors_requests(file.sections)
+    and not placement.is_misplaced(file, keys.syntax_of(file.sections), header.name)
 }
 
 // The new file's contents, and what the next run will make of them.
@@ -168,6 +195,7 @@ fn changed(current: Document, change: Change, force: Bool, newline: [u8]) -> Doc
   proved require section.is_newline(newline) and document.has_distinct_names(current.sections)
   claim if succeeds { is_fair(current, result, change) }
   claim if succeeds { is_made(result.sections, change) }
+  claim if succeeds and is_settled(current, change) { result == current }
   claim if succeeds { keeps_places(current.sections, result.sections, change) }
   claim if succeeds and not force {
     every placed in current.sections {
@@ -195,6 +223,7 @@ fn changed(current: Document, change: Change, force: Bool, newline: [u8]) -> Doc
   if change is :set(header, _) and not force { refuse_if_commented_out(current, header.name) }
 
   sections = if replacement is some(new) {
+    prove if is_made(current.sections, change) { current.sections_with(new) == current.sections }
     placement.refuse_if_mixing_syntaxes(current, new.header)
     with_section(current, new, placement.new_place(current, new))
   } else {
@@ -250,6 +279,12 @@ fn with_section(current: Document, new: Section, place: placement.Place?) -> Lis
       placed.section.header == new.header
         and section.lines_of(placed.section.bytes) == section.lines_of(new.bytes)
     }
+  }
+
+  claim if place is none
+      and current.sections_with(new) == current.sections
+      and order.honors_requests(current.sections) {
+    succeeds and result == current.sections
   }
 
   var sections = current.sections_with(new)

@@ -193,6 +193,7 @@ pub fn Document.sections_with(self, new: Section) -> List<Placed> {
 // The same outside text around other sections. A file with no final newline stays without one,
 // unless another line is now last, and would be changed or lost along with its ending.
 pub fn Document.with_sections(self, take sections: List<Placed>) -> Document {
+  if sections == @sections { return self }
   var next = Document { outside: @outside, sections, lacks_final_newline: false }
   if not @lacks_final_newline { return next }
 

@@ -111,6 +111,11 @@ fn Reader.is_comment(self, text: [u8]) -> Bool { @comments.any(mark => text.star
 pub fn Reader.heading_of(self, line: [u8]) -> Heading? { @parse_heading(try @content(line)) }
 
 pub fn Reader.last_heading(self, lines: [[u8]]) -> Heading? {
+  claim (result is none) == every line in lines { @heading_of(line) is none }
+  claim result is none or any at, line in lines {
+    @heading_of(line) == result and every i in at + 1..lines.size { @heading_of(lines[i]) is none }
+  }
+
   @heading_of(try lines.last_where(line => @heading_of(line) is not none))
 }
 
