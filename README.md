@@ -1,6 +1,6 @@
 # sections
 
-Lets independent installers keep their own marked sections of one configuration file, on Linux. It honors their ordering requests, and notices hand edits and clashing settings.
+Lets independent installers keep their own marked sections of one configuration file, on Linux. It honors their requests for an order and a heading, and notices hand edits and clashing settings.
 
 Build it with `stet build`, and put tmp/main on your PATH as `sections`.
 
@@ -38,6 +38,9 @@ A third installer can't take the port:
 | Option | For | Meaning |
 |-|-|-|
 | `--before NAME`, `--after NAME` | set | Where the section has to be. Each may be repeated, and NAME needn't be installed yet. |
+| `--under HEADING` | set | The heading that the section has to be under, such as `'[db]'`. |
+| `--global` | set | The section has to be above every heading. |
+| `--syntax ssh` | set | Has the whole file read as ssh_config or sshd_config. |
 | `--share KEY` | set | This section and any other owner may set KEY differently, as with `include`. That settles nothing between two others. It may be repeated. |
 | `--comment MARK` | set | What begins a comment in this file, `#` by default. Write `--comment=--` for SQL or Lua. |
 | `--force` | set, remove | Permission to discard hand edits of this section, or to add it again if it was commented out, and nothing more. |
@@ -48,17 +51,35 @@ A third installer can't take the port:
 |-|-|
 | 0 | Done, or there was nothing to do |
 | 1 | Reading or writing failed. After a disk error the change may have been made, so run it again |
-| 2 | The command line is wrong, or the settings hold a marker line |
+| 2 | The command line is wrong, or the settings hold a marker line, or a heading with `--under` or `--global` |
 | 3 | The section was edited by hand, or commented out |
-| 4 | A key clashes, or a setting would end up under a different `[heading]` |
-| 5 | The ordering requests contradict each other |
+| 4 | A key clashes, a setting would end up under a different heading, or a section would lose the one that it asked for |
+| 5 | The ordering requests contradict each other, or `check` found a misplaced section |
 | 6 | The file's markers are damaged, and have to be mended by hand, or the file is UTF-16 |
 | 7 | The file was still busy after `--wait` |
-| 8 | There's no such section to show |
+| 8 | There's no such section to show, or no place under the heading |
 | 9 | The command worked, but its diff couldn't be printed |
 | 10 | An edit was set aside (see below) |
 
 With codes 2 to 8, the file is untouched.
+
+## Headings
+
+    echo 'pool = 5' | sections set app.toml pg --under '[db]'
+    echo 'PasswordAuthentication no' | sections set sshd_config harden --global --syntax ssh
+
+A section that's already under its heading stays there. Otherwise it goes to the end of the first such block, above any blank lines and comments that close it. A block that lies wholly inside another section has no place for it, and a missing heading is never created. Ordering requests are met after that, and are refused if they'd take the section from its heading.
+
+The BEGIN marker records these options, and each `set` replaces them, so pass them every time. If a hand edit leaves a section away from its heading, `check` reports it, and its own next `set` puts it back.
+
+While any section asks for `--syntax ssh`, every command reads the whole file this way:
+- A key is the first word, up to a blank or `=`, and its case doesn't matter, even for `--share`. The value is the rest, after blanks and at most one `=`.
+- A `Host` or `Match` line with a value is a heading, and a bracketed line isn't. Two headings are the same if they have the same key, and exactly the same words after it, in order.
+- A section goes to the start of its block and not the end, since ssh takes a key's first value.
+
+That has two limits:
+- Patterns aren't interpreted, even `Host *` and `Match all`. Neither counts as global, and a key under one heading never clashes with a key under another, or with a global one.
+- `Include` isn't followed, so the settings and headings of other files aren't seen.
 
 ## Locks and editors
 
@@ -81,14 +102,17 @@ Three things are beyond it:
 - What's handed to the code that replaces the file is the requested change, made to the version that it's told to replace, and forced only by `--force`. A dry run writes no file.
 - The search for clashes finds every one, and gives each owner who sets the key without sharing it, with its values. It refuses a section just when that section has one. Whether two owners clash doesn't depend on what a third has shared.
 - A section that fits somewhere among the others isn't refused as a contradiction.
-- If `check` finds nothing, there's no hand edit, no clash and no unmet request.
+- If `check` finds nothing, there's no hand edit, no clash, no unmet ordering request and no section away from the heading that it asked for.
+- Repeating a `set` that has just succeeded changes no byte. That the repeat isn't refused is only tested.
 
 **Proved, with the help of a check on every call.** The tool parses its own output, and checks the order and the headings in it. It would refuse or panic before saving if one were wrong. In the new contents:
 - After a `set`, the section is there once, with the submitted lines and requests, and doesn't count as edited. After a `remove`, it's gone.
 - The outside text is the same, byte for byte. Only in a file with no final newline may its last line gain or lose an ending, when a section is put after it or goes from there.
 - Every other section is there, byte for byte, and no other has appeared. In a file with no final newline, an END marker loses its ending when it becomes the last line, and gains one when it stops being that.
 - The other sections keep their order and their places in the outside text, unless that leaves no room for the one that's set. Even then, none moves down past any outside text.
-- Every other owner's settings are under the same headings as before. So are the section's own that come before any heading in it, if its old and new text both have some.
+- Every other owner's settings are under the same headings as before. So are the section's own that come before any heading in it, if its old and new text both have some and it doesn't ask for a place.
+- After a `set` with `--under` or `--global`, the section begins under that heading, or above them all, as the new file is read. That it holds no heading of its own is only tested.
+- Every other section that was where it asked to be still is. If a change starts or ends the ssh syntax, this and the rule for other owners' settings compare ssh's headings in both versions, so `check` may then report a section that hasn't moved.
 - After a `set`, every request between two installed sections holds, and "a before x" with "b after x" puts a before b even if there's no x.
 - Nobody else sets one of the section's keys differently, unless one of the two shares it. So, sharing aside, it gets its own value, whether the program that uses the file takes a key's first line or its last, as long as that program reads keys as this tool does.
 
@@ -96,11 +120,12 @@ These proofs stop at two readers, which are only tested: the one that recognizes
 
 **Only tested**
 - That a fair change is accepted, where the section itself goes, which line endings it gets, and that `check` reports nothing false. A model runs histories that mix commands with hand edits, sections that are commented out, requests, `--force`, CR LF, a byte order mark and a missing final newline.
+- Which place a section takes under its heading, and that a request for one is only refused for the reasons above, with the right code. A model tries every place, in histories that mix both syntaxes, ordering requests and sections that are moved by hand.
 - That a byte order mark stays first, and changes nothing else.
-- That a refusal's message names the right owners and values, and that only a real change of heading is refused. A second model draws headings, repeated and shared keys, each form of line, settings in the outside text, and requests that move the section.
+- That a refusal's message names the right owners and values, and that only a real change of heading is refused. Another model draws headings, repeated and shared keys, each form of line, settings in the outside text, and requests that move the section.
 - When other sections have to move: that only real contradictions are refused, and that each moves no further than it must (against trying every order of four names).
 - That every edit of one byte of a sample section is noticed, or leaves the markers damaged.
 - Parsing the command line, passing on the file's path and `--share`, the diffs and the exit codes.
 - That `check` and a dry run report an edit that was set aside, and not an update that's running or was killed.
 - That the file keeps its mode, with any setuid, setgid or sticky bit.
-- All of the file handling, including that a change which succeeds is saved at all: simultaneous runs, an editor that saves, creates or deletes the file, a link or a folder that's replaced, a kill, a power cut and a failing disk, each at every file operation on a simulated machine. The scripts in test/ also race real processes, which is all that tries two saves within one swap, and run a 12 MB file with 20,000 sections.
+- All of the file handling, including that a change which succeeds is saved at all: simultaneous runs, an editor that saves, creates or deletes the file, a link or a folder that's replaced, a kill, a power cut and a failing disk, each at every file operation on a simulated machine. The scripts in test/ also race real processes, which is all that tries two saves within one swap, and run files of up to 12 MB with 20,000 sections.
