@@ -125,9 +125,27 @@ fn Header.text(self) -> Text {
   claim result == title_of(self)
 
   var text = "{@comment} BEGIN {tag} {@name}"
-  for name in @before { text.add(" before={name}") }
-  for name in @after { text.add(" after={name}") }
-  for key in @shared_keys { text.add(" share={key.percent_encode()}") }
+  spec start = text.bytes
+  for at, name in @before {
+    invariant text == start + requests_of(" before=", @before[..at])
+
+    text.add(" before={name}")
+  }
+
+  spec with_before = text.bytes
+  for at, name in @after {
+    invariant text == with_before + requests_of(" after=", @after[..at])
+
+    text.add(" after={name}")
+  }
+
+  spec with_after = text.bytes
+  for at, key in @shared_keys {
+    invariant text == with_after + shares_of(@shared_keys[..at])
+
+    text.add(" share={key.percent_encode()}")
+  }
+
   if @scope is some(:under(line)) { text.add(" under={line.percent_encode()}") }
   if @scope is some(:global) { text.add(" global") }
   if @syntax == :ssh { text.add(" syntax=ssh") }
