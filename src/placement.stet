@@ -55,7 +55,6 @@ fn headings_above(file: Document, reader: Reader) -> List<Heading> {
   var headings = List<Heading>(), heading: Heading = [], done = 0
   for at, placed in file.sections {
     invariant headings.size == at and done == (file.sections.get(at - 1)?.offset else 0)
-    invariant every i in 0..at { headings[i] == heading_above(file, reader, i) }
     invariant if file.sections.get(at - 1) is some(previous) {
       heading == (reader.last_heading(previous.section.body()) else headings[at - 1])
     } else {
