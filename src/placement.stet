@@ -99,7 +99,7 @@ pub data Place { index: Size, offset: Size }
 
 // Where `new` has to go to be under its heading. Returns none if it asks for none, or is there.
 pub fn new_place(current: Document, new: Section) -> Place? {
-  // A section that's already under its heading stays there.
+  // A section that's unchanged, and already under its heading, stays there.
   claim if current.sections_with(new) == current.sections
       and not is_misplaced(current, keys.syntax_of(current.sections), new.header.name) {
     succeeds and result is none
