@@ -1,8 +1,9 @@
 # Notes
 
 ## Open questions about the spec
-- **What if the last section that asks for ssh stops asking, and asks for a place in the same `set`?** Headings are still read as ssh's for that `set`, so `--under '[db]'` exits 8 until a `set` without it, or a `remove`, has dropped the syntax. With `--global`, the section has to be above the headings of both syntaxes, or the next `set` would move it again. If it isn't, it goes to the top.
-- **Should starting or ending the ssh syntax be refused if another section then turns out to be misplaced?** It isn't, since both versions are read as ssh and that section hasn't moved. One that's global and sits below a `Match` line is an example. `check` reports it, and its own next `set` puts it right.
+- **Should `rename` go ahead if OLD was edited by hand?** It exits 3, since a fresh checksum would let the next `set` overwrite the edit (rule 3). It has no `--force`, so undo the edit, or `set` or `remove` OLD with `--force`.
+- **What if either name is commented out?** `rename` exits 3 if OLD is installed and NEW is commented out. It also does if OLD is commented out and NEW is neither installed nor commented out, since the `set` that follows would turn the settings back on (rule 8). Permission is a `set` of NEW with `--force`.
+- **What if a request that names NEW can't be met where the section is?** `rename` exits 5. Moving the section would lose its place, and leaving it would break the request and give the next `set` something to change. A `set` of OLD with `--before` or `--after` can move it first.
 
 ## What must always hold
 1. Text outside the marked sections stays the same, byte for byte.
@@ -13,9 +14,10 @@
 6. After a crash, a power cut or a full disk, the file is the old one or the new one, and never a mix.
 7. While my section relies on the heading above it, setting it again never changes that heading, unless I ask with `--under` or `--global`.
 8. A section that I commented out stays off until somebody gives permission.
-9. After my `set` succeeds, my section is under the heading that it asked for, or above them all if it's global, and nobody else's `set` or `remove` takes it from there.
+9. After my `set` succeeds, my section is under the heading that it asked for, or above them all if it's global, and nobody else's `set`, `remove` or `rename` takes it from there.
 10. Placing my section never changes which heading anybody else's settings are under.
-11. Repeating a `set` that has just succeeded changes nothing.
+11. Repeating a `set` or a `rename` that has just succeeded changes nothing.
+12. After a section is renamed, `show` prints for NEW exactly what it printed for OLD, and there's no section OLD.
 
 ## Other rules that a user would notice
 - Each `set` replaces the section's requests, shared keys, heading and syntax along with its settings. Empty input makes an empty section.
@@ -23,12 +25,14 @@
 - A section is under the last heading above its BEGIN marker. Even `[]` is a heading for that, though its keys are compared with those under no heading.
 - Ordering requests are met after placing. A change is refused, even with `--force`, if it takes any section from the heading that it asked for. That includes adding or dropping a comment mark that decides whether a line such as `[db] // note` is a heading. A section that's already misplaced blocks nobody, though its settings keep their heading like anybody's.
 - A `set` reports the first of these: a marker in the settings, or a heading in those of a section that asks for a place (2), a hand edit (3), `--syntax ssh` where another section asked for a bracketed heading (4), a missing heading (8), contradictory requests (5), and a change of heading or a clash (4).
+- A `rename` reports the first of these: a bad name, or the same one twice (2), both names installed (4), a hand edit or a section that's commented out (3), and a request that it would break, or any that would contradict each other afterward (5).
+- A `rename` isn't held up by a clash, an unmet request or a misplaced section that was there before, even its own, and mends none of them. It counts a file as missing even if the folder is missing too.
 - HEADING is read with the command's own `--syntax` and `--comment`, whatever the file's sections ask for. A bracketed one is never found in a file that's read as ssh.
 - Any other new section goes at the end of the file, and an old one keeps its place. If the order requires it, the section being set moves down to the last one that it has to follow, and then any that's still too late moves up to just before the first one that it has to precede. Those that move up to the same section keep their order as far as their own requests allow, but any that's only tied to it by an absent name comes after the rest.
 - Requests about a section that isn't installed count. "a before x" and "b after x" put a before b, and requests that x could never satisfy are refused at once, so that x's installer doesn't get the blame.
 - Any `set` puts back sections that were moved out of order by hand. `remove` moves nothing.
 - Any change to a section's lines or markers is a hand edit, except to its line endings. Lines in an edited section count for clashes and ordering as they now stand.
-- A section is commented out if the file doesn't have it, but a line of the outside text is its BEGIN marker behind one or more extra comment marks, each of them punctuation followed by blanks. `set --force` adds it as a new section. The commented lines stay as outside text, which no other command treats specially.
+- A section is commented out if the file doesn't have it, but a line of the outside text is its BEGIN marker behind one or more extra comment marks, each of them punctuation followed by blanks. `set --force` adds it as a new section. The commented lines stay as outside text, which only `set` and `rename` treat specially.
 - A section that was deleted outright comes back at the next `set`. The tool keeps nothing beside the file, so `check` can't tell that one is gone, or that an editor's stale buffer undid an update.
 - New lines get the file's last line ending, LF or CR LF. A file with no final newline stays without one, and the newline before a section that's added to it goes when that section does. That newline is CR LF after a line that ends in a bare CR. It stays if it ends a blank line, or a section whose line before has the other ending.
 - The file is taken as bytes, with markers in ASCII. One that begins with FF FE or FE FF is UTF-16, and every command refuses it. UTF-16 without that mark isn't noticed.
@@ -36,6 +40,8 @@
 - A byte order mark that a change brings from further down to the start of the file then counts like any other. If that would make the file UTF-16, or uncover a stray marker, the change exits 6.
 - The text outside the sections is an owner, so an installer can't quietly override what the administrator set.
 - While any section asks for the ssh syntax, the whole file is read that way, as README.md describes. If only the old or only the new version of a file asks for it, the headings of both are read that way, and clashes are judged as the new one reads. Messages give its keys in lower case.
+- The `set` in which the last section stops asking for ssh still reads headings as ssh's, so `--under '[db]'` exits 8 until a `set` without it, or a `remove`, has dropped the syntax. With `--global`, the section goes to the top unless it's above the headings of both syntaxes.
+- Starting or ending the ssh syntax isn't refused if another section, which hasn't moved, then turns out to be misplaced, such as a global one below a `Match` line. `check` reports it, and its own next `set` puts it right.
 - Every other file is read in one way, with each line as `key = value`, `key: value` or `key value`, under the latest `[heading]`. That has two limits:
   - These clashes are missed: `Port 22` with `port 23`, `export P=1` with `P=2`, `X := 1` with `X = 2`, values that go on over several lines, and `key value` lines that look like `export PATH=/bin`, such as `binddn cn=a` with `binddn uid=b`, or `password abc=` with `password xyz=`.
   - These are refused until one of the two owners shares the key: the same key in two blocks (ssh's `Host` without `--syntax ssh`, nginx's braces, TOML's `[[table]]`), and lines that only begin alike, such as `declare -x A=1` with `declare -x B=1`, or two NFS mounts of one host.
