@@ -167,6 +167,10 @@ fn checksum(header: Header, body: [[u8]]) -> Text {
   codec.hex(sha256.sha256(text)[..checksum_bytes])
 }
 
+fn Header.begin_marker(self, body: [[u8]]) -> Text { "{@text()} sum={checksum(self, body)}" }
+
+fn Header.end_marker(self) -> Text { "{@comment} END {tag} {@name}" }
+
 // Makes the section as the tool writes it. `newline` is the file's line ending.
 pub fn Section.new(header: Header, body: [[u8]], newline: [u8]) -> Section {
   proved require is_newline(newline) and every line in body { is_bare(line) }
@@ -175,7 +179,7 @@ pub fn Section.new(header: Header, body: [[u8]], newline: [u8]) -> Section {
   claim result.is_intact()
 
   proof title_is_one_line(header)
-  begin = "{header.text()} sum={checksum(header, body)}"
+  begin = header.begin_marker(body)
   var bytes = concat([begin, newline])
   proof adds_a_line([], begin, newline)
   for at, line in body {
@@ -185,11 +189,26 @@ pub fn Section.new(header: Header, body: [[u8]], newline: [u8]) -> Section {
     bytes.extend(newline)
   }
 
-  end = "{header.comment} END {tag} {header.name}"
+  end = header.end_marker()
   proof adds_a_line(bytes, end, newline)
   bytes.extend(end)
   bytes.extend(newline)
   Section { header, bytes }
+}
+
+// The same section with the markers of another name. Every line keeps its own ending.
+pub fn Section.renamed(self, name: Name) -> Section {
+  header = Header { ..@header, name }
+  body_start = @bytes.find_or_end('\n') + 1
+  body_end = (@bytes[..@bytes.size - 1].find_last('\n') else panic("there are two markers")) + 1
+  begin = rewritten(@bytes[..body_start], header.begin_marker(@body()))
+  end = rewritten(@bytes[body_end..], header.end_marker())
+  Section { header, bytes: begin + @bytes[body_start..body_end] + end }
+}
+
+// A line with other text, and the ending that it had.
+fn rewritten(line: [u8], text: [u8]) -> List<u8> {
+  text + line[line.cut('\n').0.trim_end_chars("\r").size..]
 }
 
 // The lines between the markers.

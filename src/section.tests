@@ -83,3 +83,21 @@ test "the checksum covers the heading and the syntax" {
   expect parse_marker(bytes.lines()[0]) is some(:begin(edited))
     and Section { header: edited, bytes }.is_edited()
 }
+
+test "a renamed section is as if it had been written under that name" (text: List<u8>) {
+  header = Header { name: "a", comment: "//", after: ["a"], scope: :global, syntax: :ssh }
+  (body, newline) = (bare_lines(text), each("\n", "\r\n"))
+  expect Section.new(header, body, newline).renamed("longer")
+    == Section.new(Header { ..header, name: "longer" }, body, newline)
+}
+
+test "renaming keeps each line's own ending" {
+  endings = List.filled_by(4, _ => each("\n", "\r\n", "\r\r\n"))
+  versions = [sample(), Section.new(Header { name: "w" }, sample().body(), "\n")].map(plain => {
+    var bytes = List<u8>()
+    for at, line in plain.bytes.lines() { bytes.extend(concat([line, endings[at]])) }
+    Section { ..plain, bytes }
+  })
+
+  expect versions[0].renamed("w") == versions[1]
+}
