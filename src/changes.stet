@@ -1,18 +1,23 @@
-// What setting or removing a section does to a file's contents, and when that's refused.
+// What setting, removing or renaming a section does to a file's contents, and when that's refused.
 import diff
 import ./document { Document, Placed }
 import ./keys
 import ./order
 import ./placement
 import ./problem { Problem }
+import ./renaming
 import ./section { Header, Name, Section }
 
-pub type Change = set(header: Header, settings: List<u8>) | remove(name: Name)
+pub type Change =
+  | set(header: Header, settings: List<u8>)
+  | remove(name: Name)
+  | rename(from: Name, to: Name)
 
+// The section's name before the change.
 fn Change.name(self) -> Name {
   match self {
     :set(header, _) => header.name
-    :remove(name) => name
+    :remove(name) | :rename(name, _) => name
   }
 }
 
@@ -100,6 +105,8 @@ pub fn apply(contents: [u8], change: Change, force: Bool) -> List<u8> {
   proof document.reading_and_writing_changes_no_byte(contents)
   current = document.parse(contents)
   (written, next) = read_back(changed(current, change, force, document.newline_of(contents)))
+  if change is :rename(_, _) { return written }  // No setting or heading has changed or moved.
+
   placement.refuse_if_displacing(current, next, change.name())
   refuse_if_regrouping(current, next, change)
   refuse_if_clashing(next.sections, keys.all_settings(next), change.name())
@@ -149,7 +156,9 @@ spec fn is_made(sections: [Placed], change: Change) -> Bool {
         and placed.section.holds(section.lines_of(settings))
         and placed.section.is_intact()
     }
-    :remove(name) => every placed in sections { placed.section.header.name != name }
+    :remove(name) | :rename(name, _) => every placed in sections {
+      placed.section.header.name != name
+    }
   }
 }
 
@@ -210,6 +219,7 @@ fn changed(current: Document, change: Change, force: Bool, newline: [u8]) -> Doc
   replacement = match change {
     :set(header, settings) => some(Section.new(header, body_of(settings), newline))
     :remove(_) => none
+    :rename(from, to) => return renaming.renamed(current, from, to)
   }
 
   if replacement is some(new) { placement.refuse_if_holding_heading(current, new) }

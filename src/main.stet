@@ -16,6 +16,7 @@ import ./swap
 type Command =
   | set(file: cli.File, name: Name, SetOptions)  // add or replace a section, from standard input
   | remove(file: cli.File, name: Name, WriteOptions)  // remove a section, if it's there
+  | rename(file: cli.File, old: Name, new: Name, RenameOptions)  // rename a section, if it's there
   | show(file: cli.File, name: Name)  // print a section's settings
   | list(file: cli.File)  // list the sections, and say which were edited by hand
   | check(file: cli.File)  // report hand edits, clashes and misplaced sections
@@ -37,10 +38,17 @@ fn SetOptions.scope(self) -> Scope? {
 
 type SyntaxName = Text where it == "ssh", "has to be ssh"
 
+const default_wait = 30s
+
 data WriteOptions {
-  force: Bool,           // discard hand edits of this section
-  dry_run: Bool,         // print the change, but don't make it
-  wait: Duration = 30s,  // how long to wait for other programs to finish with the file
+  force: Bool,                    // discard hand edits of this section
+  dry_run: Bool,                  // print the change, but don't make it
+  wait: Duration = default_wait,  // how long to wait for other programs to finish with the file
+}
+
+data RenameOptions {
+  dry_run: Bool,                  // print the change, but don't make it
+  wait: Duration = default_wait,  // how long to wait for other programs to finish with the file
 }
 
 Command is cli.Cli
@@ -91,6 +99,18 @@ fn set(path: Path, name: Name, options: SetOptions) {
   // This is read before the lock is taken, so that a slow pipe holds nobody else up.
   settings = io.read_stdin()
   make_change(path, :set(header, settings), options.write)
+}
+
+fn rename(path: Path, from: Name, to: Name, options: RenameOptions) {
+  if from == to {
+    fail Problem { kind: :bad_input, message: "OLD and NEW are both {from}" }
+  }
+
+  write = WriteOptions { force: false, dry_run: options.dry_run, wait: options.wait }
+  make_change(path, :rename(from, to), write) catch io.Error(error) {
+    // A missing file has nothing to rename, even if there's no folder to lock.
+    if error.reason != :missing or not shared_file.is_missing(path) { fail error }
+  }
 }
 
 fn make_change(path: Path, change: Change, options: WriteOptions) {
@@ -167,6 +187,8 @@ fn run(command: Command) {
       :set(_, name, options) =>
         write == options.write and change is :set(header, _) and header.name == name
       :remove(_, name, options) => write == options and change == :remove(name)
+      :rename(_, from, to, options) =>
+        write.dry_run == options.dry_run and not write.force and change == :rename(from, to)
       else => false
     }
   }
@@ -174,6 +196,7 @@ fn run(command: Command) {
   match command {
     :set(file, name, options) => set(file.path(), name, options)
     :remove(file, name, options) => make_change(file.path(), :remove(name), options)
+    :rename(file, from, to, options) => rename(file.path(), from, to, options)
     :show(file, name) => show(file.path(), name)
     :list(file) => list(file.path())
     :check(file) => check(file.path())

@@ -105,7 +105,7 @@ test "every command refuses UTF-16 of either byte order, whatever follows" with 
       }
     }
 
-    for command in ["show conf a", "list conf", "check conf"] {
+    for command in ["rename conf a b", "show conf a", "list conf", "check conf"] {
       expect run_command(command) == refused(6, utf16_message)
     }
 
@@ -442,6 +442,95 @@ test "a global section that ends the ssh syntax is above the headings of both" w
     expect run_command("set conf a --global").exit_code == 0
     expect run_command("set conf a --global") == CommandResult {}
     expect run_command("check conf") == CommandResult {}
+  })
+}
+
+test "rename changes just the markers, and leaves nothing for a repeat or a set" with scenarios {
+  requests = "before=tls share=pool under=%5Bdb%5D"
+  was = "# BEGIN managed-section pg14 {requests} sum=1cc3324d95827f42\n"
+  now = "# BEGIN managed-section postgres {requests} sum=daa570331d7a1484\n"
+  top = "[db]\nhost = \"a\"\n"
+  bottom = "\n[web]\nport = 80\n{written("tls", "cert = \"c.pem\"")}"
+  with_conf("{top}{was}pool = 5\n# END managed-section pg14\n{bottom}", () => {
+    ends = "-# END managed-section pg14\n+# END managed-section postgres\n"
+    hunk = " [db]\n host = \"a\"\n-{was}+{now} pool = 5\n{ends} \n [web]\n port = 80\n"
+    expect run_command("rename conf pg14 postgres")
+      == CommandResult { stdout: "--- conf\n+++ conf\n@@ -1,8 +1,8 @@\n{hunk}" }
+    expect run_command("show conf postgres") == CommandResult { stdout: "pool = 5\n" }
+    expect run_command("show conf pg14").exit_code == 8
+
+    expect run_command("rename conf pg14 postgres") == CommandResult {}
+    usual = "set conf postgres --before tls --share pool --under [db]"
+    expect run_command(usual, input: "pool = 5\n") == CommandResult {}
+    expect run_command("rename conf postgres tls")
+      == refused(4, "sections postgres and tls are both installed")
+    expect read_file("conf") == "{top}{now}pool = 5\n# END managed-section postgres\n{bottom}"
+  })
+}
+
+test "rename keeps a heading that another section relies on, and its requests" with scenarios {
+  was = "; BEGIN managed-section mta sum=642a4c213f99df74\r\n"
+  now = "; BEGIN managed-section postfix sum=9f54a0f96cf74249\r\n"
+  spam = [
+    "; BEGIN managed-section spam after=mta under=%5Bmail%5D sum=b59f4a139dfb8f8f\r\n",
+    "filter = on\r\n",
+    "; END managed-section spam\r\n",
+  ]
+
+  body = "[mail]\r\nrelay = m\r\n"
+  with_conf("; mail\r\n{was}{body}; END managed-section mta\r\n{spam.join("")}", () => {
+    ends = "-; END managed-section mta\r\n+; END managed-section postfix\r\n"
+    hunk = " ; mail\r\n-{was}+{now} [mail]\r\n relay = m\r\n{ends} {spam.join(" ")}"
+    printed = CommandResult { stdout: "--- conf\n+++ conf\n@@ -1,8 +1,8 @@\n{hunk}" }
+    expect run_command("rename conf mta postfix --dry-run") == printed
+    expect run_command("list conf") == CommandResult { stdout: "mta\nspam\n" }
+
+    expect run_command("rename conf mta postfix") == printed
+    expect read_file("conf")
+      == "; mail\r\n{now}{body}; END managed-section postfix\r\n{spam.join("")}"
+  })
+}
+
+test "rename has nothing to do without the section, the file or its folder" with scenarios {
+  with_conf("top", () => {
+    path = each("conf", "missing.conf", "nowhere/conf")
+    expect run_command("rename {path} mta postfix {each("", "--dry-run")}") == CommandResult {}
+    expect read_file("conf") == "top"
+    expect read_file("missing.conf") is none and read_file("nowhere/conf") is none
+  })
+}
+
+test "rename takes two different names, and no --force" with scenarios {
+  with_conf(written("postgres", ""), () => {
+    for names in ["postgres postgres", "x x", "postgres 'a b'", "'' a", "a", "postgres a --force"] {
+      expect run_command("rename conf {names}").exit_code == 2
+      expect run_command("rename missing {names}").exit_code == 2
+    }
+
+    expect read_file("conf") == written("postgres", "")
+    expect run_command("--help").stdout.contains("rename FILE OLD NEW")
+  })
+}
+
+test "rename doesn't hide a hand edit behind a fresh checksum" with scenarios {
+  (part, by) = each(("x = 1", "x = 2"), (" sum=", " mine sum="))
+  edited = written("a", "x = 1").replace(part, by)
+  with_conf(edited + written("b", ""), () => {
+    advice = "Undo the edit first, or set or remove a with --force."
+    expect run_command("rename conf a new {each("", "--dry-run")}")
+      == refused(3, "section a was edited by hand. {advice}")
+    expect run_command("rename conf a b").exit_code == 4
+    expect run_command("rename conf b new").exit_code == 0
+    expect read_file("conf") == edited + written("new", "")
+  })
+}
+
+test "rename waits for the lock as long as it's told to" with scenarios {
+  with_conf(written("a", ""), () => {
+    _lock = main_host().run_function(() => io.lock("./"))
+    (option, time) = each(("--wait 2s", "2s"), ("", "30s"))
+    expect run_command("rename conf a b {option}")
+      == refused(7, "the file's folder was still locked after {time}")
   })
 }
 

@@ -14,6 +14,8 @@ pub data Outcome { before: List<u8>, after: List<u8> }
 
 pub fn read(path: Path) -> List<u8> { io.read(path) }
 
+pub fn is_missing(path: Path) -> Bool { io.stat(path) is none }
+
 // Says what `update` would do, and writes nothing.
 pub fn preview<E>(path: Path, change: fn([u8]) -> List<u8> fails E) -> Outcome {
   claim never uses files except [files.read, fail_if_set_aside]
