@@ -14,3 +14,5 @@ pub fn written_as_ssh(name: Name, body: Str) -> Text {
 pub fn written_under(name: Name, heading: Str, body: Str) -> Text {
   written_as(Header { name, scope: :under(heading.bytes) }, body)
 }
+
+pub fn commented_out(text: Str) -> Text { text.lines().map(line => "# {line}\n").join("") }

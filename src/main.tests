@@ -9,7 +9,7 @@ import server/scenarios {
   main_host, write_file, CommandResult, check_all_or_nothing, check_concurrent, main_host,
   read_file, run_command, set_disk_fault, start_command,
 }
-import ./helpers { written, written_as, written_as_ssh, written_under }
+import ./helpers { commented_out, written, written_as, written_as_ssh, written_under }
 
 // Runs a test's commands on a machine where the file "conf" has these contents.
 fn with_conf(contents: Str, scene: fn()) {
@@ -146,7 +146,7 @@ test "a refusal shows the hand edit that would be lost" with scenarios {
 }
 
 test "a section that was commented out only comes back with permission" with scenarios {
-  off = written("web", "debug = on").lines().map(line => "# {line}\n").join("")
+  off = commented_out(written("web", "debug = on"))
   with_conf(off, () => {
     expect run_command("set conf web {each("", "--dry-run")}", input: "debug = on\n")
       == refused(3, "section web was commented out by hand. With --force, it would be added again.")
@@ -522,6 +522,37 @@ test "rename doesn't hide a hand edit behind a fresh checksum" with scenarios {
     expect run_command("rename conf a b").exit_code == 4
     expect run_command("rename conf b new").exit_code == 0
     expect read_file("conf") == edited + written("new", "")
+  })
+}
+
+test "a section that was commented out doesn't come back under a new name" with scenarios {
+  off = commented_out(written("a", "debug = on"))
+  with_conf(off, () => {
+    advice = "To turn it on under its new name, set b with --force."
+    expect run_command("rename conf a b {each("", "--dry-run")}")
+      == refused(3, "section a was commented out by hand. {advice}")
+    expect read_file("conf") == off
+
+    // The commented lines outlast the permission, and hold nothing up after it.
+    expect run_command("set conf {each("a", "b")} --force").exit_code == 0
+    expect run_command("rename conf a b").exit_code == 0
+    expect run_command("rename conf a b") == CommandResult {}
+    expect read_file("conf") == off + written("b", "")
+
+    write_file("conf", off + commented_out(written("b", "")))
+    expect run_command("rename conf a b") == CommandResult {}
+    expect run_command("set conf b").exit_code == 3
+  })
+}
+
+test "rename doesn't bring back a name that was commented out" with scenarios {
+  contents = written("a", "") + commented_out(written("b", ""))
+  with_conf(contents, () => {
+    advice = "To turn it on, remove a, and set b with --force."
+    expect run_command("rename conf a b")
+      == refused(3, "section b was commented out by hand. {advice}")
+    expect run_command("rename conf absent b") == CommandResult {}
+    expect read_file("conf") == contents
   })
 }
 
