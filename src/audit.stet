@@ -54,8 +54,5 @@ fn order_problem(file: Document) -> Problem? {
   if file.sections.is_empty() { return none }
   _ = order.arrange(file.sections, 0) catch Problem(contradiction) { return contradiction }
   unmet = try order.first_unmet(file.sections)
-  Problem {
-    kind: :contradiction,
-    message: "section {unmet.earlier} should come before {unmet.later}",
-  }
+  Problem { kind: :contradiction, message: unmet.message() }
 }

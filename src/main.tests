@@ -556,6 +556,35 @@ test "rename doesn't bring back a name that was commented out" with scenarios {
   })
 }
 
+test "rename is refused until the section is where its new name has to be" with scenarios {
+  (first, last) = (Header { name: "a", after: ["top"] }, Header { name: "z", before: ["end"] })
+  contents = written_as(first, "") + written("old", "") + written_as(last, "")
+  with_conf(contents, () => {
+    expect run_command("rename conf old top")
+      == refused(5, "section top should come before a, but a rename moves nothing")
+    expect run_command("rename conf old end")
+      == refused(5, "section z should come before end, but a rename moves nothing")
+    expect read_file("conf") == contents
+
+    expect run_command("set conf old --before a").exit_code == 0
+    expect run_command("rename conf old top").exit_code == 0
+    expect run_command("check conf") == CommandResult {}
+  })
+}
+
+test "rename makes no contradiction, but isn't held up by a move made by hand" with scenarios {
+  contents = written_as(Header { name: "a", before: ["loop"] }, "")
+    + written_as(Header { name: "old", before: ["a", "itself"] }, "")
+  with_conf(contents, () => {
+    refusal = run_command("rename conf old {each("loop", "itself")}")
+    expect refusal.exit_code == 5 and refusal.stderr.contains("contradict each other")
+    expect read_file("conf") == contents
+
+    expect run_command("rename conf old new").exit_code == 0
+    expect run_command("check conf") == refused(5, "section new should come before a")
+  })
+}
+
 test "rename waits for the lock as long as it's told to" with scenarios {
   with_conf(written("a", ""), () => {
     _lock = main_host().run_function(() => io.lock("./"))

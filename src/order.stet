@@ -62,6 +62,8 @@ pub spec fn others_only_rise(before: [Placed], after: [Placed], name: Name) -> B
 // One request that the order of the file doesn't honor.
 pub data Unmet { earlier: Name, later: Name }
 
+pub fn Unmet.message(self) -> Text { "section {@earlier} should come before {@later}" }
+
 // Returns none if every section is where it was asked to be.
 pub fn first_unmet(sections: [Placed]) -> Unmet? {
   claim if result is none { honors_requests(sections) }
@@ -109,6 +111,29 @@ pub fn first_unmet(sections: [Placed]) -> Unmet? {
   }
 
   none
+}
+
+// A new name brings in the requests about it. The section at `renamed`, whose header used to be
+// `was`, has to meet them without moving.
+pub fn refuse_if_newly_unmet(sections: [Placed], renamed: Size, was: Header) {
+  require renamed < sections.size
+
+  _ = arrange(sections, renamed)  // This fails if the requests contradict each other.
+  now = sections[renamed].section.header
+  for at, placed in sections {
+    other = placed.section.header
+    if at < renamed and comes_first(now, other) and not comes_first(was, other) {
+      fail needs_move(Unmet { earlier: now.name, later: other.name })
+    }
+
+    if at > renamed and comes_first(other, now) and not comes_first(other, was) {
+      fail needs_move(Unmet { earlier: other.name, later: now.name })
+    }
+  }
+}
+
+fn needs_move(unmet: Unmet) -> Problem {
+  Problem { kind: :contradiction, message: "{unmet.message()}, but a rename moves nothing" }
 }
 
 // Sections that are already in a good order stay as they are. Otherwise the one at `updated` moves

@@ -1,5 +1,6 @@
 // Gives a section another name where it stands, and says when that's refused.
 import ./document { Document }
+import ./order
 import ./problem { Problem }
 import ./section { Name }
 
@@ -18,6 +19,7 @@ pub fn renamed(current: Document, from: Name, to: Name) -> Document {
 
   var next = copy current
   next.sections[at].section = current.sections[at].section.renamed(to)
+  order.refuse_if_newly_unmet(next.sections, at, current.sections[at].section.header)
   next
 }
 
