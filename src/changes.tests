@@ -323,6 +323,20 @@ test "the ssh syntax is refused if another section asked for a bracketed heading
     .contains("pg syntax=ssh")
 }
 
+test "a rename keeps a byte order mark, and a last line with no ending" {
+  (start, newline, end) = (each("", "\u{feff}"), each("\n", "\r\n"), each("", "\r"))
+  versions = [written("a", "x = 1"), written("b", "x = 1")].map(
+    text => "{start}{text.trim_end().replace("\n", newline)}{end}"
+  )
+  expect apply(versions[0], :rename("a", "b"), false).utf8() == versions[1]
+}
+
+test "a section that already clashes, and is away from its heading, can be renamed" {
+  top = "[db]\n[web]\nx = 0\n"
+  expect apply(top + written_under("a", "[db]", "x = 1"), :rename("a", "b"), false).utf8()
+    == top + written_under("b", "[db]", "x = 1")
+}
+
 table Owner | section_name: Name {
   a         | "a"
   b         | "b"

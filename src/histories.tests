@@ -34,6 +34,7 @@ data Block { lines: Lines, newline: Text = "\n" }
 type Step =
   | set(Owner, Content, force: Bool)
   | remove(Owner, force: Bool)
+  | rename(from: Owner, to: Owner)
   | edit_section(Owner, Content)
   | undo_edit(Owner)
   | comment_out(Owner)
@@ -90,6 +91,11 @@ fn Model.settle_last_line(edit self) {
 
 fn Model.find(self, owner: Owner) -> Int? {
   @blocks.find_where(block => block.owned()?.owner == owner)
+}
+
+fn Model.is_off(self, owner: Owner) -> Bool {
+  @find(owner) is none
+    and @blocks.any(block => block.lines is :commented(_, begun) and begun == owner)
 }
 
 fn Model.sections(self) -> List<Owned> { @blocks.filter_map(block => block.owned()) }
@@ -182,8 +188,7 @@ fn Model.run(edit self, owner: Owner, content: Content?, force: Bool) {
     refusal = :edited
   }
 
-  is_off = @blocks.any(block => block.lines is :commented(_, begun) and begun == owner)
-  if not force and content is not none and @find(owner) is none and is_off { refusal = :edited }
+  if not force and content is not none and @is_off(owner) { refusal = :edited }
 
   if refusal is some(expected) {
     expect changes.apply(@text(), change, force) fails Problem { kind, .. } and kind == expected
@@ -192,6 +197,48 @@ fn Model.run(edit self, owner: Owner, content: Content?, force: Bool) {
     expect changes.apply(@text(), change, force).utf8() == next.text()
     self = next
   }
+}
+
+// The positions of each two sections that are in the opposite order to a request.
+fn Model.unmet(self) -> Set<(Int, Int)> {
+  var pairs = Set<(Int, Int)>()
+  for i, lower in @sections() {
+    for j, upper in @sections()[..i] {
+      if asks_directly(lower, upper) or asks_indirectly(lower, upper) { pairs.add((i, j)) }
+    }
+  }
+
+  pairs
+}
+
+fn Model.renamed(self, from: Owner, to: Owner) -> Model fails Kind {
+  at = @find(from) else {
+    if @is_off(from) and @find(to) is none and not @is_off(to) { fail :edited }
+    return self
+  }
+
+  if @find(to) is not none { fail :clash }
+  var next = copy self
+  if edit next.blocks[at].lines is :owned(owned) {
+    if owned.is_edited() or @is_off(to) { fail :edited }
+    owned.owner = to
+  }
+
+  if next.sections().any(owned => next.is_above(owned, owned)) { fail :contradiction }
+  if not @unmet().has_all(next.unmet()) { fail :contradiction }
+  next
+}
+
+fn Model.run_rename(edit self, from: Owner, to: Owner) {
+  (contents, change) = (@text(), Change.rename(from.name, to.name))
+  self = @renamed(from, to) catch expected {
+    expect changes.apply(contents, change, false) fails Problem { kind, .. } and kind == expected
+    return
+  }
+
+  expect changes.apply(contents, change, false).utf8() == @text()
+  expect changes.apply(@text(), change, false).utf8() == @text()
+  if audit.problems(document.parse(contents)).is_empty() { expect @problems() == [] }
 }
 
 fn Model.edit_section(edit self, owner: Owner, content: Content?) {
@@ -212,6 +259,7 @@ fn Model.take_step(edit self, step: Step) {
   match step {
     :set(owner, content, force) => @run(owner, content, force)
     :remove(owner, force) => @run(owner, none, force)
+    :rename(from, to) => @run_rename(from, to)
     :edit_section(owner, content) => @edit_section(owner, content)
     :undo_edit(owner) => @edit_section(owner, none)
     :comment_out(owner) => @comment_out(owner)
@@ -262,4 +310,16 @@ test "any history of commands and hand edits gives the file that the model does"
     model.take_step(step)
     expect audit.problems(document.parse(model.text())).map(found => found.kind) == model.problems()
   }
+}
+
+test "whatever two sections ask for, in either order, a rename does as the model does" {
+  set_time_limit(120s)
+  targets: List<Target?> = [none, :installer(:a), :installer(:b), :installer(:c), :absent]
+  var model = Model {}
+  for owner in each([Owner.a, :b], [Owner.b, :a]) {
+    content = Content { before: each(targets), after: each(targets) }
+    model.blocks.push(Block { lines: :owned(Owned { owner, submitted: content, now: content }) })
+  }
+
+  model.run_rename(:a, :c)
 }

@@ -280,3 +280,18 @@ test "wherever two sections are, and whatever they ask for, a set does as the mo
   run(edit items, edit style, :a, new)
   expect_report(items, style)
 }
+
+test "after a rename, the same set under the new name changes nothing" (
+  outside: Outside,
+  other: Owned,
+  mine: Owned,
+  style: Style,
+) {
+  items = with_set(outside.map(line => Item.outside(line)) + [Item.marked(other)], mine) catch _ {
+    return
+  }
+
+  renamed = changes.apply(style.file_of(items), :rename(mine.owner.name, "new"), false)
+  usual: Change = :set(Header { ..mine.header(), name: "new" }, text_of(mine.lines).bytes)
+  expect changes.apply(renamed, usual, false) == renamed
+}
