@@ -594,15 +594,16 @@ test "rename waits for the lock as long as it's told to" with scenarios {
   })
 }
 
-table Concurrent | arguments: Str    | input: Str {
-  add_a          | "set conf a"      | "a = 1"
-  add_b          | "set conf b"      | "b = 1"
-  replace        | "set conf old"    | "c = 1"
-  remove         | "remove conf old" | ""
-  create_a       | "set new a"       | "a = 1"
-  create_b       | "set new b"       | "b = 1"
-  list           | "list conf"       | ""
-  check          | "check conf"      | ""
+table Concurrent | arguments: Str      | input: Str {
+  add_a          | "set conf a"        | "a = 1"
+  add_b          | "set conf b"        | "b = 1"
+  replace        | "set conf old"      | "c = 1"
+  remove         | "remove conf old"   | ""
+  rename         | "rename conf old a" | ""
+  create_a       | "set new a"         | "a = 1"
+  create_b       | "set new b"         | "b = 1"
+  list           | "list conf"         | ""
+  check          | "check conf"        | ""
 }
 
 test "two commands at once act as if one ran after the other" (
@@ -622,7 +623,7 @@ test "two commands at once act as if one ran after the other" (
 
 test "whatever fails, the file is the old one or the new one" with scenarios {
   set_time_limit(120s)
-  command = each("set conf a", "remove conf old", "set new a")
+  command = each("set conf a", "remove conf old", "rename conf old a", "set new a")
   with_conf("top\n{written("old", "c = 0")}", () => check_all_or_nothing(command, input: "a = 1"))
 }
 
@@ -681,6 +682,19 @@ test "a hand edit of the section at any moment of its update isn't overwritten" 
     expect outcome.exit_code is 0 | 3
     expect read_file("conf") == written("a", body).replace("x = ", "x=  ")
     expect hidden_files() == []
+  })
+}
+
+test "a hand edit at any moment of a rename is kept, and still noticed" with scenarios {
+  style = each(SaveStyle.all)
+  with_conf(written("a", "x = 1"), () => {
+    outcome = run_with_editor("rename conf a b", "", () => edit_by_hand(style, "x = 1", "x = 2"))
+      else return
+
+    // The rename was refused, or else it was finished before the edit.
+    name: Text = if outcome.exit_code == 0 { "b" } else { "a" }
+    expect outcome.exit_code is 0 | 3
+    expect read_file("conf") == written(name, "x = 1").replace("x = 1", "x = 2")
   })
 }
 

@@ -33,7 +33,9 @@ run("set", "conf", "big", settings=settings)
 run("check", "conf")
 assert run("show", "conf", "big") == settings
 assert run("list", "conf").split() == [f"s{n}" for n in reversed(range(SECTIONS))] + ["big"]
-run("remove", "conf", "big")
+run("rename", "conf", "big", "huge")
+assert run("show", "conf", "huge") == settings
+run("remove", "conf", "huge")
 assert Path("conf").read_text() == outside + "".join(map(section, reversed(range(SECTIONS))))
 
 # In each syntax, every section asks for a heading of its own, and a new one goes in the middle.

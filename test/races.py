@@ -36,6 +36,24 @@ def installers_all_survive():
     assert os.listdir(conf.parent) == ["conf"]
 
 
+def renames_all_survive():
+    conf = new_file("renames")
+    count = 20
+    for n in range(count):
+        assert run("set", conf, f"old{n}").returncode == 0
+
+    def rename(n):
+        return run("rename", conf, f"old{n // 2}", f"new{n // 2}", "--wait", "5m")
+
+    # Each is run twice at once, and only one of the two has anything to do.
+    with ThreadPoolExecutor(2 * count) as pool:
+        results = list(pool.map(rename, range(2 * count)))
+
+    assert all(result.returncode == 0 for result in results), results
+    assert sum(result.stdout != "" for result in results) == count
+    assert run("list", conf).stdout.split() == [f"new{n}" for n in range(count)]
+
+
 def only_one_of_clashing_installers_wins():
     conf = new_file("clash")
 
@@ -80,5 +98,6 @@ def no_appended_line_is_lost():
 
 
 installers_all_survive()
+renames_all_survive()
 only_one_of_clashing_installers_wins()
 no_appended_line_is_lost()
