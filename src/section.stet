@@ -167,7 +167,13 @@ fn checksum(header: Header, body: [[u8]]) -> Text {
   codec.hex(sha256.sha256(text)[..checksum_bytes])
 }
 
-fn Header.begin_marker(self, body: [[u8]]) -> Text { "{@text()} sum={checksum(self, body)}" }
+fn Header.begin_marker(self, body: [[u8]]) -> Text {
+  claim is_bare(result)
+  claim result == title_of(self) + " sum=" + codec.hex_of(digest_of(self, body))
+
+  proof title_is_one_line(self)
+  "{@text()} sum={checksum(self, body)}"
+}
 
 fn Header.end_marker(self) -> Text { "{@comment} END {tag} {@name}" }
 
@@ -178,7 +184,6 @@ pub fn Section.new(header: Header, body: [[u8]], newline: [u8]) -> Section {
   claim result.holds(body)
   claim result.is_intact()
 
-  proof title_is_one_line(header)
   begin = header.begin_marker(body)
   var bytes = concat([begin, newline])
   proof adds_a_line([], begin, newline)
@@ -198,21 +203,36 @@ pub fn Section.new(header: Header, body: [[u8]], newline: [u8]) -> Section {
 
 // The same section with the markers of another name. Every line keeps its own ending.
 pub fn Section.renamed(self, name: Name) -> Section {
+  proved require @is_intact()
+  claim result.header == Header { ..@header, name }
+  claim result.inner_lines() == @inner_lines()
+  claim result.is_intact()
+
   header = Header { ..@header, name }
   body_start = @bytes.find_or_end('\n') + 1
   body_end = (@bytes[..@bytes.size - 1].find_last('\n') else panic("there are two markers")) + 1
+  proof splits_into_three(@bytes, body_start, body_end)
   begin = rewritten(@bytes[..body_start], header.begin_marker(@body()))
   end = rewritten(@bytes[body_end..], header.end_marker())
+  proof lines_join(begin, @bytes[body_start..body_end])
+  proof lines_join(begin + @bytes[body_start..body_end], end)
   Section { header, bytes: begin + @bytes[body_start..body_end] + end }
 }
 
 // A line with other text, and the ending that it had.
 fn rewritten(line: [u8], text: [u8]) -> List<u8> {
+  proved require is_bare(text) and not text.is_empty() and is_one_line(line)
+  claim lines_of(result) == [text]
+  claim if line.last() == '\n' { result.last() == '\n' }
+
+  proof ending_is_dropped(text, line[line.cut('\n').0.trim_end_chars("\r").size..])
   text + line[line.cut('\n').0.trim_end_chars("\r").size..]
 }
 
 // The lines between the markers.
 pub fn Section.body(self) -> List<[u8]> {
+  claim result == @inner_lines()
+
   lines = bare_lines(@bytes)
   copy lines[1..lines.size - 1]
 }
@@ -237,7 +257,7 @@ pub spec fn Section.is_intact(self) -> Bool {
       == @header.comment.bytes + " END managed-section " + @header.name.bytes
 }
 
-spec fn Section.inner_lines(self) -> List<List<u8>> {
+pub spec fn Section.inner_lines(self) -> List<List<u8>> {
   lines = lines_of(@bytes)
   if lines.size < 2 { [] } else { lines[1..lines.size - 1] }
 }

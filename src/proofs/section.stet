@@ -14,6 +14,37 @@ proof fn adds_a_line(text: [u8], line: [u8], newline: [u8]) {
   prove line.trim_end_chars("\r") == line
 }
 
+spec fn is_one_line(text: [u8]) -> Bool {
+  not text.is_empty() and not text[..text.size - 1].has('\n')
+}
+
+proof fn lines_join(text: [u8], rest: [u8]) {
+  decreases text.size
+  require text.is_empty() or text.last() == '\n'
+  claim lines_of(text + rest) == lines_of(text) + lines_of(rest)
+
+  if not text.is_empty() { lines_join(text[text.find_or_end('\n') + 1..], rest) }
+}
+
+proof fn ending_is_dropped(line: [u8], ending: [u8]) {
+  require is_bare(line), not line.is_empty()
+  require every at, c in ending { c == '\r' or (c == '\n' and at == ending.size - 1) }
+  claim lines_of(line + ending) == [line]
+}
+
+proof fn splits_into_three(text: [u8], start: Int, end: Int) {
+  require 0 < start <= end < text.size, text[start - 1] == '\n', text[end - 1] == '\n'
+  require is_one_line(text[..start]), is_one_line(text[end..])
+
+  spec lines = lines_of(text)
+  claim lines.size >= 2 and lines[1..lines.size - 1] == lines_of(text[start..end])
+
+  lines_join(text[..start], text[start..end])
+  lines_join(text[..end], text[end..])
+  prove lines_of(text[..start]).size == 1
+  prove lines_of(text[end..]).size == 1
+}
+
 proof fn title_is_one_line(header: Header) { claim not title_of(header).has('\n') }
 
 proof fn carries_checksum(section: Section) {
