@@ -21,6 +21,12 @@ fn Change.name(self) -> Name {
   }
 }
 
+spec fn Change.new_name(self) -> Name {
+  if self is :rename(_, to) { to } else { @name() }
+}
+
+fn Change.is_rename(self) -> Bool { self is :rename(_, _) }
+
 fn Change.asks_for_place(self) -> Bool { self is :set(header, _) and header.scope is not none }
 
 // `force` is permission to discard hand edits of the section that's being changed.
@@ -42,21 +48,30 @@ pub fn apply(contents: [u8], change: Change, force: Bool) -> List<u8> {
     }
   }
 
+  // A rename changes nothing but the name, and leaves a good order good.
+  claim if succeeds and change is :rename(from, to) {
+    if document.parse(contents) returns current {
+      document.parse(result) returns next
+        and renaming.is_renamed(current.sections, next.sections, from, to)
+        and (if order.honors_requests(current.sections) { order.honors_requests(next.sections) })
+    }
+  }
+
   // The section is under the heading that it asked for, and no other is taken from its own.
-  claim if succeeds {
+  claim if succeeds and not change.is_rename() {
     if document.parse(contents) returns current {
       document.parse(result) returns next and placement.keeps_headings(current, next, change.name())
     }
   }
 
   // Nobody else sets one of the section's keys differently, unless one of the two shares it.
-  claim if succeeds {
+  claim if succeeds and not change.is_rename() {
     document.parse(result) returns next
       and not keys.is_clashing(next.sections, keys.all_settings(next), change.name())
   }
 
   // Nobody else's setting ends up under another heading.
-  claim if succeeds {
+  claim if succeeds and not change.is_rename() {
     if document.parse(contents) returns current {
       document.parse(result) returns next
         and keys.keeps_keys(
@@ -68,7 +83,7 @@ pub fn apply(contents: [u8], change: Change, force: Bool) -> List<u8> {
   }
 
   // Nor do the section's own, while they rely on the heading above it, unless it asks for one.
-  claim if succeeds and not change.asks_for_place() {
+  claim if succeeds and not change.is_rename() and not change.asks_for_place() {
     if document.parse(contents) returns current {
       document.parse(result) returns next
         and keys.keeps_own_heading(
@@ -90,12 +105,12 @@ pub fn apply(contents: [u8], change: Change, force: Bool) -> List<u8> {
 
   // Nor does one that was commented out come back.
   claim if succeeds and not force {
-    if document.parse(contents) returns current and current.has_commented_out(change.name()) {
-      document.parse(result) returns next and next.find(change.name()) is none
+    if document.parse(contents) returns current and current.has_commented_out(change.new_name()) {
+      document.parse(result) returns next and next.find(change.new_name()) is none
     }
   }
 
-  // A file that's already as a `set` asks is left alone.
+  // A file that's already as a `set` or a `rename` asks is left alone.
   claim if succeeds {
     if document.parse(contents) returns current and is_settled(current, change) {
       result == contents
@@ -105,8 +120,9 @@ pub fn apply(contents: [u8], change: Change, force: Bool) -> List<u8> {
   proof document.reading_and_writing_changes_no_byte(contents)
   current = document.parse(contents)
   (written, next) = read_back(changed(current, change, force, document.newline_of(contents)))
-  if change is :rename(_, _) { return written }  // No setting or heading has changed or moved.
 
+  // A rename leaves every setting and heading as it was, so it can't cause any of these.
+  if change.is_rename() { return written }
   placement.refuse_if_displacing(current, next, change.name())
   refuse_if_regrouping(current, next, change)
   refuse_if_clashing(next.sections, keys.all_settings(next), change.name())
@@ -125,7 +141,41 @@ pub proof fn repeating_a_set_changes_nothing(
   }
 }
 
+pub proof fn repeating_a_rename_changes_nothing(contents: [u8], from: Name, to: Name) {
+  claim if apply(contents, :rename(from, to), false) returns once {
+    if apply(once, :rename(from, to), false) returns twice { twice == once }
+  }
+}
+
+// `show` prints the body of the section that `find` gives it.
+pub proof fn a_renamed_section_shows_the_same(contents: [u8], from: Name, to: Name) {
+  claim if document.parse(contents) returns current
+      and current.find(from) is some(at)
+      and apply(contents, :rename(from, to), false) returns written {
+    document.parse(written) returns next
+      and next.find(from) is none
+      and next.find(to) == at
+      and next.sections[at].section.body() == current.sections[at].section.body()
+  }
+}
+
+// An upgrade is a `rename`, and then a `set` under the new name.
+pub proof fn an_upgrade_turns_nothing_on(
+  contents: [u8],
+  from: Name,
+  header: Header,
+  settings: List<u8>,
+) {
+  claim if document.parse(contents) returns current
+      and current.has_commented_out(from)
+      and current.find(header.name) is none
+      and apply(contents, :rename(from, header.name), false) returns written {
+    written == contents and not (apply(contents, :set(header, settings), false) returns _)
+  }
+}
+
 spec fn is_settled(file: Document, change: Change) -> Bool {
+  if change.is_rename() { return is_made(file.sections, change) }
   change is :set(header, _)
     and is_made(file.sections, change)
     and order.honors_requests(file.sections)
@@ -166,7 +216,7 @@ spec fn is_made(sections: [Placed], change: Change) -> Bool {
 spec fn is_fair(current: Document, next: Document, change: Change) -> Bool {
   keeps_outside(current, next)
     and keeps_others(current.sections, next.sections, change.name())
-    and keeps_others(next.sections, current.sections, change.name())
+    and keeps_others(next.sections, current.sections, change.new_name())
     and (if change is :set(_, _) { order.honors_requests(next.sections) })
 }
 
@@ -194,6 +244,7 @@ spec fn keeps_others(before: [Placed], after: [Placed], name: Name) -> Bool {
 // The other sections keep their order and their places in the outside text, unless that leaves no
 // room for the one that's set. Even then, none of them moves down past any outside text.
 spec fn keeps_places(before: [Placed], after: [Placed], change: Change) -> Bool {
+  if change is :rename(from, to) { return renaming.is_renamed(before, after, from, to) }
   others = order.all_but(before, change.name())
   is_crowded = change is :set(header, _) and not order.has_room(others, header)
   (is_crowded or order.all_but(after, change.name()) == others)
@@ -206,14 +257,22 @@ fn changed(current: Document, change: Change, force: Bool, newline: [u8]) -> Doc
   claim if succeeds { is_made(result.sections, change) }
   claim if succeeds and is_settled(current, change) { result == current }
   claim if succeeds { keeps_places(current.sections, result.sections, change) }
+  claim if succeeds and change.is_rename() and order.honors_requests(current.sections) {
+    order.honors_requests(result.sections)
+  }
+
   claim if succeeds and not force {
     every placed in current.sections {
       if placed.section.header.name == change.name() { placed.section.is_intact() }
     }
   }
 
-  claim if succeeds and not force and current.has_commented_out(change.name()) {
-    result.find(change.name()) is none
+  claim if succeeds and not force and current.has_commented_out(change.new_name()) {
+    result.find(change.new_name()) is none
+  }
+
+  claim if succeeds and change is :rename(from, to) and current.has_commented_out(from) {
+    current.find(to) is not none or current.has_commented_out(to)
   }
 
   replacement = match change {

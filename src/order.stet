@@ -117,6 +117,17 @@ pub fn first_unmet(sections: [Placed]) -> Unmet? {
 // `was`, has to meet them without moving.
 pub fn refuse_if_newly_unmet(sections: [Placed], renamed: Size, was: Header) {
   require renamed < sections.size
+  spec header = sections[renamed].section.header
+  claim if succeeds {
+    not must_precede(header, header) and every at, placed in sections {
+      (if at < renamed and must_precede(header, placed.section.header) {
+        must_precede(was, placed.section.header)
+      })
+        and (if at > renamed and must_precede(placed.section.header, header) {
+          must_precede(placed.section.header, was)
+        })
+    }
+  }
 
   _ = arrange(sections, renamed)  // This fails if the requests contradict each other.
   now = sections[renamed].section.header

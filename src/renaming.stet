@@ -1,10 +1,31 @@
 // Gives a section another name where it stands, and says when that's refused.
-import ./document { Document }
+import ./document { Document, Placed }
 import ./order
 import ./problem { Problem }
-import ./section { Name }
+import ./section { Header, Name }
+
+// Every section is where it was. The one that was `from` is now `to`, with the same lines and
+// requests, and the others are the same byte for byte.
+pub spec fn is_renamed(before: [Placed], after: [Placed], from: Name, to: Name) -> Bool {
+  after.size == before.size and every at, was in before {
+    if was.section.header.name == from {
+      after[at].offset == was.offset
+        and after[at].section.header == Header { ..was.section.header, name: to }
+        and after[at].section.inner_lines() == was.section.inner_lines()
+        and after[at].section.is_intact()
+    } else {
+      after[at] == was
+    }
+  }
+}
 
 pub fn renamed(current: Document, from: Name, to: Name) -> Document {
+  proved require document.has_distinct_names(current.sections)
+  claim if succeeds { is_renamed(current.sections, result.sections, from, to) }
+  claim if succeeds and order.honors_requests(current.sections) {
+    order.honors_requests(result.sections)
+  }
+
   refuse_if_commented_out(current, from, to)
   at = current.find(from) else return current
   if current.find(to) is not none {
