@@ -171,7 +171,6 @@ fn Header.begin_marker(self, body: [[u8]]) -> Text {
   claim is_bare(result)
   claim result == title_of(self) + " sum=" + codec.hex_of(digest_of(self, body))
 
-  proof title_is_one_line(self)
   "{@text()} sum={checksum(self, body)}"
 }
 
@@ -214,8 +213,6 @@ pub fn Section.renamed(self, name: Name) -> Section {
   proof splits_into_three(@bytes, body_start, body_end)
   begin = rewritten(@bytes[..body_start], header.begin_marker(@body()))
   end = rewritten(@bytes[body_end..], header.end_marker())
-  proof lines_join(begin, @bytes[body_start..body_end])
-  proof lines_join(begin + @bytes[body_start..body_end], end)
   Section { header, bytes: begin + @bytes[body_start..body_end] + end }
 }
 

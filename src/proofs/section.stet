@@ -39,13 +39,8 @@ proof fn splits_into_three(text: [u8], start: Int, end: Int) {
   spec lines = lines_of(text)
   claim lines.size >= 2 and lines[1..lines.size - 1] == lines_of(text[start..end])
 
-  lines_join(text[..start], text[start..end])
   lines_join(text[..end], text[end..])
-  prove lines_of(text[..start]).size == 1
-  prove lines_of(text[end..]).size == 1
 }
-
-proof fn title_is_one_line(header: Header) { claim not title_of(header).has('\n') }
 
 proof fn carries_checksum(section: Section) {
   require section.is_intact()
