@@ -31,6 +31,7 @@ A third installer can't take the port:
 |-|-|
 | `set FILE NAME` | Adds or replaces a section, with the settings on standard input. Creates a missing file. |
 | `remove FILE NAME` | Removes a section, if it's there. |
+| `rename FILE OLD NEW` | Renames a section where it stands, if it's there. |
 | `show FILE NAME` | Prints a section's settings. |
 | `list FILE` | Lists the sections in order, and says which were edited by hand. |
 | `check FILE` | Reports an edit that was set aside, or else hand edits, clashes and misplaced sections, and exits with the first one's code. |
@@ -44,8 +45,8 @@ A third installer can't take the port:
 | `--share KEY` | set | This section and any other owner may set KEY differently, as with `include`. That settles nothing between two others. It may be repeated. |
 | `--comment MARK` | set | What begins a comment in this file, `#` by default. Write `--comment=--` for SQL or Lua. |
 | `--force` | set, remove | Permission to discard hand edits of this section, or to add it again if it was commented out, and nothing more. |
-| `--dry-run` | set, remove | Prints the change without making it. |
-| `--wait 30s` | set, remove | How long to wait for the lock, or for a program that's writing the file. |
+| `--dry-run` | set, remove, rename | Prints the change without making it. |
+| `--wait 30s` | set, remove, rename | How long to wait for the lock, or for a program that's writing the file. |
 
 | Exit code | Meaning |
 |-|-|
@@ -53,8 +54,8 @@ A third installer can't take the port:
 | 1 | Reading or writing failed. After a disk error the change may have been made, so run it again |
 | 2 | The command line is wrong, or the settings hold a marker line, or a heading with `--under` or `--global` |
 | 3 | The section was edited by hand, or commented out |
-| 4 | A key clashes, a setting would end up under a different heading, or a section would lose the one that it asked for |
-| 5 | The ordering requests contradict each other, or `check` found a misplaced section |
+| 4 | A key clashes, a setting would end up under a different heading, a section would lose the one that it asked for, or both names of a `rename` are installed |
+| 5 | The ordering requests contradict each other, a `rename` would break one, or `check` found a misplaced section |
 | 6 | The file's markers are damaged, and have to be mended by hand, or the file is UTF-16 |
 | 7 | The file was still busy after `--wait` |
 | 8 | There's no such section to show, or no place under the heading |
@@ -81,6 +82,18 @@ That has two limits:
 - Patterns aren't interpreted, even `Host *` and `Match all`. Neither counts as global, and a key under one heading never clashes with a key under another, or with a global one.
 - `Include` isn't followed, so the settings and headings of other files aren't seen.
 
+## Renaming
+
+    sections rename app.toml pg postgres &&
+      echo 'pool = 5' | sections set app.toml postgres --under '[db]'
+
+Only the section's two markers change, in one update. An installer can run it on every upgrade: if OLD was never installed or has been renamed already, or the file is missing, it prints nothing and exits with 0. Other sections' requests that name OLD stay as written, and are then about a section that isn't installed.
+
+It's refused in these cases, and the installer should then stop before its `set`:
+- OLD and NEW are the same (2), or both are installed (4).
+- OLD was edited by hand, or a section that's commented out would come back, under either name (3). There's no `--force`.
+- A request that names NEW isn't met where the section is, or the requests would contradict each other (5).
+
 ## Locks and editors
 
 The lock is an flock on the file's folder, so `flock /etc vi /etc/app.conf` keeps installers out while you edit. If the file is a symbolic link, lock the folder that it leads to instead.
@@ -97,30 +110,32 @@ Three things are beyond it:
 **Proved**
 - Taking a file apart into sections and outside text, and putting it back together, changes no byte.
 - A file that begins with a UTF-16 byte order mark is never taken apart. That each command then exits with 6 is only tested.
-- Without `--force`, a section is only replaced or removed if its markers are exactly as the tool writes them, with the checksum of the lines that it has now. An edit that leaves the checksum alone, and changes more than line endings, can only meet that if two different texts' SHA-256 digests begin with the same 8 bytes. Someone who recomputes the checksum isn't noticed.
-- Without `--force`, a section that's found to be commented out isn't added again. Finding its commented marker is only tested.
+- Without `--force`, a section is only replaced, removed or renamed if its markers are exactly as the tool writes them, with the checksum of the lines that it has now. An edit that leaves the checksum alone, and changes more than line endings, can only meet that if two different texts' SHA-256 digests begin with the same 8 bytes. Someone who recomputes the checksum isn't noticed.
+- Without `--force`, a section that's found to be commented out isn't added again, even by a `rename` to its name, or by a `rename` from it that succeeds and a `set` of the new name. Finding its commented marker is only tested.
 - What's handed to the code that replaces the file is the requested change, made to the version that it's told to replace, and forced only by `--force`. A dry run writes no file.
 - The search for clashes finds every one, and gives each owner who sets the key without sharing it, with its values. It refuses a section just when that section has one. Whether two owners clash doesn't depend on what a third has shared.
 - A section that fits somewhere among the others isn't refused as a contradiction.
 - If `check` finds nothing, there's no hand edit, no clash, no unmet ordering request and no section away from the heading that it asked for.
-- Repeating a `set` that has just succeeded changes no byte. That the repeat isn't refused is only tested.
+- Repeating a `set` or a `rename` that has just succeeded changes no byte. That the repeat isn't refused is only tested.
 
 **Proved, with the help of a check on every call.** The tool parses its own output, and checks the order and the headings in it. It would refuse or panic before saving if one were wrong. In the new contents:
 - After a `set`, the section is there once, with the submitted lines and requests, and doesn't count as edited. After a `remove`, it's gone.
+- After a `rename` of an installed section, there's no OLD. NEW is in its place with the same lines and requests, and doesn't count as edited. Nothing has moved, and if every ordering request held, they all still do. That `show` prints those lines, and that each keeps its ending, is only tested.
 - The outside text is the same, byte for byte. Only in a file with no final newline may its last line gain or lose an ending, when a section is put after it or goes from there.
 - Every other section is there, byte for byte, and no other has appeared. In a file with no final newline, an END marker loses its ending when it becomes the last line, and gains one when it stops being that.
 - The other sections keep their order and their places in the outside text, unless that leaves no room for the one that's set. Even then, none moves down past any outside text.
-- Every other owner's settings are under the same headings as before. So are the section's own that come before any heading in it, if its old and new text both have some and it doesn't ask for a place.
+- After a `set` or a `remove`, every other owner's settings are under the same headings as before. So are the section's own that come before any heading in it, if its old and new text both have some and it doesn't ask for a place.
 - After a `set` with `--under` or `--global`, the section begins under that heading, or above them all, as the new file is read. That it holds no heading of its own is only tested.
-- Every other section that was where it asked to be still is. If a change starts or ends the ssh syntax, this and the rule for other owners' settings compare ssh's headings in both versions, so `check` may then report a section that hasn't moved.
+- After a `set` or a `remove`, every other section that was where it asked to be still is. If a change starts or ends the ssh syntax, this and the rule for other owners' settings compare ssh's headings in both versions, so `check` may then report a section that hasn't moved.
 - After a `set`, every request between two installed sections holds, and "a before x" with "b after x" puts a before b even if there's no x.
-- Nobody else sets one of the section's keys differently, unless one of the two shares it. So, sharing aside, it gets its own value, whether the program that uses the file takes a key's first line or its last, as long as that program reads keys as this tool does.
+- After a `set`, nobody else sets one of the section's keys differently, unless one of the two shares it. So, sharing aside, it gets its own value, whether the program that uses the file takes a key's first line or its last, as long as that program reads keys as this tool does.
 
 These proofs stop at two readers, which are only tested: the one that recognizes marker lines and the requests in them, and the one that reads lines as settings, headings and comments. Both are tried on examples and through the models below. A clash goes unnoticed if the second doesn't read both lines as one key, and NOTES.md lists the known cases.
 
 **Only tested**
 - That a fair change is accepted, where the section itself goes, which line endings it gets, and that `check` reports nothing false. A model runs histories that mix commands with hand edits, sections that are commented out, requests, `--force`, CR LF, a byte order mark and a missing final newline.
 - Which place a section takes under its heading, and that a request for one is only refused for the reasons above, with the right code. A model tries every place, in histories that mix both syntaxes, ordering requests and sections that are moved by hand.
+- When a `rename` is refused, and that the usual `set` has nothing to change after one.
 - That a byte order mark stays first, and changes nothing else.
 - That a refusal's message names the right owners and values, and that only a real change of heading is refused. Another model draws headings, repeated and shared keys, each form of line, settings in the outside text, and requests that move the section.
 - When other sections have to move: that only real contradictions are refused, and that each moves no further than it must (against trying every order of four names).
