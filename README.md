@@ -107,14 +107,19 @@ Three things are beyond it:
 
 ## What's proved and what's tested
 
+The proofs are about the file as this tool reads it. That reading is only tested: which lines are markers, headings, settings or comments, what a marker asks for, and which owner and heading each setting has. The program that uses the file may read it differently, and the rules below then don't protect you:
+- A clash is missed unless the tool reads both lines as the same key under the same heading. NOTES.md lists known cases.
+- The tool can miss a heading, such as `Match` without `--syntax ssh`, or see one inside a value of several lines, such as a TOML array's last row, `["b", 5433]`. A section can then land in the wrong block, or inside that value. REVIEWS.md has examples.
+- Headings are compared by name, so two `[[table]]` blocks count as one, and a setting can pass from one to the other.
+
 **Proved**
 - Taking a file apart into sections and outside text, and putting it back together, changes no byte.
 - A file that begins with a UTF-16 byte order mark is never taken apart. That each command then exits with 6 is only tested.
-- Without `--force`, a section is only replaced, removed or renamed if its markers are exactly as the tool writes them, with the checksum of the lines that it has now. An edit that leaves the checksum alone, and changes more than line endings, can only meet that if two different texts' SHA-256 digests begin with the same 8 bytes. Someone who recomputes the checksum isn't noticed.
-- Without `--force`, a section that's found to be commented out isn't added again, even by a `rename` to its name, or by a `rename` from it that succeeds and a `set` of the new name. Finding its commented marker is only tested.
-- What's handed to the code that replaces the file is the requested change, made to the version that it's told to replace, and forced only by `--force`. A dry run writes no file.
-- The search for clashes finds every one, and gives each owner who sets the key without sharing it, with its values. It refuses a section just when that section has one. Whether two owners clash doesn't depend on what a third has shared.
-- A section that fits somewhere among the others isn't refused as a contradiction.
+- Without `--force`, a section that was edited by hand isn't replaced, removed or renamed. An edit only goes unnoticed if it changes nothing but line endings, if someone recomputes the checksum, or if the new text happens to have the same one (8 bytes of SHA-256).
+- Without `--force`, a section whose BEGIN marker is found commented out isn't added again, by a `set` or by a `rename` to its name. Nor does it come back under a new name, as long as the installer stops when its `rename` is refused.
+- What the tool tries to save is the change that was asked for, made to the version of the file that it read, and forced only by `--force`. A dry run writes no file.
+- Every clash is found, with the owners who set the key without sharing it, and their values. A section is only refused over a key if it's one of those owners. Whether two owners clash doesn't depend on what a third has shared.
+- A `set` isn't refused as a contradiction if the section can go somewhere among the others with every ordering request met. A `rename` may be, since it moves nothing.
 - If `check` finds nothing, there's no hand edit, no clash, no unmet ordering request and no section away from the heading that it asked for.
 - Repeating a `set` or a `rename` that has just succeeded changes no byte. That the repeat isn't refused is only tested.
 
@@ -123,14 +128,13 @@ Three things are beyond it:
 - After a `rename` of an installed section, there's no OLD. NEW is in its place with the same lines and requests, and doesn't count as edited. Nothing has moved, and if every ordering request held, they all still do. That `show` prints those lines, and that each keeps its ending, is only tested.
 - The outside text is the same, byte for byte. Only in a file with no final newline may its last line gain or lose an ending, when a section is put after it or goes from there.
 - Every other section is there, byte for byte, and no other has appeared. In a file with no final newline, an END marker loses its ending when it becomes the last line, and gains one when it stops being that.
-- The other sections keep their order and their places in the outside text, unless that leaves no room for the one that's set. Even then, none moves down past any outside text.
-- After a `set` or a `remove`, every other owner's settings are under the same headings as before. So are the section's own that come before any heading in it, if its old and new text both have some and it doesn't ask for a place.
+- The other sections keep their order and their places in the outside text, unless a `set` can't meet every ordering request by moving only its own section. Even then, none moves down past any outside text.
+- After a `set` or a `remove`, every other owner's settings are under the same headings as before.
+- A `set` without `--under` or `--global` leaves a section under the heading that it had, if its old and new text both have settings above any heading of their own.
 - After a `set` with `--under` or `--global`, the section begins under that heading, or above them all, as the new file is read. That it holds no heading of its own is only tested.
-- After a `set` or a `remove`, every other section that was where it asked to be still is. If a change starts or ends the ssh syntax, this and the rule for other owners' settings compare ssh's headings in both versions, so `check` may then report a section that hasn't moved.
+- After a `set` or a `remove`, every other section that was where it asked to be still is. If a change starts or ends the ssh syntax, the rules about keeping a heading cover only `Host` and `Match` lines, and `check` may then report a section that hasn't moved.
 - After a `set`, every request between two installed sections holds, and "a before x" with "b after x" puts a before b even if there's no x.
-- After a `set`, nobody else sets one of the section's keys differently, unless one of the two shares it. So, sharing aside, it gets its own value, whether the program that uses the file takes a key's first line or its last, as long as that program reads keys as this tool does.
-
-These proofs stop at two readers, which are only tested: the one that recognizes marker lines and the requests in them, and the one that reads lines as settings, headings and comments. Both are tried on examples and through the models below. A clash goes unnoticed if the second doesn't read both lines as one key, and NOTES.md lists the known cases.
+- After a `set`, nobody else sets one of the section's keys differently, unless one of the two shares it. So, sharing aside, it gets its own value, whether the program that uses the file takes a key's first line or its last.
 
 **Only tested**
 - That a fair change is accepted, where the section itself goes, which line endings it gets, and that `check` reports nothing false. A model runs histories that mix commands with hand edits, sections that are commented out, requests, `--force`, CR LF, a byte order mark and a missing final newline.
