@@ -1,9 +1,7 @@
 # Notes
 
 ## Open questions about the spec
-- **Should `rename` go ahead if OLD was edited by hand?** It exits 3, since a fresh checksum would let the next `set` overwrite the edit (rule 3). It has no `--force`, so undo the edit, or `set` or `remove` OLD with `--force`.
-- **What if either name is commented out?** `rename` exits 3 if OLD is installed and NEW is commented out. It also does if OLD is commented out and NEW is neither installed nor commented out, since the `set` that follows would turn the settings back on (rule 8). Permission is a `set` of NEW with `--force`.
-- **What if a request that names NEW can't be met where the section is?** `rename` exits 5. Moving the section would lose its place, and leaving it would break the request and give the next `set` something to change. A `set` of OLD with `--before` or `--after` can move it first.
+None.
 
 ## What must always hold
 1. Text outside the marked sections stays the same, byte for byte.
@@ -26,6 +24,9 @@
 - Ordering requests are met after placing. A change is refused, even with `--force`, if it takes any section from the heading that it asked for. That includes adding or dropping a comment mark that decides whether a line such as `[db] // note` is a heading. A section that's already misplaced blocks nobody, though its settings keep their heading like anybody's.
 - A `set` reports the first of these: a marker in the settings, or a heading in those of a section that asks for a place (2), a hand edit (3), `--syntax ssh` where another section asked for a bracketed heading (4), a missing heading (8), contradictory requests (5), and a change of heading or a clash (4).
 - A `rename` reports the first of these: a bad name, or the same one twice (2), both names installed (4), a hand edit or a section that's commented out (3), and a request that it would break, or any that would contradict each other afterward (5).
+- A `rename` of an edited section is refused, since a fresh checksum would let the next `set` overwrite the edit. Undo the edit, or `set` or `remove` OLD with `--force`.
+- A `rename` is refused if OLD is installed and NEW is commented out, or if OLD is commented out and NEW is neither installed nor commented out. Permission is a `set` of NEW with `--force`.
+- A `rename` never moves the section to meet a request that names NEW. A `set` of OLD with `--before` or `--after` can move it first.
 - A `rename` isn't held up by a clash, an unmet request or a misplaced section that was there before, even its own, and mends none of them. It counts a file as missing even if the folder is missing too.
 - HEADING is read with the command's own `--syntax` and `--comment`, whatever the file's sections ask for. A bracketed one is never found in a file that's read as ssh.
 - Any other new section goes at the end of the file, and an old one keeps its place. If the order requires it, the section being set moves down to the last one that it has to follow, and then any that's still too late moves up to just before the first one that it has to precede. Those that move up to the same section keep their order as far as their own requests allow, but any that's only tied to it by an absent name comes after the rest.
