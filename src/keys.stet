@@ -1,6 +1,6 @@
 // Reads lines as settings, and finds the keys that two owners set differently.
 import ./document { Document, Placed }
-import ./section { CommentMark, Header, Name, Syntax }
+import ./section { CommentMark, Header, Name, Section, Syntax }
 
 const blanks = ascii_set(" \t")
 const ssh_key_ends = ascii_set(" \t=")
@@ -64,39 +64,70 @@ pub fn all_settings(file: Document) -> List<Setting> { settings_of(file, Reader.
 // A heading lasts until the next, whoever owns either, since the program that reads the file knows
 // nothing of sections.
 fn settings_of(file: Document, reader: Reader) -> List<Setting> {
+  outside = reader.lines(file.outside)
   var scan = Scan {}, done = 0
   for placed in file.sections {
-    scan.read(reader, none, file.outside[done..placed.offset].lines())
-    scan.read(reader, placed.section.header.name, placed.section.body())
+    scan.read(reader, none, lines_between(outside, done, placed.offset))
+    scan.read(reader, placed.section.header.name, reader.lines(placed.section.inner_text()))
     done = placed.offset
   }
 
-  scan.read(reader, none, file.outside[done..].lines())
+  scan.read(reader, none, lines_between(outside, done, file.outside.size))
   take scan.settings
 }
 
 data Scan { heading: Heading = [], settings: List<Setting> = [] }
 
-fn Scan.read(edit self, reader: Reader, owner: Name?, lines: [[u8]]) {
+fn Scan.read(edit self, reader: Reader, owner: Name?, lines: [Line]) {
   var inherits_heading = true
-  for whole in lines {
-    line = reader.content(whole) else continue
-    if reader.parse_heading(line) is some(heading) {
+  for line in lines {
+    if line.heading() is some(heading) {
       // Keys under a heading with no name are the same as those under none.
       @heading = if heading == "[]".bytes { [] } else { heading }
       inherits_heading = false
-    } else {
-      (name, value) = reader.split_setting(line)
+    } else if line.role is :setting {
+      (name, value) = reader.split_setting(line.text)
       key = Key { heading: @heading, name }
       @settings.push(Setting { owner, key, value, inherits_heading })
     }
   }
 }
 
-// The line without the space around it, or none if it's blank or a comment.
-pub fn Reader.content(self, whole: [u8]) -> [u8]? {
-  line = without_utf8_marks(whole).trim()
-  if line.is_empty() or @is_comment(line) { none } else { line }
+pub type Role = blank | comment | heading(Heading) | setting
+
+// One line of an owner's text.
+pub data Line {
+  text: [u8],  // without the space around it
+  role: Role,
+  end: Size,  // where the next line begins in that owner's text
+}
+
+pub fn Line.heading(self) -> Heading? {
+  if @role is :heading(heading) { heading } else { none }
+}
+
+// Reads all of one owner's text. The outside text is read as if there were no sections in it.
+pub fn Reader.lines(self, owned: [u8]) -> List<Line> {
+  var lines = List<Line>(), end = 0
+  for whole in owned.lines() {
+    end = min(end + owned[end..].find_or_end('\n') + 1, owned.size)
+    text = without_utf8_marks(whole).trim()
+    lines.push(Line { text, role: @role_of(text), end })
+  }
+
+  lines
+}
+
+// The outside lines that are below a section at the offset `from`, and above one at `to`.
+pub fn lines_between(lines: [Line], from: Int, to: Int) -> [Line] {
+  above = lines[..lines.partition_point(line => line.end <= to)]
+  above[above.partition_point(line => line.end <= from)..]
+}
+
+fn Reader.role_of(self, text: [u8]) -> Role {
+  if text.is_empty() { return :blank }
+  if @is_comment(text) { return :comment }
+  :heading(@parse_heading(text) else return :setting)
 }
 
 // A line's own mark comes right after the file's once the sections between them have gone.
@@ -108,15 +139,17 @@ fn without_utf8_marks(line: [u8]) -> [u8] {
 
 fn Reader.is_comment(self, text: [u8]) -> Bool { @comments.any(mark => text.starts_with(mark)) }
 
-pub fn Reader.heading_of(self, line: [u8]) -> Heading? { @parse_heading(try @content(line)) }
-
-pub fn Reader.last_heading(self, lines: [[u8]]) -> Heading? {
-  claim (result is none) == every line in lines { @heading_of(line) is none }
+pub fn last_heading(lines: [Line]) -> Heading? {
+  claim (result is none) == every line in lines { line.heading() is none }
   claim result is none or any at, line in lines {
-    @heading_of(line) == result and every i in at + 1..lines.size { @heading_of(lines[i]) is none }
+    line.heading() == result and every i in at + 1..lines.size { lines[i].heading() is none }
   }
 
-  @heading_of(try lines.last_where(line => @heading_of(line) is not none))
+  (try lines.last_where(line => line.heading() is not none)).heading()
+}
+
+pub fn Reader.last_heading_in(self, marked: Section) -> Heading? {
+  last_heading(@lines(marked.inner_text()))
 }
 
 fn Reader.parse_heading(self, line: [u8]) -> Heading? {

@@ -15,7 +15,11 @@ pub fn scope_text(scope: Scope) -> Text {
 // Returns none if the section asks for nothing, or for what's no heading in its own syntax.
 pub fn wanted_heading(header: Header) -> Heading? {
   match try header.scope {
-    :under(line) => if line.has('\n') { none } else { Reader.of_header(header).heading_of(line) }
+    :under(line) => if line.has('\n') {
+      none
+    } else {
+      keys.last_heading(Reader.of_header(header).lines(line))
+    }
     :global => some([])
   }
 }
@@ -24,10 +28,10 @@ pub fn wanted_heading(header: Header) -> Heading? {
 spec fn heading_above(file: Document, reader: Reader, at: Int) -> Heading {
   placed = file.sections.get(at) else return []
   previous = file.sections.get(at - 1)
-  between = file.outside.slice(previous?.offset else 0, placed.offset) else return []
-  if reader.last_heading(between.lines()) is some(heading) { return heading }
+  between = keys.lines_between(reader.lines(file.outside), previous?.offset else 0, placed.offset)
+  if keys.last_heading(between) is some(heading) { return heading }
   above = previous else return []
-  reader.last_heading(above.section.body()) else heading_above(file, reader, at - 1)
+  reader.last_heading_in(above.section) else heading_above(file, reader, at - 1)
 }
 
 // Whether the file has this section somewhere other than where it asks to be.
@@ -52,18 +56,19 @@ fn headings_above(file: Document, reader: Reader) -> List<Heading> {
   claim result.size == file.sections.size
   claim every at, heading in result { heading == heading_above(file, reader, at) }
 
+  outside = reader.lines(file.outside)
   var headings = List<Heading>(), heading: Heading = [], done = 0
   for at, placed in file.sections {
     invariant headings.size == at and done == (file.sections.get(at - 1)?.offset else 0)
     invariant if file.sections.get(at - 1) is some(previous) {
-      heading == (reader.last_heading(previous.section.body()) else headings[at - 1])
+      heading == (reader.last_heading_in(previous.section) else headings[at - 1])
     } else {
       heading.is_empty()
     }
 
-    heading = reader.last_heading(file.outside[done..placed.offset].lines()) else heading
+    heading = keys.last_heading(keys.lines_between(outside, done, placed.offset)) else heading
     headings.push(heading)
-    heading = reader.last_heading(placed.section.body()) else heading
+    heading = reader.last_heading_in(placed.section) else heading
     done = placed.offset
   }
 
@@ -135,21 +140,19 @@ pub fn new_place(current: Document, new: Section) -> Place? {
 data Piece { opens: Heading?, end: Place }
 
 fn pieces_without(file: Document, name: Name, reader: Reader) -> List<Piece> {
+  outside = reader.lines(file.outside)
   var end = Place { index: 0, offset: file.first_offset() }
   var pieces: List<Piece> = [Piece { opens: some([]), end }]
   for at in 0..=file.sections.size {
     stop = file.sections.get(at)?.offset else file.outside.size
-    while end.offset < stop {
-      (line, _) = file.outside[end.offset..].cut('\n')
-      end.offset += line.size + 1
-      if reader.content(line) is not none {
-        pieces.push(Piece { opens: reader.heading_of(line), end })
-      }
+    for line in keys.lines_between(outside, end.offset, stop) {
+      end.offset = line.end
+      if line.role is not :blank | :comment { pieces.push(Piece { opens: line.heading(), end }) }
     }
 
     if file.sections.get(at) is some(placed) and placed.section.header.name != name {
       end.index += 1
-      pieces.push(Piece { opens: reader.last_heading(placed.section.body()), end })
+      pieces.push(Piece { opens: reader.last_heading_in(placed.section), end })
     }
   }
 
@@ -159,7 +162,7 @@ fn pieces_without(file: Document, name: Name, reader: Reader) -> List<Piece> {
 // The settings below a heading of the section's own wouldn't be where it asks to be.
 pub fn refuse_if_holding_heading(current: Document, new: Section) {
   asked = new.header.scope else return
-  heading = Reader.of(current.sections_with(new)).last_heading(new.body()) else return
+  heading = Reader.of(current.sections_with(new)).last_heading_in(new) else return
   reason = "the settings hold the heading {keys.heading_text(heading)}"
   fail Problem { kind: :bad_input, message: "{reason}, so they can't go {scope_text(asked)}" }
 }

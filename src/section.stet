@@ -234,6 +234,12 @@ pub fn Section.body(self) -> List<[u8]> {
   copy lines[1..lines.size - 1]
 }
 
+// The bytes between the markers.
+pub fn Section.inner_text(self) -> [u8] {
+  rest = @bytes[@bytes.find_or_end('\n') + 1..]
+  rest[..(rest[..rest.size - 1].find_last('\n') else return []) + 1]
+}
+
 pub fn Section.has_same_lines(self, other: Section) -> Bool {
   bare_lines(@bytes) == bare_lines(other.bytes)
 }
