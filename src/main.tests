@@ -445,6 +445,40 @@ test "a global section that ends the ssh syntax is above the headings of both" w
   })
 }
 
+const unit_top = "[Service]\nExecStart=/bin/echo \\\n  --a \\\n"
+const unit_bottom = "[Install]\nWantedBy=multi-user.target\n"
+
+test "a section goes below the line that a backslash continues into" with scenarios {
+  harden = written_under("harden", "[Service]", "User=nobody")
+  with_conf("{unit_top}#  --b\n\n{unit_bottom}", () => {
+    expect run_command("set conf harden --under [Service]", input: "User=nobody\n").exit_code == 0
+    expect read_file("conf") == "{unit_top}#  --b\n\n{harden}{unit_bottom}"
+  })
+}
+
+test "check reports a section inside a continued line, and its set moves it out" with scenarios {
+  harden = written_under("harden", "[Service]", "User=nobody")
+  with_conf("{unit_top}{harden}#  --b\n\n{unit_bottom}", () => {
+    expect run_command("check conf")
+      == refused(5, "section harden is misplaced: it's inside a value of several lines")
+    expect run_command("set conf harden --under [Service]", input: "User=nobody\n").exit_code == 0
+    expect read_file("conf") == "{unit_top}#  --b\n\n{harden}{unit_bottom}"
+    expect run_command("check conf") == CommandResult {}
+  })
+}
+
+test "there's no place below a backslash that runs into a heading or the end" with scenarios {
+  (rest, option) =
+    each(("", ""), ("#  --b", ""), ("", "--under [Service]"), (unit_bottom, "--under [Service]"))
+  with_conf(unit_top + rest, () => {
+    expect run_command("set conf harden --force {option}", input: "User=nobody\n") == refused(
+      8,
+      "section harden would be part of the line \"--a \\\", so add a blank line below that",
+    )
+    expect read_file("conf") == unit_top + rest
+  })
+}
+
 test "rename changes just the markers, and leaves nothing for a repeat or a set" with scenarios {
   requests = "before=tls share=pool under=%5Bdb%5D"
   was = "# BEGIN managed-section pg14 {requests} sum=1cc3324d95827f42\n"
