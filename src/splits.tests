@@ -1,0 +1,187 @@
+// Tests that no section is put inside a value of the outside text. Each setting is drawn as what it
+// means, so the model shares no reading with the code.
+import ./audit
+import ./changes { Change }
+import ./document
+import ./problem { Problem }
+import ./section { Header, Scope }
+import ./helpers { written_as }
+
+type Meaning = heading | setting | continued | comment | blank
+
+// A form of several lines is one value.
+table Form          | meaning: Meaning | text: Str {
+  db                | :heading         | "[db]"
+  web               | :heading         | "[web] # \\"
+  setting           | :setting         | "x = a\\b"
+  continued         | :continued       | "run = a \\"
+  backslash         | :continued       | "\\"
+  comment           | :comment         | "# a"
+  continued_comment | :comment         | "; a \\"
+  blank             | :blank           | ""
+}
+
+data Row { text: Str, form: Form, is_last: Bool }
+type Forms = List<Form> where it.size <= 6
+
+fn rows_of(forms: [Form]) -> List<Row> {
+  var rows = List<Row>()
+  for form in forms {
+    lines = form.text.split('\n').list()
+    for at, text in lines { rows.push(Row { text, form, is_last: at == lines.size - 1 }) }
+  }
+
+  rows
+}
+
+fn text_of(rows: [Row]) -> Text { rows.map(row => "{row.text}\n").join("") }
+
+// A place is how many rows are above it.
+fn is_inside(rows: [Row], place: Int) -> Bool {
+  row = rows[..place].last_where(row => row.form.meaning != :comment) else return false
+  not row.is_last or row.form.meaning == :continued
+}
+
+// The nearest place from here down that's outside every value, unless it's under another heading.
+fn place_below(rows: [Row], start: Int) -> Int? {
+  var place = start
+  while is_inside(rows, place) {
+    if (try rows.get(place)).form.meaning == :heading { return none }
+    place += 1
+  }
+
+  place
+}
+
+type Wish = nothing | global | db
+type Owner = a | b | c
+type Request = before(Owner) | after(Owner)
+data Owned { owner: Owner, wish: Wish, request: Request? = none }
+
+fn Owned.header(self) -> Header {
+  scope: Scope? = match @wish {
+    :nothing => none
+    :global => :global
+    :db => :under("[db]".bytes)
+  }
+
+  var header = Header { name: @owner.name, scope }
+  if @request is some(:before(other)) and other != @owner { header.before.push(other.name) }
+  if @request is some(:after(other)) and other != @owner { header.after.push(other.name) }
+  header
+}
+
+fn Owned.change(self) -> Change { :set(@header(), []) }
+
+fn file_of(rows: [Row], place: Int, owned: Owned) -> Text {
+  text_of(rows[..place]) + written_as(owned.header(), "") + text_of(rows[place..])
+}
+
+// Where a section would go if every value were one line.
+fn end_of_block(rows: [Row], wish: Wish) -> Int? {
+  if wish == :nothing { return rows.size }
+  start = if wish == :global { 0 } else { (try rows.find_where(row => row.form == :db)) + 1 }
+  block = rows[start..].split_where(row => row.form.meaning == :heading)[0]
+  start + (block.find_last_where(row => row.form.meaning is not :comment | :blank) else -1) + 1
+}
+
+test "a new section goes below the whole of its block's last value, or is refused" (forms: Forms) {
+  set_time_limit(120s)
+  (rows, newline) = (rows_of([Form.comment] + forms[..]), each("\n", "\r\n"))
+  mine = Owned { owner: :a, wish: each(Wish.all) }
+  contents = text_of(rows).replace("\n", newline)
+  if end_of_block(rows, mine.wish) is some(end) and place_below(rows, end) is some(place) {
+    expect changes.apply(contents, mine.change(), false).utf8()
+      == file_of(rows, place, mine).replace("\n", newline)
+  } else {
+    expect changes.apply(contents, mine.change(), true) fails Problem { kind, .. }
+      and kind.exit_code == 8
+  }
+}
+
+// Each section that's inside a value, with its place.
+fn sections_inside(rows: [Row], contents: [u8]) -> List<(Header, Int)> {
+  file = document.parse(contents)
+  file.sections
+    .map(placed => (placed.section.header, file.outside[..placed.offset].count(c => c == '\n')))
+    .filter(((_, place)) => is_inside(rows, place))
+}
+
+fn expect_report(rows: [Row], contents: [u8]) {
+  reported = audit.problems(document.parse(contents))
+    .filter(found => found.kind == :contradiction and found.message.contains("inside a value"))
+    .map(found => found.message.words().list()[1].bytes.utf8_lossy())
+  asking = sections_inside(rows, contents).filter(((header, _)) => header.scope is not none)
+  expect reported == asking.map(((header, _)) => "{header.name}")
+}
+
+// Only a section that was there already may be inside a value, and not the one that was set if it
+// has asked for a place.
+fn expect_no_split(rows: [Row], before: [u8], after: [u8], changed: Owner) {
+  for (now, place) in sections_inside(rows, after) {
+    expect sections_inside(rows, before).any(((was, old_place)) => {
+      was.name == now.name
+        and old_place == place
+        and (now.name != changed.name or (was.scope is none and now.scope is none))
+    })
+  }
+}
+
+type History = List<Owned> where it.size <= 5
+
+test "no set puts a section inside a value, wherever the others are" (
+  forms: Forms,
+  pasted: [(Wish, u8); 2],
+  history: History,
+) {
+  set_time_limit(120s)
+  rows = rows_of(forms)
+  places = pasted.map(((_, at)) => Int(at) % (rows.size + 1)).sorted()
+  var contents = concat([
+    file_of(rows[..places[1]], places[0], Owned { owner: :a, wish: pasted[0].0 }),
+    file_of(rows[places[1]..], 0, Owned { owner: :b, wish: pasted[1].0 }),
+  ])
+
+  for owned in history {
+    expect_report(rows, contents)
+    saved = changes.apply(contents, owned.change(), false) catch Problem(_) { continue }
+    expect_no_split(rows, contents, saved, owned.owner)
+    expect changes.apply(saved, owned.change(), false) == saved
+    contents = saved
+  }
+}
+
+test "a section that has to pass one inside a value goes just past that value" (
+  forms: Forms,
+  at: u8,
+) {
+  set_time_limit(120s)
+  rows = rows_of(forms)
+  start = Int(at) % (rows.size + 1)
+  is_before = each(true, false)
+  mine = Owned {
+    owner: :a,
+    wish: :nothing,
+    request: if is_before { :before(:b) } else { :after(:b) },
+  }
+
+  (other, marked) = (Owned { owner: :b, wish: :nothing }, written_as(mine.header(), ""))
+  rest = file_of(rows, start, other)
+  contents = if is_before { rest } else { marked + rest }
+  below = place_below(rows, start) else {
+    expect changes.apply(contents, mine.change(), true) fails Problem { kind, message }
+      and kind.exit_code == 8
+      and message.contains("add a blank line")
+    return
+  }
+
+  var above = start
+  while is_inside(rows, above) { above -= 1 }
+  expected = if is_before {
+    text_of(rows[..above]) + marked + file_of(rows[above..], start - above, other)
+  } else {
+    file_of(rows[..below], start, other) + marked + text_of(rows[below..])
+  }
+
+  expect changes.apply(contents, mine.change(), false).utf8() == expected
+}
