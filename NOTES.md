@@ -16,13 +16,17 @@ None.
 10. Placing my section never changes which heading anybody else's settings are under.
 11. Repeating a `set` or a `rename` that has just succeeded changes nothing.
 12. After a section is renamed, `show` prints for NEW exactly what it printed for OLD, and there's no section OLD.
+13. No `set` puts a section inside one of my values, as README.md's rules read them.
 
 ## Other rules that a user would notice
 - Each `set` replaces the section's requests, shared keys, heading and syntax along with its settings. Empty input makes an empty section.
-- A section that asks for a heading stays where it is if it's under that heading. Otherwise it goes to the first such block that has a place outside every section, in the file without it. It takes the last place there, and rises past outside blank lines and comments. In the ssh syntax, it takes the first place. The global block is everything above the first heading.
+- A section that asks for a heading stays where it is if it's under that heading, and outside every value. Otherwise it goes to the first such block that has a place outside every section, in the file without it. It takes the last place there, and rises past outside blank lines and comments. In the ssh syntax, it takes the first place. The global block is everything above the first heading.
+- The outside text's values are read as if there were no sections in it, so a section's line is never the one that a backslash continues into. A backslash with a blank after it continues nothing, and two in a row do.
+- A section that would land inside a value, once ordering requests are met, goes just below it. It goes just above if it has to precede a section that's inside. If the requests would still put it or another section inside, the `set` exits 8.
+- A section that's already inside a value stays there, unless it's the one being set and its old or new marker asks for a place. One that stops asking goes just below the value. If a section hasn't moved, and only turns out to be inside when a comment mark or the ssh syntax comes or goes, nothing is refused.
 - A section is under the last heading above its BEGIN marker. Even `[]` is a heading for that, though its keys are compared with those under no heading.
 - Ordering requests are met after placing. A change is refused, even with `--force`, if it takes any section from the heading that it asked for. That includes adding or dropping a comment mark that decides whether a line such as `[db] // note` is a heading. A section that's already misplaced blocks nobody, though its settings keep their heading like anybody's.
-- A `set` reports the first of these: a marker in the settings, or a heading in those of a section that asks for a place (2), a hand edit (3), `--syntax ssh` where another section asked for a bracketed heading (4), a missing heading (8), contradictory requests (5), and a change of heading or a clash (4).
+- A `set` reports the first of these: a marker in the settings, or a heading in those of a section that asks for a place (2), a hand edit (3), `--syntax ssh` where another section asked for a bracketed heading (4), a missing heading (8), contradictory requests (5), no place outside a value (8), and a change of heading or a clash (4).
 - A `rename` reports the first of these: a bad name, or the same one twice (2), both names installed (4), a hand edit or a section that's commented out (3), and a request that it would break, or any that would contradict each other afterward (5).
 - A `rename` of an edited section is refused, since a fresh checksum would let the next `set` overwrite the edit. Undo the edit, or `set` or `remove` OLD with `--force`.
 - A `rename` is refused if OLD is installed and NEW is commented out, or if OLD is commented out and NEW is neither installed nor commented out. Permission is a `set` of NEW with `--force`.

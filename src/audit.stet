@@ -5,8 +5,9 @@ import ./order
 import ./placement
 import ./problem { Problem }
 import ./section { Name }
+import ./splits
 
-// Hand edits come first, then clashes, and then the order and the headings.
+// Hand edits come first, then clashes, and then the order and the places.
 pub fn problems(file: Document) -> List<Problem> {
   // A file that passes has no hand edit, no clash and no misplaced section.
   claim if result.is_empty() {
@@ -45,6 +46,19 @@ pub fn problems(file: Document) -> List<Problem> {
       kind: :contradiction,
       message: "section {stray.name} is misplaced: it's under {actual}, and should be {asked}",
     })
+  }
+
+  asking = file.sections.filter(placed => placed.section.header.scope is not none)
+  if asking.is_empty() { return found }
+  inside = splits.offsets_inside(file.outside, file.sections)
+  for placed in asking {
+    if inside.has(placed.offset) {
+      name = placed.section.header.name
+      found.push(Problem {
+        kind: :contradiction,
+        message: "section {name} is misplaced: it's inside a value of several lines",
+      })
+    }
   }
 
   found

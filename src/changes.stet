@@ -7,6 +7,7 @@ import ./placement
 import ./problem { Problem }
 import ./renaming
 import ./section { Header, Name, Section }
+import ./splits
 
 pub type Change =
   | set(header: Header, settings: List<u8>)
@@ -123,6 +124,7 @@ pub fn apply(contents: [u8], change: Change, force: Bool) -> List<u8> {
 
   // A rename leaves every setting and heading as it was, so it can't cause any of these.
   if change.is_rename() { return written }
+  if change is :set(header, _) { splits.refuse_if_splitting(current, next, header) }
   placement.refuse_if_displacing(current, next, change.name())
   refuse_if_regrouping(current, next, change)
   refuse_if_clashing(next.sections, keys.all_settings(next), change.name())
@@ -294,7 +296,11 @@ fn changed(current: Document, change: Change, force: Bool, newline: [u8]) -> Doc
   sections = if replacement is some(new) {
     prove if is_made(current.sections, change) { current.sections_with(new) == current.sections }
     placement.refuse_if_mixing_syntaxes(current, new.header)
-    with_section(current, new, placement.new_place(current, new))
+    planned = with_section(current, new, placement.new_place(current, new))
+    match splits.way_out(current, planned, new.header) {
+      some(place) => with_section(current, new, place)
+      none => planned
+    }
   } else {
     current.sections.filter(placed => placed.section.header.name != change.name())
   }

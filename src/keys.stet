@@ -99,7 +99,8 @@ pub type Role = blank | comment | heading(Heading) | setting
 pub data Line {
   text: [u8],  // without the space around it
   role: Role,
-  end: Size,  // where the next line begins in that owner's text
+  end: Size,      // where the next line begins in that owner's text
+  goes_on: Bool,  // whether the next line is part of the same value
 }
 
 pub fn Line.heading(self) -> Heading? {
@@ -108,11 +109,18 @@ pub fn Line.heading(self) -> Heading? {
 
 // Reads all of one owner's text. The outside text is read as if there were no sections in it.
 pub fn Reader.lines(self, owned: [u8]) -> List<Line> {
-  var lines = List<Line>(), end = 0
+  var lines = List<Line>(), end = 0, is_continued = false
   for whole in owned.lines() {
     end = min(end + owned[end..].find_or_end('\n') + 1, owned.size)
     text = without_utf8_marks(whole).trim()
-    lines.push(Line { text, role: @role_of(text), end })
+    role = @role_of(text)
+
+    // A backslash continues a setting past any comments.
+    if role is not :comment {
+      is_continued = @syntax == :general and role is :setting and ends_in_backslash(whole)
+    }
+
+    lines.push(Line { text, role, end, goes_on: is_continued })
   }
 
   lines
@@ -123,6 +131,8 @@ pub fn lines_between(lines: [Line], from: Int, to: Int) -> [Line] {
   above = lines[..lines.partition_point(line => line.end <= to)]
   above[above.partition_point(line => line.end <= from)..]
 }
+
+fn ends_in_backslash(whole: [u8]) -> Bool { whole.trim_end_chars("\r").ends_with("\\") }
 
 fn Reader.role_of(self, text: [u8]) -> Role {
   if text.is_empty() { return :blank }

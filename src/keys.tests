@@ -100,3 +100,7 @@ test "ssh headings are only the same if their values have the same words in orde
   other = each("Host b a", "Host A b", "Host a", "Host *", "Match a b", "Host a b # note", "")
   expect clashing_keys("{other}\nUser you\n{mine}") == []
 }
+
+test "a backslash doesn't change which lines are headings or settings" {
+  expect read_back("a = 1 \\\nb = 2 \\\n[x]\nc = 3") == ["a|1 \\", "b|2 \\", "[x] c|3"]
+}

@@ -210,7 +210,7 @@ fn nearest_place(sections: [Placed], updated: Size) -> Size {
   first else max(last else 0, updated)
 }
 
-fn comes_first(first: Header, second: Header) -> Bool {
+pub fn comes_first(first: Header, second: Header) -> Bool {
   claim result == must_precede(first, second)
 
   second.after.has(first.name)

@@ -3,6 +3,7 @@ import ./document { Document }
 import ./keys { Heading, Reader }
 import ./problem { Problem }
 import ./section { Header, Name, Scope, Section, Syntax }
+import ./splits
 
 // Where a section asks to be, as it wrote it.
 pub fn scope_text(scope: Scope) -> Text {
@@ -102,7 +103,8 @@ pub fn misplaced(file: Document, syntax: Syntax) -> List<Misplaced> {
 // the outside text.
 pub data Place { index: Size, offset: Size }
 
-// Where `new` has to go to be under its heading. Returns none if it asks for none, or is there.
+// Where `new` has to go to be under its heading. Returns none if it asks for none, or is there and
+// outside every value. The place may be inside one, which `splits.way_out` mends after ordering.
 pub fn new_place(current: Document, new: Section) -> Place? {
   // A section that's unchanged, and already under its heading, stays there.
   claim if current.sections_with(new) == current.sections
@@ -119,14 +121,15 @@ pub fn new_place(current: Document, new: Section) -> Place? {
   // The two readers only differ if this change ends the ssh syntax.
   if current.find(new.header.name) is some(at)
       and headings_above(current, reader)[at] == wanted
-      and (reader == next_reader or headings_above(current, next_reader)[at] == wanted) {
+      and (reader == next_reader or headings_above(current, next_reader)[at] == wanted)
+      and not splits.offsets_inside(current.outside, draft).has(current.sections[at].offset) {
     return none
   }
 
   pieces = pieces_without(current, new.header.name, reader)
   first = pieces.find_where(piece => piece.opens is some(heading) and heading == wanted) else {
     note = if reader.syntax == new.header.syntax { "" } else { ", since the file is read as ssh" }
-    fail Problem { kind: :no_such_heading, message: "there's no place {scope_text(asked)}{note}" }
+    fail Problem { kind: :no_place, message: "there's no place {scope_text(asked)}{note}" }
   }
 
   // ssh takes a key's first value.

@@ -178,7 +178,7 @@ fn with_set(items: [Item], new: Owned) -> List<Item> fails Kind {
   if new.wish.is_ssh and sections_in(next).any(other => other.wish is :db | :web) { fail :clash }
   stays = is_home(items, new, is_ssh) and is_home(items, new, will_be_ssh)
   if new.wish.block is some(block) and not stays {
-    place = best_place(next, block, is_ssh) else fail :no_such_heading
+    place = best_place(next, block, is_ssh) else fail :no_place
   }
 
   next.insert(place, :marked(new))

@@ -9,7 +9,7 @@ pub table Kind    | exit_code: u8 {
   damaged         | 6
   busy            | 7
   no_such_section | 8
-  no_such_heading | 8
+  no_place        | 8
   output_lost     | 9
   set_aside       | 10
 }

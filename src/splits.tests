@@ -185,3 +185,54 @@ test "a section that has to pass one inside a value goes just past that value" (
 
   expect changes.apply(contents, mine.change(), false).utf8() == expected
 }
+
+const continued = "run = a \\\n"
+
+fn set(contents: Str, header: Header) -> Text {
+  changes.apply(contents, :set(header, []), false).utf8_lossy()
+}
+
+test "a backslash with no next line only holds up a set that needs the place below it" {
+  (a, b) = (Header { name: "a" }, Header { name: "b", before: ["a"] })
+  contents = written_as(a, "") + continued
+  expect set(contents, b) == written_as(b, "") + contents
+  expect set(contents, a) == contents
+  expect changes.apply(contents, :remove("a"), false).utf8() == continued
+}
+
+test "a section that never asked for a place is updated where it is, even inside a value" {
+  versions =
+    ["x = 1", "x = 2"].map(body => "{continued}{written_as(Header { name: "a" }, body)}b\n")
+  expect changes.apply(versions[0], :set(Header { name: "a" }, "x = 2".bytes), false).utf8()
+    == versions[1]
+}
+
+test "a section that stops asking for a place still leaves the value" {
+  a = Header { name: "a" }
+  expect set("{continued}{written_as(Header { ..a, scope: :global }, "")}b\nc\n", a)
+    == "{continued}b\n{written_as(a, "")}c\n"
+}
+
+test "ordering requests that can only be met inside a value are refused" {
+  (a, b) = (written_as(Header { name: "a" }, ""), written_as(Header { name: "b" }, ""))
+  contents = each("{continued}{a}{b}x\n", "{continued}{b}x\n{a}")
+  expect set(contents, Header { name: "c", after: ["a"], before: ["b"] }) fails Problem {
+    kind: :no_place,
+    ..,
+  }
+}
+
+test "a backslash continues nothing in the ssh syntax, in a section, or before a blank" {
+  (contents, header) = each(
+    (continued, Header { name: "a", syntax: :ssh }),
+    (written_as(Header { name: "b" }, continued), Header { name: "a" }),
+    ("run = a \\ \n", Header { name: "a" }),
+  )
+
+  expect set(contents, header) == contents + written_as(header, "")
+}
+
+test "a section that goes above the first value stays below a byte order mark" {
+  (a, b) = (Header { name: "a", before: ["b"] }, written_as(Header { name: "b" }, ""))
+  expect set("\u{feff}{continued}{b}x\n", a) == "\u{feff}{written_as(a, "")}{continued}{b}x\n"
+}
