@@ -479,6 +479,35 @@ test "there's no place below a backslash that runs into a heading or the end" wi
   })
 }
 
+test "a section goes below an array and a string that hold bracketed lines" with scenarios {
+  replicas = "replicas = [\n  [\"a]\", 5432], # first [\n  [\"b\", 5433]\n]\n"
+  contents = "[db]\nport = 1\n{replicas}motd = \"\"\"\n[staging]\n# keep out\"\"\"\n"
+  pools = "pools = [\n  [\"r\", 5],\n  [\"w\", 1]\n]\n"
+  with_conf(contents, () => {
+    expect run_command("set conf pg --under [db]", input: pools).exit_code == 0
+    expect read_file("conf") == contents + written_under("pg", "[db]", pools)
+  })
+}
+
+test "an array's last row doesn't hide a clash" with scenarios {
+  with_conf("[db]\nport = 1\nreplicas = [\n  [\"a\", 5432],\n  [\"b\", 5433]\n]\n", () => {
+    refusal = run_command("set conf pg", input: "port = 2\n")
+    expect refusal.exit_code == 4 and refusal.stderr.contains("already sets [db] port")
+  })
+}
+
+test "a section goes below an indented value, and leaves it if it was inside" with scenarios {
+  (top, last, bottom) =
+    ("[db]\nport = 1\nhosts =\n  127.0.0.1\n", "  [::1]\n", "\n[web]\nroot = /srv\n")
+  pg = written_under("pg", "[db]", "pool = 5")
+  (inside, exit_code) = each(("", 0), (pg[..], 5))
+  with_conf("{top}{inside}{last}{bottom}", () => {
+    expect run_command("check conf").exit_code == exit_code
+    expect run_command("set conf pg --under [db]", input: "pool = 5\n").exit_code == 0
+    expect read_file("conf") == "{top}{last}{pg}{bottom}"
+  })
+}
+
 test "rename changes just the markers, and leaves nothing for a repeat or a set" with scenarios {
   requests = "before=tls share=pool under=%5Bdb%5D"
   was = "# BEGIN managed-section pg14 {requests} sum=1cc3324d95827f42\n"
