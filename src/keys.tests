@@ -104,3 +104,64 @@ test "ssh headings are only the same if their values have the same words in orde
 test "a backslash doesn't change which lines are headings or settings" {
   expect read_back("a = 1 \\\nb = 2 \\\n[x]\nc = 3") == ["a|1 \\", "b|2 \\", "[x] c|3"]
 }
+
+// Each leaves an array as deep as it was.
+table Token    | text: Str {
+  number       | "1,"
+  row          | "[db]"
+  pair         | `["b", 5433]`
+  quoted_close | `"]"`
+  quoted_open  | `"\"["`
+  quoted_hash  | `"#"`
+  raw          | `'[\'`
+  apostrophe   | "it's\n"
+  string       | "\"\"\"\n]\n[db]\n\\\"\"\"]\"\"\"\""
+  raw_string   | "'''[\n\\'''"
+  hash         | "# ] \"\"\"\n"
+  semicolon    | ";[\n"
+  assignment   | "\nport = 2\n"
+  newline      | "\n"
+}
+
+type Element = token(Token) | nested(List<Element>)
+
+fn array_of(elements: [Element]) -> Text {
+  texts = elements.map(element => match element {
+    :token(token) => "{token.text}"
+    :nested(inner) => array_of(inner)
+  })
+
+  "[{texts.join(" ")}]"
+}
+
+table Later | text: Str {
+  heading   | "[db]"
+  setting   | "port = 2"
+  comment   | "# a"
+  open      | "rows = ["
+  closed    | "]"
+  backslash | "a \\ b"
+}
+
+type Value = array(List<Element>) | string(List<Later>, is_raw: Bool) | indented(List<Later>)
+
+fn Value.text(self) -> Text {
+  match self {
+    :array(elements) => array_of(elements)
+    :string(lines, is_raw) => {
+      quotes = if is_raw { "'''" } else { `"""` }
+      "{quotes}{lines.map(line => "\n{line.text}").join("")}{quotes}"
+    }
+    :indented(lines) => lines.map(line => "\n  {line.text}").join("")
+  }
+}
+
+type Values = List<Value> where it.size <= 3
+
+test "whatever a value holds, it's one setting, and the heading stays as it was" (values: Values) {
+  set_time_limit(120s)
+  settings = values.map(value => "key = {value.text()}\n").join("") + "last = 1\n"
+  contents = "[top]\n{each(settings, written("s", settings))}".replace("\n", each("\n", "\r\n"))
+  expected = values.map(value => value.text().split('\n').map(line => line.trim()).join("\n"))
+  expect read_back(contents) == expected.map(value => "[top] key|{value}") + ["[top] last|1"]
+}

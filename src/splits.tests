@@ -19,6 +19,13 @@ table Form          | meaning: Meaning | text: Str {
   comment           | :comment         | "# a"
   continued_comment | :comment         | "; a \\"
   blank             | :blank           | ""
+  array             | :setting         | "x = [\n  [\"]\"], # [\n\n[db]\n]"
+  continued_array   | :continued       | "x = [\n] \\"
+  string            | :setting         | "x = \"\"\"\n[web]\na \\\n# b\"\"\""
+  raw_string        | :setting         | "x: '''\n[db]\n\\'''"
+  indented          | :setting         | "x =\n  [db]\n\t# a"
+  empty             | :setting         | "x ="
+  unclosed          | :setting         | "x = [1,"
 }
 
 data Row { text: Str, form: Form, is_last: Bool }
