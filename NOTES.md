@@ -1,7 +1,7 @@
 # Notes
 
 ## Open questions about the spec
-None.
+- **Does an indented value go on past a blank line, or a comment that isn't indented?** The ticket says "through the indented lines below", and to guess at no other forms, so either one ends it. Python's configparser does go on, so a bracketed line further down such a value is still taken for a heading.
 
 ## What must always hold
 1. Text outside the marked sections stays the same, byte for byte.
@@ -22,6 +22,8 @@ None.
 - Each `set` replaces the section's requests, shared keys, heading and syntax along with its settings. Empty input makes an empty section.
 - A section that asks for a heading stays where it is if it's under that heading, and outside every value. Otherwise it goes to the first such block that has a place outside every section, in the file without it. It takes the last place there, and rises past outside blank lines and comments. In the ssh syntax, it takes the first place. The global block is everything above the first heading.
 - The outside text's values are read as if there were no sections in it, so a section's line is never the one that a backslash continues into. A backslash with a blank after it continues nothing, and two in a row do.
+- Inside an array, a comment begins at any comment mark that's outside quotes. A backslash escapes the next character in double quotes, and not in single ones. A quote that its line doesn't close is plain text, unless it's a triple one.
+- A value that's an array, in triple quotes or indented is compared as a whole, with any comments in it, apart from the whitespace around each line. A backslash at the end of its last line continues it further.
 - A section that would land inside a value, once ordering requests are met, goes just below it. It goes just above if it has to precede a section that's inside. If the requests would still put it or another section inside, the `set` exits 8.
 - A section that's already inside a value stays there, unless it's the one being set and its old or new marker asks for a place. One that stops asking goes just below the value. If a section hasn't moved, and only turns out to be inside when a comment mark or the ssh syntax comes or goes, nothing is refused.
 - A section is under the last heading above its BEGIN marker. Even `[]` is a heading for that, though its keys are compared with those under no heading.
@@ -48,7 +50,7 @@ None.
 - The `set` in which the last section stops asking for ssh still reads headings as ssh's, so `--under '[db]'` exits 8 until a `set` without it, or a `remove`, has dropped the syntax. With `--global`, the section goes to the top unless it's above the headings of both syntaxes.
 - Starting or ending the ssh syntax isn't refused if another section, which hasn't moved, then turns out to be misplaced, such as a global one below a `Match` line. `check` reports it, and its own next `set` puts it right.
 - Every other file is read in one way, with each line as `key = value`, `key: value` or `key value`, under the latest `[heading]`. That has two limits:
-  - These clashes are missed: `Port 22` with `port 23`, `export P=1` with `P=2`, `X := 1` with `X = 2`, values that go on over several lines, and `key value` lines that look like `export PATH=/bin`, such as `binddn cn=a` with `binddn uid=b`, or `password abc=` with `password xyz=`.
+  - These clashes are missed: `Port 22` with `port 23`, `export P=1` with `P=2`, `X := 1` with `X = 2`, values that go on over several lines in any other way than an array, triple quotes or indentation, and `key value` lines that look like `export PATH=/bin`, such as `binddn cn=a` with `binddn uid=b`, or `password abc=` with `password xyz=`.
   - These are refused until one of the two owners shares the key: the same key in two blocks (ssh's `Host` without `--syntax ssh`, nginx's braces, TOML's `[[table]]`), and lines that only begin alike, such as `declare -x A=1` with `declare -x B=1`, or two NFS mounts of one host.
 - Outside the ssh syntax, keys, headings and values are compared exactly, apart from surrounding whitespace and the spacing between a key's words, so case and quotes matter. An owner that repeats a key clashes unless the other gives the same values in the same order.
 - Outside the ssh syntax, a key ends at the first space or colon, though not at a colon in a URL or a numeric address. It goes on to an equals sign, as in `export PATH=/bin`, or to a colon that ends the first word, as in `dc:title: a`, unless a word on the way looks like a value. That's one that has a slash, begins with a dash, a quote or a comment mark, or begins with a digit and isn't the last. After `key: ` or `key : `, everything is the value.

@@ -1,6 +1,7 @@
 // Reads lines as settings, and finds the keys that two owners set differently.
 import ./document { Document, Placed }
 import ./section { CommentMark, Header, Name, Section, Syntax }
+import ./values
 
 const blanks = ascii_set(" \t")
 const ssh_key_ends = ascii_set(" \t=")
@@ -85,15 +86,20 @@ fn Scan.read(edit self, reader: Reader, owner: Name?, lines: [Line]) {
       // Keys under a heading with no name are the same as those under none.
       @heading = if heading == "[]".bytes { [] } else { heading }
       inherits_heading = false
-    } else if line.role is :setting {
+    } else if line.role is :setting(rest) {
       (name, value) = reader.split_setting(line.text)
       key = Key { heading: @heading, name }
-      @settings.push(Setting { owner, key, value, inherits_heading })
+      @settings.push(Setting { owner, key, value: value + rest, inherits_heading })
     }
   }
 }
 
-pub type Role = blank | comment | heading(Heading) | setting
+pub type Role =
+  | blank
+  | comment
+  | heading(Heading)
+  | setting(rest: List<u8>)  // with what any later lines add to its value
+  | later                    // a later line of a value, whatever it looks like
 
 // One line of an owner's text.
 pub data Line {
@@ -109,18 +115,24 @@ pub fn Line.heading(self) -> Heading? {
 
 // Reads all of one owner's text. The outside text is read as if there were no sections in it.
 pub fn Reader.lines(self, owned: [u8]) -> List<Line> {
-  var lines = List<Line>(), end = 0, is_continued = false
-  for whole in owned.lines() {
+  wholes = owned.lines().map(whole => without_utf8_marks(whole))
+  var search = values.Search(wholes), value_end = -1, is_continued = false
+  var lines = List<Line>(), end = 0
+  for at, whole in wholes {
     end = min(end + owned[end..].find_or_end('\n') + 1, owned.size)
-    text = without_utf8_marks(whole).trim()
-    role = @role_of(text)
-
-    // A backslash continues a setting past any comments.
-    if role is not :comment {
-      is_continued = @syntax == :general and role is :setting and ends_in_backslash(whole)
+    text = whole.trim()
+    var role = if at <= value_end { Role.later } else { @role_of(text) }
+    if @syntax == :general and edit role is :setting(rest) {
+      value_end = search.last_line(self, at)
+      for later in wholes[at + 1..value_end + 1] { rest.extend(concat(["\n", later.trim()])) }
     }
 
-    lines.push(Line { text, role, end, goes_on: is_continued })
+    // A backslash continues a setting past any comments.
+    if @syntax == :general and role is not :comment {
+      is_continued = role is :setting(_) | :later and ends_in_backslash(whole)
+    }
+
+    lines.push(Line { text, role, end, goes_on: at < value_end or is_continued })
   }
 
   lines
@@ -137,7 +149,7 @@ fn ends_in_backslash(whole: [u8]) -> Bool { whole.trim_end_chars("\r").ends_with
 fn Reader.role_of(self, text: [u8]) -> Role {
   if text.is_empty() { return :blank }
   if @is_comment(text) { return :comment }
-  :heading(@parse_heading(text) else return :setting)
+  :heading(@parse_heading(text) else return :setting([]))
 }
 
 // A line's own mark comes right after the file's once the sections between them have gone.
@@ -147,7 +159,7 @@ fn without_utf8_marks(line: [u8]) -> [u8] {
   rest
 }
 
-fn Reader.is_comment(self, text: [u8]) -> Bool { @comments.any(mark => text.starts_with(mark)) }
+pub fn Reader.is_comment(self, text: [u8]) -> Bool { @comments.any(mark => text.starts_with(mark)) }
 
 pub fn last_heading(lines: [Line]) -> Heading? {
   claim (result is none) == every line in lines { line.heading() is none }
@@ -169,7 +181,7 @@ fn Reader.parse_heading(self, line: [u8]) -> Heading? {
   }
 }
 
-fn Reader.split_setting(self, line: [u8]) -> (List<u8>, [u8]) {
+pub fn Reader.split_setting(self, line: [u8]) -> (List<u8>, [u8]) {
   match @syntax {
     :general => @split_general(line)
     :ssh => split_ssh(line)
@@ -257,7 +269,7 @@ fn Reader.has_value(self, text: [u8]) -> Bool {
 pub data Use { owner: Name?, values: List<List<u8>> }
 
 pub fn Use.text(self) -> Text {
-  @values.map(value => "\"{value.utf8_lossy()}\"").join(" and ")
+  @values.map(value => "\"{value.utf8_lossy().replace("\n", "\\n")}\"").join(" and ")
 }
 
 // A key, and those of its owners who haven't shared it. They don't all give it the same values.

@@ -165,3 +165,41 @@ test "whatever a value holds, it's one setting, and the heading stays as it was"
   expected = values.map(value => value.text().split('\n').map(line => line.trim()).join("\n"))
   expect read_back(contents) == expected.map(value => "[top] key|{value}") + ["[top] last|1"]
 }
+
+test "a value that its owner never closes is one line" {
+  start = each("[", "[[1]", "[ # ]", "[ \"]\"", "[ ''' ]", `"""`, `"""a\"""`, "'''a\"\"\"")
+  expect read_back("a = {start}\n[x]\nb = 1") == ["a|{start}", "[x] b|1"]
+  expect read_back("{written("s", "a = {start}")}[x]\n]'''\"\"\"")
+    == ["a|{start}", "[x] ]'''\"\"\"|"]
+}
+
+test "a value can be closed inside one that never is" {
+  expect read_back("a = [\nb = [\n[x]\n]\nc = 1") == ["a|[", "b|[\n[x]\n]", "c|1"]
+}
+
+test "an outside value goes on across a section, which is read by itself" {
+  expect read_back("a = [\n{written("s", "b = ]")}[x]\n]") == ["a|[\n[x]\n]", "b|]"]
+}
+
+test "only an unindented key with a bare equals sign goes on, and only while lines are indented" {
+  above =
+    each(" a =", "a = 1", "a:", "a", "a = # b", "a = b=", "a =\n", "a =\n ", "a =\n# b", "a = \{")
+  expect read_back("{above}\n  [x]\n  b = 1").last() == "[x] b|1"
+}
+
+test "a section's comment mark begins a comment in an array too" {
+  expect read_back("a = [ // ]\n[x]\n]\n{written("s", "").replace("#", "//")}")
+    == ["a|[ // ]\n[x]\n]"]
+}
+
+test "no value goes on in the ssh syntax" {
+  expect read_as_ssh("a {each("[", "=", "'''")}\n  Host b\n  c ]'''").last() == "Host b c|]'''"
+}
+
+test "values of several lines clash if any line differs" {
+  (start, end) = each(("[", "]"), ("'''", "'''"), ("", ""))
+  theirs = "a = {start}\n  x=1\n{end}\n"
+  expect clashing_keys(theirs + written("s", "a = {start}\n  x=2\n{end}")) == ["a"]
+  expect clashing_keys(theirs + written("s", "a = {start}\n\tx=1\n{end}")) == []
+  expect clashing_keys(theirs + written("s", "b = {start}\n  x=2\n{end}")) == []
+}

@@ -139,7 +139,7 @@ pub fn new_place(current: Document, new: Section) -> Place? {
 }
 
 // What a section can be put just after: the top of the file, another section, or an outside line
-// that's neither blank nor a comment. `opens` is the last block that begins in it, if any does.
+// of a heading or a setting. `opens` is the last block that begins in it, if any does.
 data Piece { opens: Heading?, end: Place }
 
 fn pieces_without(file: Document, name: Name, reader: Reader) -> List<Piece> {
