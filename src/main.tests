@@ -10,6 +10,7 @@ import server/scenarios {
   read_file, run_command, set_disk_fault, start_command,
 }
 import ./helpers { commented_out, written, written_as, written_as_ssh, written_under }
+import ./section
 
 // Runs a test's commands on a machine where the file "conf" has these contents.
 fn with_conf(contents: Str, scene: fn()) {
@@ -505,6 +506,28 @@ test "a section goes below an indented value, and leaves it if it was inside" wi
     expect run_command("check conf").exit_code == exit_code
     expect run_command("set conf pg --under [db]", input: "pool = 5\n").exit_code == 0
     expect read_file("conf") == "{top}{last}{pg}{bottom}"
+  })
+}
+
+const host_heading = `[host."http://[::1]:5000"]`
+
+test "a heading with a ] in its name ends the block above it" with scenarios {
+  (top, bottom) = ("[db]\nport = 1\n", "\n{host_heading} # see [db]\nverify = true\n")
+  with_conf(top + bottom, () => {
+    expect run_command("set conf pg --under [db]", input: "verify = false\n").exit_code == 0
+    expect read_file("conf") == top + written_under("pg", "[db]", "verify = false") + bottom
+  })
+}
+
+test "a heading with a ] in its name counts for --under, --global and remove" with scenarios {
+  heading = each(host_heading, "[[Mm]akefile]")
+  a = written("a", "{heading}\nverify = true")
+  with_conf(a, () => {
+    expect run_command("set conf b --under '{heading}'", input: "y = 1\n").exit_code == 0
+    expect run_command("set conf top --global", input: "y = 2\n").exit_code == 0
+    expect run_command("remove conf a").exit_code == 4
+    top = written_as(section.Header { name: "top", scope: :global }, "y = 2")
+    expect read_file("conf") == top + a + written_under("b", heading, "y = 1")
   })
 }
 
