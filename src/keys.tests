@@ -203,3 +203,21 @@ test "values of several lines clash if any line differs" {
   expect clashing_keys(theirs + written("s", "a = {start}\n\tx=1\n{end}")) == []
   expect clashing_keys(theirs + written("s", "b = {start}\n  x=2\n{end}")) == []
 }
+
+table NamePart | text: Str {
+  letter       | "a"
+  open         | "["
+  close        | "]"
+  quote        | `"`
+  words        | "b c"
+  remark       | "d#"
+}
+
+type NameParts = List<NamePart> where 1 <= it.size <= 6
+
+test "whatever a heading's name holds, it runs to the ] that ends the line" (parts: NameParts) {
+  name = parts.map(part => part.text).join("")
+  line = each("[{name}]", " [ {name} ]") + each("", " \t", " # see [db]", ";]")
+  expect read_back("[top]\n{line}\nx = 1") == ["[{name}] x|1"]
+  expect read_back("[top]\n[{name}] y\nx = 1").last() == "[top] x|1"
+}
