@@ -26,6 +26,7 @@
 - A value that's an array, in triple quotes or indented is compared as a whole, with any comments in it, apart from the whitespace around each line. A backslash at the end of its last line continues it further.
 - A section that would land inside a value, once ordering requests are met, goes just below it. It goes just above if it has to precede a section that's inside. If the requests would still put it or another section inside, the `set` exits 8.
 - A section that's already inside a value stays there, unless it's the one being set and its old or new marker asks for a place. One that stops asking goes just below the value. If a section hasn't moved, and only turns out to be inside when a comment mark or the ssh syntax comes or goes, nothing is refused.
+- The blanks just inside a heading's first bracket, and inside those that end it, don't count. Every bracket does, so `[a]]` isn't `[a]`.
 - A section is under the last heading above its BEGIN marker. Even `[]` is a heading for that, though its keys are compared with those under no heading.
 - Ordering requests are met after placing. A change is refused, even with `--force`, if it takes any section from the heading that it asked for. That includes adding or dropping a comment mark that decides whether a line such as `[db] // note` is a heading. A section that's already misplaced blocks nobody, though its settings keep their heading like anybody's.
 - A `set` reports the first of these: a marker in the settings, or a heading in those of a section that asks for a place (2), a hand edit (3), `--syntax ssh` where another section asked for a bracketed heading (4), a missing heading (8), contradictory requests (5), no place outside a value (8), and a change of heading or a clash (4).

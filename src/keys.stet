@@ -209,11 +209,20 @@ fn key_name(syntax: Syntax, key: [u8]) -> List<u8> {
   }
 }
 
+// A heading runs to the first `]` that only blanks or a comment follow. The space inside its first
+// bracket, and inside those that end it, doesn't count.
 fn Reader.parse_bracketed(self, line: [u8]) -> Heading? {
-  (inside, after) = (try line.strip_prefix("[")).cut(']')
-  rest = (try after).trim_start_chars("]").trim()
-  if not (rest.is_empty() or @is_comment(rest)) { return none }
-  concat(["[", inside.trim(), "]".repeat(1 + inside.count(c => c == '['))])
+  rest = try line.strip_prefix("[")
+  for at, c in rest {
+    if c != ']' { continue }
+    after = rest[at + 1..].trim_start()
+    if after.is_empty() or @is_comment(after) {
+      name = rest[..at].trim_end_chars("]")
+      return concat(["[", name.trim(), rest[name.size..at + 1]])
+    }
+  }
+
+  none
 }
 
 // Splits `key: value`, `key = value` or `key value`.
