@@ -531,6 +531,21 @@ test "a heading with a ] in its name counts for --under, --global and remove" wi
   })
 }
 
+test "only a section's own set lifts it above a line that it overrides" with scenarios {
+  (a, b) = (written("a", "a=1"), section.Header { name: "b", shared_keys: ["port".bytes] })
+  contents = "{a}port=80\n{written_as(b, "port=81")}"
+  with_conf(contents, () => {
+    harm = "this would lift section b above an outside line that sets port differently"
+    expect run_command("set conf c --after b --before a {each("", "--force")}", input: "c=1\n")
+      == refused(4, "{harm}, which only that section's own set may do")
+    expect read_file("conf") == contents
+
+    expect run_command("set conf b --share port --before a", input: "port=81\n").exit_code == 0
+    expect read_file("conf")
+      == "{written_as(section.Header { ..b, before: ["a"] }, "port=81")}{a}port=80\n"
+  })
+}
+
 test "rename changes just the markers, and leaves nothing for a repeat or a set" with scenarios {
   requests = "before=tls share=pool under=%5Bdb%5D"
   was = "# BEGIN managed-section pg14 {requests} sum=1cc3324d95827f42\n"
