@@ -17,6 +17,7 @@
 11. Repeating a `set` or a `rename` that has just succeeded changes nothing.
 12. After a section is renamed, `show` prints for NEW exactly what it printed for OLD, and there's no section OLD.
 13. No `set` puts a section inside one of my values, as README.md's rules read them.
+14. Another installer's `set` never lifts my section above an outside line that it overrides.
 
 ## Other rules that a user would notice
 - Each `set` replaces the section's requests, shared keys, heading and syntax along with its settings. Empty input makes an empty section.
@@ -29,7 +30,7 @@
 - The blanks just inside a heading's first bracket, and inside those that end it, don't count. Every bracket does, so `[a]]` isn't `[a]`.
 - A section is under the last heading above its BEGIN marker. Even `[]` is a heading for that, though its keys are compared with those under no heading.
 - Ordering requests are met after placing. A change is refused, even with `--force`, if it takes any section from the heading that it asked for. That includes adding or dropping a comment mark that decides whether a line such as `[db] // note` is a heading. A section that's already misplaced blocks nobody, though its settings keep their heading like anybody's.
-- A `set` reports the first of these: a marker in the settings, or a heading in those of a section that asks for a place (2), a hand edit (3), `--syntax ssh` where another section asked for a bracketed heading (4), a missing heading (8), contradictory requests (5), no place outside a value (8), and a change of heading or a clash (4).
+- A `set` reports the first of these: a marker in the settings, or a heading in those of a section that asks for a place (2), a hand edit (3), `--syntax ssh` where another section asked for a bracketed heading (4), a missing heading (8), contradictory requests (5), no place outside a value (8), and a change of heading, a clash or a lifted override (4).
 - A `rename` reports the first of these: a bad name, or the same one twice (2), both names installed (4), a hand edit or a section that's commented out (3), and a request that it would break, or any that would contradict each other afterward (5).
 - A `rename` of an edited section is refused, since a fresh checksum would let the next `set` overwrite the edit. Undo the edit, or `set` or `remove` OLD with `--force`.
 - A `rename` is refused if OLD is installed and NEW is commented out, or if OLD is commented out and NEW is neither installed nor commented out. Permission is a `set` of NEW with `--force`.
@@ -39,6 +40,7 @@
 - Any other new section goes at the end of the file, and an old one keeps its place. If the order requires it, the section being set moves down to the last one that it has to follow, and then any that's still too late moves up to just before the first one that it has to precede. Those that move up to the same section keep their order as far as their own requests allow, but any that's only tied to it by an absent name comes after the rest.
 - Requests about a section that isn't installed count. "a before x" and "b after x" put a before b, and requests that x could never satisfy are refused at once, so that x's installer doesn't get the blame.
 - Any `set` puts back sections that were moved out of order by hand. `remove` moves nothing.
+- Only the outside lines that another section would pass count against lifting it, whoever shares the key. They agree with it if all of its values and theirs are the same, or if both give the same values in the same order. If a move by hand can't be put back for this reason, other installers' `set` exits 4 until that section's own has moved it.
 - Any change to a section's lines or markers is a hand edit, except to its line endings. Lines in an edited section count for clashes and ordering as they now stand.
 - A section is commented out if the file doesn't have it, but a line of the outside text is its BEGIN marker behind one or more extra comment marks, each of them punctuation followed by blanks. `set --force` adds it as a new section. The commented lines stay as outside text, which only `set` and `rename` treat specially.
 - A section that was deleted outright comes back at the next `set`. The tool keeps nothing beside the file, so `check` can't tell that one is gone, or that an editor's stale buffer undid an update.

@@ -3,6 +3,7 @@ import diff
 import ./document { Document, Placed }
 import ./keys
 import ./order
+import ./overrides
 import ./placement
 import ./problem { Problem }
 import ./renaming
@@ -127,7 +128,9 @@ pub fn apply(contents: [u8], change: Change, force: Bool) -> List<u8> {
   if change is :set(header, _) { splits.refuse_if_splitting(current, next, header) }
   placement.refuse_if_displacing(current, next, change.name())
   refuse_if_regrouping(current, next, change)
-  refuse_if_clashing(next.sections, keys.all_settings(next), change.name())
+  settings = keys.all_settings(next)
+  refuse_if_clashing(next.sections, settings, change.name())
+  overrides.refuse_if_lifting(current.sections, next.sections, settings, change.name())
   written
 }
 

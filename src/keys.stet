@@ -18,6 +18,7 @@ pub data Setting {
   key: Key,
   value: List<u8>,
   inherits_heading: Bool,  // whether it's above every heading in its own block of lines
+  line_end: Size,          // where its first line ends in its owner's text
 }
 
 pub fn Key.text(self) -> Text {
@@ -89,7 +90,13 @@ fn Scan.read(edit self, reader: Reader, owner: Name?, lines: [Line]) {
     } else if line.role is :setting(rest) {
       (name, value) = reader.split_setting(line.text)
       key = Key { heading: @heading, name }
-      @settings.push(Setting { owner, key, value: value + rest, inherits_heading })
+      @settings.push(Setting {
+        owner,
+        key,
+        value: value + rest,
+        inherits_heading,
+        line_end: line.end,
+      })
     }
   }
 }
@@ -395,7 +402,7 @@ fn shares_of(sections: [Placed]) -> Set<(Name?, List<u8>)> {
   shares
 }
 
-fn uses_of(same_key: [Setting]) -> List<Use> {
+pub fn uses_of(same_key: [Setting]) -> List<Use> {
   claim every setting in same_key {
     any use in result { use.owner == setting.owner }
   }

@@ -19,7 +19,7 @@ fn values(entries: [Entry], word: Word) -> List<Bool> {
 }
 
 // Lines that give the same values in the same order agree, whichever come last.
-fn disagree(mine: [Entry], lines: [Entry], word: Word) -> Bool {
+fn is_at_stake(mine: [Entry], lines: [Entry], word: Word) -> Bool {
   (own, theirs) = (values(mine, word), values(lines, word))
   own != theirs and own.any(value => theirs.has(not value))
 }
@@ -47,7 +47,7 @@ test "another's set lifts a section past just the outside lines that agree with 
     (written_as(sharing("a"), ""), written_as(b_header, text_of(mine)), written_as(c_header, ""))
   contents = "{text_of(top)}{a}{text_of(between)}{b}{text_of(bottom)}"
   change: Change = :set(c_header, [])
-  at_stake = Word.all.filter(word => disagree(mine, between, word))
+  at_stake = Word.all.filter(word => is_at_stake(mine, between, word))
   if at_stake.is_empty() {
     (lifted, last) = if c_header.before.is_empty() { (b, c) } else { (b + c, "") }
     expect changes.apply(contents, change, false).utf8()
@@ -100,4 +100,16 @@ test "in any history, a section's value stays in force until its own next set" (
 
     contents = saved
   }
+}
+
+test "the lines that a section passes are read as they are for clashes" {
+  between: Change = :set(Header { name: "c", before: ["a"], after: ["b"] }, [])
+  (a, b) = (written_as(sharing("a"), ""), written_as(sharing("b"), "[db]\nport=81"))
+  contents = "{a}[db]\nport=80\n{b}"
+  expect changes.apply(contents, between, true) fails Problem { kind: :clash, message }
+    and message.contains("sets [db] port differently")
+  expect changes.apply("{a}[web]\nport=80\n{b}", between, false).starts_with(b)
+
+  ssh = written_as(Header { ..sharing("b"), syntax: :ssh }, "port 81")
+  expect changes.apply("{a}Port=80\n{ssh}", between, true) fails Problem { kind: :clash, .. }
 }
