@@ -204,6 +204,14 @@ test "a clash names the owner who already sets the key" with scenarios {
   })
 }
 
+test "a key that begins with a digit clashes like any other" with scenarios {
+  key = each("mfa", "2fa")
+  with_conf("[a]\n{key}:on\n", () => {
+    refusal = run_command("set conf x", input: "{key}:off\n")
+    expect refusal.exit_code == 4 and refusal.stderr.contains("already sets [a] {key} to \"on\"")
+  })
+}
+
 test "a clash under a heading in double brackets prints all of them" with scenarios {
   with_conf(written("a", "[[s]]\nsize = 1"), () => {
     refusal = run_command("set conf b", input: "[[s]]\nsize = 2\n")
