@@ -79,6 +79,26 @@ test "the colons in an address don't end a key" {
   expect read_back("{address} name") == ["{address}|name"]
 }
 
+test "a key ends at its colon, whatever number it begins with" (number: u16) {
+  key = "{number}{each("fa", "g", "_key", ".4ghz", ".1x")}"
+  value = each("on", "1", "add", "/srv", "sms:on", "http://host", "on # note")
+  expect read_back("{key}{each(":", ": ", " : ")}{value}") == ["{key}|{value}"]
+  expect read_back("{number}:on") == ["{number}|on"]
+}
+
+test "any address that begins with a digit is one word" (bytes: [u8; 4], groups: [u16; 2]) {
+  ipv4 = bytes.map(byte => "{byte}").join(".")
+  ipv6 = "2{(groups[0] % 4096).hex(3)}:{groups[1].hex(1)}"
+  address = each(
+    "{ipv4}{each("", "/8", "%eth0")}:{each("80", "http", "/export")}",
+    "{ipv6}:{each(":1", ":1/64", ":1%eth0", ":{ipv4}", "0:0:0:0:0:1", ":1,::2")}",
+    "0{(bytes[0] % 16).hex(1)}:{bytes[1].hex(2)}:cc:00:11:22",
+    "{groups[0]}:{groups[1]}{each("", "/tcp")}",
+  )
+
+  expect read_back("{address} name") == ["{address}|name"]
+}
+
 fn read_as_ssh(contents: Str) -> List<Text> { read_back("{contents}\n{written_as_ssh("s", "")}") }
 
 test "an ssh key is the first word, and its value follows at most one equals sign" {
