@@ -57,6 +57,7 @@
   - These are refused until one of the two owners shares the key: the same key in two blocks (ssh's `Host` without `--syntax ssh`, nginx's braces, TOML's `[[table]]`), and lines that only begin alike, such as `declare -x A=1` with `declare -x B=1`, or two NFS mounts of one host.
 - Outside the ssh syntax, keys, headings and values are compared exactly, apart from surrounding whitespace and the spacing between a key's words, so case and quotes matter. An owner that repeats a key clashes unless the other gives the same values in the same order.
 - Outside the ssh syntax, a key ends at the first space or colon, though not at a colon in a URL or a numeric address. It goes on to an equals sign, as in `export PATH=/bin`, or to a colon that ends the first word, as in `dc:title: a`, unless a word on the way looks like a value. That's one that has a slash, begins with a dash, a quote or a comment mark, or begins with a digit and isn't the last. After `key: ` or `key : `, everything is the value.
+- A word that begins with a digit is an address if it begins with an IPv4 one, with two hex groups that each end in a colon, or with two numbers as `8080:80` does. So `2fa:on`, `2fa:1` and `1:on` have keys, but `1:0` doesn't.
 - A section relies on the heading above it, or on having none, if it has settings above any heading of its own. If its old and new text both do, a `set` that would change that heading without asking is refused, even with `--force`. Headings are compared by name. A new section takes the heading above it, even if that's another section's, which then can't be removed.
 - A line is a comment if it begins with `#`, `;` or any section's comment mark. A comment after a value is part of the value.
 - `--share` takes a key without its heading, and shares it under any heading. The outside text shares nothing. A refusal and `check` name only the owners that clash. Clashes between other owners don't block a change.

@@ -4,6 +4,7 @@ import ./section { CommentMark, Header, Name, Section, Syntax }
 import ./values
 
 const blanks = ascii_set(" \t")
+const digits_and_dots = ascii_set("0123456789.")
 const ssh_key_ends = ascii_set(" \t=")
 const usual_comments: List<CommentMark> = ["#", ";"]
 
@@ -264,9 +265,20 @@ fn Reader.cut_after_key(self, line: [u8]) -> ([u8], [u8]?) {
 // Whether a word is like `port:80`, and isn't a URL or a numeric address.
 fn has_label(word: [u8]) -> Bool {
   (label, some(rest)) = word.cut(':') else return false
-  if label.is_empty() or label[0] is '0'..='9' | '[' { return false }
+  if label.is_empty() or label[0] == '[' { return false }
+  if label[0].is_digit() and is_numeric_address(label, rest) { return false }
   is_hex_address = rest.has(':') and word.all(c => c == ':' or c.to_digit(16) is not none)
   not (is_hex_address or rest.starts_with(":") or rest.starts_with("//"))
+}
+
+// Whether a word that's been cut at its first colon begins as `10.0.0.1:http`, `8080:80` or
+// `2a00:1450::1/64` does.
+fn is_numeric_address(label: [u8], rest: [u8]) -> Bool {
+  number = label[..label.skip(0, digits_and_dots)]
+  (group, more) = rest.cut(':')
+  number.count(c => c == '.') >= 3
+    or (not label.any(c => c.is_letter()) and rest.first() is some('0'..='9'))
+    or (more is not none and [label, group].all(part => part.all(c => c.to_digit(16) is not none)))
 }
 
 // Whether any of these words looks like part of a value, as in `http://host/?a` or `80 backlog`. A
