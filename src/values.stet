@@ -11,7 +11,11 @@ table Quotes | mark: Str {
 }
 
 fn opening_quotes(text: [u8]) -> Quotes? {
-  [Quotes.double, :single].first_where(quotes => text.starts_with(quotes.mark))
+  match text {
+    ['"', '"', '"', ..] => :double
+    ['\'', '\'', '\'', ..] => :single
+    else => none
+  }
 }
 
 // The lines of one owner's text.
@@ -24,9 +28,7 @@ pub fn Search.last_line(edit self, reader: Reader, at: Size) -> Int {
   line = @lines[at].trim()
 
   // Most lines are ruled out without the cost of splitting them.
-  has_opener =
-    line.has('[') or line.contains(Quotes.double.mark) or line.contains(Quotes.single.mark)
-  if not (has_opener or line.ends_with("=")) { return at }
+  if not (line.ends_with("=") or may_open(line)) { return at }
 
   (_, value) = reader.split_setting(line)
   below = @lines[at + 1..]
@@ -40,6 +42,12 @@ pub fn Search.last_line(edit self, reader: Reader, at: Size) -> Int {
   at + 1 + (below.find_where(next => after_string(next, mark) is not none) else return at)
 }
 
+fn may_open(line: [u8]) -> Bool {
+  any at, c in line {
+    c == '[' or (quote_chars.has(c) and opening_quotes(line[at..]) is not none)
+  }
+}
+
 fn is_indented(line: [u8]) -> Bool {
   line.first() is some(' ' | '\t') and not line.trim().is_empty()
 }
@@ -48,7 +56,7 @@ fn is_indented(line: [u8]) -> Bool {
 fn after_string(text: [u8], mark: [u8]) -> [u8]? {
   var at = 0
   while at < text.size {
-    if text[at..].starts_with(mark) { return text[at + mark.size..] }
+    if text[at] == mark[0] and text[at..].starts_with(mark) { return text[at + mark.size..] }
     at += if text[at] == '\\' and mark[0] == '"' { 2 } else { 1 }
   }
 
@@ -105,7 +113,7 @@ fn Brackets.of(reader: Reader, line: [u8], begins_in: Quotes) -> Brackets {
       } else {
         unpaired.push(c)
       }
-    } else if reader.is_comment(rest) {
+    } else if not (c.is_letter() or c.is_digit() or c.is_space()) and reader.is_comment(rest) {
       break
     } else {
       if c == '[' { found.opened += 1 }

@@ -54,3 +54,26 @@ for heading, syntax in [("[h{}]", []), ("Host h{}", ["syntax=ssh"])]:
     assert run("list", "conf").split().index("big") == SECTIONS // 2 + (0 if syntax else 1)
     run("remove", "conf", "big")
     assert Path("conf").read_text() == "".join(blocks)
+
+# Each of these values is read once, even if it's never closed, and the section goes below them all.
+for values in [
+    "rows = [\n" + '  ["a", 1]\n' * 500_000 + "]\n",
+    "open = [\n" * 500_000,
+    "open = ['''\n" * 500_000,
+    'open = ["' + '\\"' * 2_000_000 + "\n",
+    "hosts =\n" + "  [::1]\n" * 500_000,
+    "run = a \\\n" * 500_000 + "\n",
+]:
+    Path("conf").write_text(f"[db]\n{values}[web]\n")
+    run("set", "conf", "pg", "--under", "[db]", settings="pool = 5\n")
+    run("check", "conf")
+    pg = marked("pg", "under=%5Bdb%5D", "pool = 5")
+    assert Path("conf").read_text() == f"[db]\n{values}{pg}[web]\n"
+
+# Every section is lifted past outside lines that agree with it, unless one more line doesn't.
+for line, exit_code in [("", 0), (f"own{SECTIONS - 1} = 2\n", 4)]:
+    rest = "".join(map(section, range(1, SECTIONS)))
+    Path("conf").write_text(section(0) + outside + "common = 1\n" + line + rest)
+    result = subprocess.run([os.environ["PROGRAM"], "set", "conf", "new"], input=b"", capture_output=True)
+    assert result.returncode == exit_code
+    assert Path("conf").read_text().startswith(section(0 if exit_code else SECTIONS - 1))
