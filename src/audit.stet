@@ -18,6 +18,7 @@ pub fn problems(file: Document) -> List<Problem> {
       and order.honors_requests(file.sections)
       and every name: Name {
         not placement.is_misplaced(file, keys.syntax_of(file.sections), name)
+          and not splits.is_misplaced(file, name)
       }
   }
 
@@ -48,17 +49,11 @@ pub fn problems(file: Document) -> List<Problem> {
     })
   }
 
-  asking = file.sections.filter(placed => placed.section.header.scope is not none)
-  if asking.is_empty() { return found }
-  inside = splits.offsets_inside(file.outside, file.sections)
-  for placed in asking {
-    if inside.has(placed.offset) {
-      name = placed.section.header.name
-      found.push(Problem {
-        kind: :contradiction,
-        message: "section {name} is misplaced: it's inside a value of several lines",
-      })
-    }
+  for name in splits.misplaced(file) {
+    found.push(Problem {
+      kind: :contradiction,
+      message: "section {name} is misplaced: it's inside a value of several lines",
+    })
   }
 
   found

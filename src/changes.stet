@@ -66,6 +66,13 @@ pub fn apply(contents: [u8], change: Change, force: Bool) -> List<u8> {
     }
   }
 
+  // No section is put inside a value of the outside text.
+  claim if succeeds and change is :set(header, _) {
+    if document.parse(contents) returns current {
+      document.parse(result) returns next and splits.splits_no_value(current, next, header)
+    }
+  }
+
   // Nobody else sets one of the section's keys differently, unless one of the two shares it.
   claim if succeeds and not change.is_rename() {
     document.parse(result) returns next
@@ -185,6 +192,7 @@ spec fn is_settled(file: Document, change: Change) -> Bool {
     and is_made(file.sections, change)
     and order.honors_requests(file.sections)
     and not placement.is_misplaced(file, keys.syntax_of(file.sections), header.name)
+    and not splits.is_misplaced(file, header.name)
 }
 
 // The new file's contents, and what the next run will make of them.

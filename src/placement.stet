@@ -106,9 +106,10 @@ pub data Place { index: Size, offset: Size }
 // Where `new` has to go to be under its heading. Returns none if it asks for none, or is there and
 // outside every value. The place may be inside one, which `splits.way_out` mends after ordering.
 pub fn new_place(current: Document, new: Section) -> Place? {
-  // A section that's unchanged, and already under its heading, stays there.
+  // A section that's unchanged, and already under its heading and outside every value, stays there.
   claim if current.sections_with(new) == current.sections
-      and not is_misplaced(current, keys.syntax_of(current.sections), new.header.name) {
+      and not is_misplaced(current, keys.syntax_of(current.sections), new.header.name)
+      and not splits.is_misplaced(current, new.header.name) {
     succeeds and result is none
   }
 
