@@ -79,6 +79,19 @@ pub fn apply(contents: [u8], change: Change, force: Bool) -> List<u8> {
       and not keys.is_clashing(next.sections, keys.all_settings(next), change.name())
   }
 
+  // Nobody else's section is lifted above an outside line that it overrides.
+  claim if succeeds and not change.is_rename() {
+    if document.parse(contents) returns current {
+      document.parse(result) returns next
+        and overrides.keeps_overrides(
+          current.sections,
+          next.sections,
+          keys.all_settings(next),
+          change.name(),
+        )
+    }
+  }
+
   // Nobody else's setting ends up under another heading.
   claim if succeeds and not change.is_rename() {
     if document.parse(contents) returns current {
