@@ -98,7 +98,6 @@ pub fn refuse_if_lifting(before: [Placed], after: [Placed], settings: [Setting],
       }
     }
 
-    prove same_key == settings.filter(setting => setting.key == key)
     if first_harmed(same_key, lifts) is some(use) {
       line = "an outside line that sets {key.text()} differently"
       harm = "this would lift {keys.owner_text(use.owner)} above {line}"
