@@ -54,11 +54,11 @@ A third installer can't take the port:
 | 1 | Reading or writing failed. After a disk error the change may have been made, so run it again |
 | 2 | The command line is wrong, or the settings hold a marker line, or a heading with `--under` or `--global` |
 | 3 | The section was edited by hand, or commented out |
-| 4 | A key clashes, a setting would end up under a different heading, a section would lose the one that it asked for, or both names of a `rename` are installed |
+| 4 | A key clashes, a setting would end up under a different heading, a section would lose the one that it asked for or be lifted above a line that it overrides, or both names of a `rename` are installed |
 | 5 | The ordering requests contradict each other, a `rename` would break one, or `check` found a misplaced section |
 | 6 | The file's markers are damaged, and have to be mended by hand, or the file is UTF-16 |
 | 7 | The file was still busy after `--wait` |
-| 8 | There's no such section to show, or no place under the heading |
+| 8 | There's no such section to show, or no place under the heading or outside a value |
 | 9 | The command worked, but its diff couldn't be printed |
 | 10 | An edit was set aside (see below) |
 
@@ -68,6 +68,8 @@ With codes 2 to 8, the file is untouched.
 
     echo 'pool = 5' | sections set app.toml pg --under '[db]'
     echo 'PasswordAuthentication no' | sections set sshd_config harden --global --syntax ssh
+
+A heading runs from the `[` that begins its line to the first `]` that only blanks or a comment follow, so `[[Mm]akefile]` is one. So is a shell line such as `[ -f a ] && [ -f b ]`.
 
 A section that's already under its heading stays there. Otherwise it goes to the end of the first such block, above any blank lines and comments that close it. A block that lies wholly inside another section has no place for it, and a missing heading is never created. Ordering requests are met after that, and are refused if they'd take the section from its heading.
 
@@ -81,6 +83,23 @@ While any section asks for `--syntax ssh`, every command reads the whole file th
 That has two limits:
 - Patterns aren't interpreted, even `Host *` and `Match all`. Neither counts as global, and a key under one heading never clashes with a key under another, or with a global one.
 - `Include` isn't followed, so the settings and headings of other files aren't seen.
+
+## Values of several lines
+
+No section is put inside a value of the outside text. One that would land there goes just below it. Three forms are seen, and none of them in the ssh syntax:
+- **A backslash.** An outside setting's line that ends in one goes on, past comments, through the next line, even a blank one. If that line is a heading, or the file ends first, a `set` that needs that place exits with 8 until you add a blank line. A backslash doesn't change which lines are headings or settings.
+- **An array or a long string.** A value that begins with `[`, `"""` or `'''` goes on through the line that closes it. Brackets nest, and those in quotes or comments don't count. If its owner's text never closes it, it's one line.
+- **Indented lines.** An unindented `key =` with nothing after it goes on through the indented lines below, as far as the first line that's blank or isn't indented.
+
+In the last two, in a section too, the later lines are neither headings nor settings, even if they look like one, or like a comment. If a section that asked for a place is already inside a value, `check` exits with 5, and that section's next `set` moves it out.
+
+These rules are the limit. No other form is seen, such as braces, a here-document or YAML's `|`. Nor is a value that one owner's text begins and another's goes on with, as when a section's settings end in a backslash, or begin with an indented line.
+
+## Ordering and overrides
+
+To meet an ordering request, a `set` may lift other sections above some of the outside text. It exits with 4, even with `--force`, if it would lift one above an outside line that sets one of that section's keys differently. The section's own `set` may still move it there.
+
+Outside blocks such as `if … fi` aren't seen, so an ordering request can move a section into or out of one.
 
 ## Renaming
 
@@ -107,9 +126,9 @@ Three things are beyond it:
 
 ## What's proved and what's tested
 
-The proofs are about the file as this tool reads it. That reading is only tested: which lines are markers, headings, settings or comments, what a marker asks for, and which owner and heading each setting has. The program that uses the file may read it differently, and the rules below then don't protect you:
+The proofs are about the file as this tool reads it. That reading is only tested: which lines are markers, headings, settings or comments, what a marker asks for, where a value ends, and which owner and heading each setting has. The program that uses the file may read it differently, and the rules below then don't protect you:
 - A clash is missed unless the tool reads both lines as the same key under the same heading. NOTES.md lists known cases.
-- The tool can miss a heading, such as `Match` without `--syntax ssh`, or see one inside a value of several lines, such as a TOML array's last row, `["b", 5433]`. A section can then land in the wrong block, or inside that value. REVIEWS.md has examples.
+- The tool can miss a heading, such as `Match` without `--syntax ssh`, or a value of several lines in a form that isn't listed above. A section can then land in the wrong block, or inside that value.
 - Headings are compared by name, so two `[[table]]` blocks count as one, and a setting can pass from one to the other.
 
 **Proved**
@@ -120,10 +139,10 @@ The proofs are about the file as this tool reads it. That reading is only tested
 - What the tool tries to save is the change that was asked for, made to the version of the file that it read, and forced only by `--force`. A dry run writes no file.
 - Every clash is found, with the owners who set the key without sharing it, and their values. A section is only refused over a key if it's one of those owners. Whether two owners clash doesn't depend on what a third has shared.
 - A `set` isn't refused as a contradiction if the section can go somewhere among the others with every ordering request met. A `rename` may be, since it moves nothing.
-- If `check` finds nothing, there's no hand edit, no clash, no unmet ordering request and no section away from the heading that it asked for.
+- If `check` finds nothing, there's no hand edit, no clash, no unmet ordering request, and no section that asked for a place and is away from its heading or inside a value.
 - Repeating a `set` or a `rename` that has just succeeded changes no byte. That the repeat isn't refused is only tested.
 
-**Proved, with the help of a check on every call.** The tool parses its own output, and checks the order and the headings in it. It would refuse or panic before saving if one were wrong. In the new contents:
+**Proved, with the help of a check on every call.** The tool parses its own output, and checks the order, the headings and the places in it. It would refuse or panic before saving if one were wrong. In the new contents:
 - After a `set`, the section is there once, with the submitted lines and requests, and doesn't count as edited. After a `remove`, it's gone.
 - After a `rename` of an installed section, there's no OLD. NEW is in its place with the same lines and requests, and doesn't count as edited. Nothing has moved, and if every ordering request held, they all still do. That `show` prints those lines, and that each keeps its ending, is only tested.
 - The outside text is the same, byte for byte. Only in a file with no final newline may its last line gain or lose an ending, when a section is put after it or goes from there.
@@ -133,12 +152,16 @@ The proofs are about the file as this tool reads it. That reading is only tested
 - A `set` without `--under` or `--global` leaves a section under the heading that it had, if its old and new text both have settings above any heading of their own.
 - After a `set` with `--under` or `--global`, the section begins under that heading, or above them all, as the new file is read. That it holds no heading of its own is only tested.
 - After a `set` or a `remove`, every other section that was where it asked to be still is. If a change starts or ends the ssh syntax, the rules about keeping a heading cover only `Host` and `Match` lines, and `check` may then report a section that hasn't moved.
+- After a `set`, any section that's inside a value of the outside text was at that same place before. If it's the one that was set, neither its old nor its new marker asks for a place.
+- After a `set`, no other section has risen past an outside line that gives one of its keys another value, unless the lines that it passed give that key the same values as it does, in the same order.
 - After a `set`, every request between two installed sections holds, and "a before x" with "b after x" puts a before b even if there's no x.
 - After a `set`, nobody else sets one of the section's keys differently, unless one of the two shares it. So, sharing aside, it gets its own value, whether the program that uses the file takes a key's first line or its last.
 
 **Only tested**
 - That a fair change is accepted, where the section itself goes, which line endings it gets, and that `check` reports nothing false. A model runs histories that mix commands with hand edits, sections that are commented out, requests, `--force`, CR LF, a byte order mark and a missing final newline.
 - Which place a section takes under its heading, and that a request for one is only refused for the reasons above, with the right code. A model tries every place, in histories that mix both syntaxes, ordering requests and sections that are moved by hand.
+- Where a value of several lines ends, on drawn arrays, strings, indented lines and backslashes. Also that a section goes just past one, and that a `set` is only refused for want of a place when the rules say so.
+- That a lift is only refused over lines that disagree with the section, and that the message names it and the key.
 - When a `rename` is refused, and that the usual `set` has nothing to change after one.
 - That a byte order mark stays first, and changes nothing else.
 - That a refusal's message names the right owners and values, and that only a real change of heading is refused. Another model draws headings, repeated and shared keys, each form of line, settings in the outside text, and requests that move the section.

@@ -1,5 +1,7 @@
 # Reviews
 
+The bugs in these two reviews are fixed, and so is the lifted override among the gaps, apart from its `if … fi`.
+
 ## 2027-01-06, at 02e317d
 
 ### Bug: a bracketed line inside a value counts as a heading, and `set` breaks the file
