@@ -25,16 +25,48 @@ test "setting what's there, or removing what isn't, changes nothing" {
   expect remove(contents, "b") == contents
 }
 
-test "adding a section and removing it gives back the same bytes" (start: List<u8>) {
-  contents = start + each("", "\n", "\r\n", "\r", "\r\nx", "\nx\r", "\n! END managed-section").bytes
-  added = apply(contents, :set(Header { name: "a" }, []), false) catch document.Damage(_) {
-    // A stray marker is rightly refused, and so is UTF-16.
-    expect contents.contains("managed-section") or contents.be16(0) is some(0xfffe | 0xfeff)
+// Whether a backslash ends the last line, or one that only comments follow.
+fn ends_continued(contents: [u8]) -> Bool {
+  for line in reverse contents.lines() {
+    text = line.replace(document.utf8_mark, "").trim()
+    if line.trim_end_chars("\r").ends_with("\\") { return true }
+    if text.first() is not some('#' | ';') { return false }
+  }
+
+  false
+}
+
+fn expect_round_trip(contents: [u8]) {
+  added = apply(contents, :set(Header { name: "a" }, []), false) catch e {
+    match e {
+      // A stray marker is rightly refused, and so is UTF-16.
+      document.Damage(_) =>
+        expect contents.contains("managed-section") or contents.be16(0) is some(0xfffe | 0xfeff)
+
+      // So is a line that the section would continue, but only until a blank one is added.
+      Problem(refusal) => {
+        expect refusal.kind == :no_place and ends_continued(contents)
+        expect_round_trip(concat([contents, if contents.ends_with("\n") { "\n" } else { "\n\n" }]))
+      }
+    }
+
     return
   }
 
   expect added.starts_with(contents)
   expect apply(added, :remove("a"), false) == contents
+}
+
+test "adding a section and removing it gives back the same bytes" (start: List<u8>) {
+  expect_round_trip(
+    start + each("", "\n", "\r\n", "\r", "\r\nx", "\nx\r", "\n! END managed-section").bytes
+  )
+}
+
+test "a file that's just a backslash takes a section once it has a blank line" {
+  contents = "\\{each("", "\n", "\r", "\r\n# note")}"
+  expect set(contents, "a", "") fails Problem { kind: :no_place, .. }
+  expect_round_trip(contents)
 }
 
 test "a blank line survives the removal of a last section that has no final newline" {
