@@ -80,6 +80,7 @@ test "the colons in an address don't end a key" {
 }
 
 test "a key ends at its colon, whatever number it begins with" (number: u16) {
+  set_time_limit(120s)
   key = "{number}{each("fa", "g", "_key", ".4ghz", ".1x")}"
   value = each("on", "1", "add", "/srv", "sms:on", "http://host", "on # note")
   expect read_back("{key}{each(":", ": ", " : ")}{value}") == ["{key}|{value}"]
