@@ -1,8 +1,5 @@
 # Notes
 
-## Open questions about the spec
-- **Does an indented value go on past a blank line, or a comment that isn't indented?** The ticket says "through the indented lines below", and to guess at no other forms, so either one ends it. Python's configparser does go on, so a bracketed line further down such a value is still taken for a heading.
-
 ## What must always hold
 1. Text outside the marked sections stays the same, byte for byte.
 2. Changing my section never changes or loses anybody else's, even if we run at the same time.
@@ -24,6 +21,7 @@
 - A section that asks for a heading stays where it is if it's under that heading, and outside every value. Otherwise it goes to the first such block that has a place outside every section, in the file without it. It takes the last place there, and rises past outside blank lines and comments. In the ssh syntax, it takes the first place. The global block is everything above the first heading.
 - The outside text's values are read as if there were no sections in it, so a section's line is never the one that a backslash continues into. A backslash with a blank after it continues nothing, and two in a row do.
 - Inside an array, a comment begins at any comment mark that's outside quotes. A backslash escapes the next character in double quotes, and not in single ones. A quote that its line doesn't close is plain text, unless it's a triple one.
+- An indented value ends at a blank line, or at a comment that isn't indented.
 - A value that's an array, in triple quotes or indented is compared as a whole, with any comments in it, apart from the whitespace around each line. A backslash at the end of its last line continues it further.
 - A section that would land inside a value, once ordering requests are met, goes just below it. It goes just above if it has to precede a section that's inside. If the requests would still put it or another section inside, the `set` exits 8.
 - A section that's already inside a value stays there, unless it's the one being set and its old or new marker asks for a place. One that stops asking goes just below the value. If a section hasn't moved, and only turns out to be inside when a comment mark or the ssh syntax comes or goes, nothing is refused.
@@ -64,6 +62,6 @@
 - `check` and `--dry-run` report an edit that was set aside ahead of anything else about the file. If they find one while the folder is locked, they first give a running update up to 3 seconds to put it back. Otherwise they never wait.
 - `check` and `--dry-run` go on without looking for an edit that was set aside in a folder that the user may not list, or through a link that a change would refuse to follow, such as another user's in /tmp.
 - If the path comes to lead to another file during an update, as when a link or a folder is replaced, the change is made again there. The diff is of that file alone, and the earlier one may have the change too.
-- A symbolic link is followed, and stays. The file keeps its mode, group, ACL and, under root, its owner. It only loses a setuid bit if its owner can't be kept, and a setgid bit if its group can't.
+- A symbolic link is followed, and stays. The file keeps its mode and ACL, and under root, its owner and group. Any other user becomes its owner, and keeps its group only by being in it. If that user isn't, the file gets the user's group, or the change is denied if the old group has other permissions than everybody else. It only loses a setuid bit along with its owner, and a setgid bit along with its group.
 - A file is still changed if it has other hard links, which keep the old contents. So is one on a disk that can't swap or can't report writers, such as NFS, where a save that races with the update can be lost.
 - The user needs permission to write both the file and its folder. A file that's a mount point can't be replaced.
