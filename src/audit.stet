@@ -6,6 +6,7 @@ import ./placement
 import ./problem { Problem }
 import ./section { Name }
 import ./splits
+import ./clashes
 
 // Hand edits come first, then clashes, and then the order and the places.
 pub fn problems(file: Document) -> List<Problem> {
@@ -13,7 +14,7 @@ pub fn problems(file: Document) -> List<Problem> {
   claim if result.is_empty() {
     (every placed in file.sections { placed.section.is_intact() })
       and (every owner: Name? {
-        not keys.is_clashing(file.sections, keys.all_settings(file), owner)
+        not clashes.is_clashing(file.sections, keys.all_settings(file), owner)
       })
       and order.honors_requests(file.sections)
       and every name: Name {
@@ -32,7 +33,7 @@ pub fn problems(file: Document) -> List<Problem> {
     }
   }
 
-  for clash in keys.clashes(file.sections, keys.all_settings(file)) {
+  for clash in clashes.find_all(file.sections, keys.all_settings(file)) {
     uses = clash.uses.map(use => "{use.text()} by {keys.owner_text(use.owner)}")
     found.push(Problem {
       kind: :clash,

@@ -9,6 +9,7 @@ import ./problem { Problem }
 import ./renaming
 import ./section { Header, Name, Section }
 import ./splits
+import ./clashes
 
 pub type Change =
   | set(header: Header, settings: List<u8>)
@@ -76,7 +77,7 @@ pub fn apply(contents: [u8], change: Change, force: Bool) -> List<u8> {
   // Nobody else sets one of the section's keys differently, unless one of the two shares it.
   claim if succeeds and not change.is_rename() {
     document.parse(result) returns next
-      and not keys.is_clashing(next.sections, keys.all_settings(next), change.name())
+      and not clashes.is_clashing(next.sections, keys.all_settings(next), change.name())
   }
 
   // Nobody else's section is lifted above an outside line that it overrides.
@@ -149,7 +150,7 @@ pub fn apply(contents: [u8], change: Change, force: Bool) -> List<u8> {
   placement.refuse_if_displacing(current, next, change.name())
   refuse_if_regrouping(current, next, change)
   settings = keys.all_settings(next)
-  refuse_if_clashing(next.sections, settings, change.name())
+  clashes.refuse_if_clashing(next.sections, settings, change.name())
   overrides.refuse_if_lifting(current.sections, next.sections, settings, change.name())
   written
 }
@@ -404,35 +405,6 @@ fn with_section(current: Document, new: Section, place: placement.Place?) -> Lis
   }
 
   order.arrange(sections, at)
-}
-
-// Clashes among other owners are theirs to settle, and don't hold this one up.
-fn refuse_if_clashing(sections: [Placed], settings: [keys.Setting], name: Name) {
-  claim fails == keys.is_clashing(sections, settings, name)
-
-  var lines = List<Text>()
-  clashes = keys.clashes(sections, settings)
-  for at, clash in clashes {
-    invariant lines.is_empty() == every i in 0..at { not clashes[i].involves(name) }
-
-    mine = clash.uses.first_where(use => use.owner == name) else continue
-    spec lines_before = lines.size
-    for done, other in clash.uses {
-      invariant lines.size > lines_before
-        or every i in 0..done { clash.uses[i].values == mine.values }
-
-      if other.values == mine.values { continue }
-      owner = keys.owner_text(other.owner)
-      lines.push("  {owner} already sets {clash.key.text()} to {other.text()}, not {mine.text()}")
-    }
-  }
-
-  if lines.is_empty() { return }
-  advice = "If a key is meant to be repeated or overridden, pass --share KEY."
-  fail Problem {
-    kind: :clash,
-    message: "section {name} has clashing settings:\n{lines.join("\n")}\n{advice}",
-  }
 }
 
 // Adding, moving or removing a [heading] can change what other owners' lines mean, and moving a

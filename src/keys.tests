@@ -1,4 +1,5 @@
 import ./helpers { written, written_as_ssh }
+import ./clashes
 
 fn read_back(contents: Str) -> List<Text> {
   all_settings(document.parse(contents))
@@ -7,7 +8,7 @@ fn read_back(contents: Str) -> List<Text> {
 
 fn clashing_keys(contents: Str) -> List<Text> {
   file = document.parse(contents)
-  clashes(file.sections, all_settings(file)).map(clash => clash.key.text())
+  clashes.find_all(file.sections, all_settings(file)).map(clash => clash.key.text())
 }
 
 test "each common way to write a setting is read" {

@@ -3,6 +3,7 @@ import ./document { Placed }
 import ./keys { Setting }
 import ./problem { Problem }
 import ./section { Name }
+import ./clashes
 
 // No section but `changed` has risen past an outside line that gives one of its keys another value,
 // unless the lines that it passed give the very same values as it does.
@@ -107,7 +108,7 @@ pub fn refuse_if_lifting(before: [Placed], after: [Placed], settings: [Setting],
 }
 
 // A section that has passed outside lines which disagree with it about this key.
-fn first_harmed(same_key: [Setting], lifts: Map<Name?, Lift>) -> keys.Use? {
+fn first_harmed(same_key: [Setting], lifts: Map<Name?, Lift>) -> clashes.Use? {
   claim if result is none {
     every mine in same_key {
       if lifts.get(mine.owner) is some(lift) { agrees(same_key, mine, lift.from, lift.to) }
@@ -116,7 +117,7 @@ fn first_harmed(same_key: [Setting], lifts: Map<Name?, Lift>) -> keys.Use? {
 
   outside = same_key.filter(setting => setting.owner is none)
   if outside.is_empty() { return none }
-  uses = keys.uses_of(same_key)
+  uses = clashes.uses_of(same_key)
   for at, use in uses {
     invariant every mine in same_key {
       if (any i in 0..at { uses[i].owner == mine.owner }) and lifts.get(mine.owner) is some(lift) {
