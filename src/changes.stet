@@ -6,6 +6,7 @@ import ./order
 import ./overrides
 import ./placement
 import ./problem { Problem }
+import ./regrouping
 import ./renaming
 import ./section { Header, Name, Section }
 import ./splits
@@ -97,9 +98,9 @@ pub fn apply(contents: [u8], change: Change, force: Bool) -> List<u8> {
   claim if succeeds and not change.is_rename() {
     if document.parse(contents) returns current {
       document.parse(result) returns next
-        and keys.keeps_keys(
-          keys.settings_of_both(current, next).0,
-          keys.settings_of_both(current, next).1,
+        and regrouping.keeps_keys(
+          regrouping.settings_of_both(current, next).0,
+          regrouping.settings_of_both(current, next).1,
           change.name(),
         )
     }
@@ -109,9 +110,9 @@ pub fn apply(contents: [u8], change: Change, force: Bool) -> List<u8> {
   claim if succeeds and not change.is_rename() and not change.asks_for_place() {
     if document.parse(contents) returns current {
       document.parse(result) returns next
-        and keys.keeps_own_heading(
-          keys.settings_of_both(current, next).0,
-          keys.settings_of_both(current, next).1,
+        and regrouping.keeps_own_heading(
+          regrouping.settings_of_both(current, next).0,
+          regrouping.settings_of_both(current, next).1,
           change.name(),
         )
     }
@@ -148,7 +149,7 @@ pub fn apply(contents: [u8], change: Change, force: Bool) -> List<u8> {
   if change.is_rename() { return written }
   if change is :set(header, _) { splits.refuse_if_splitting(current, next, header) }
   placement.refuse_if_displacing(current, next, change.name())
-  refuse_if_regrouping(current, next, change)
+  regrouping.refuse_if_regrouping(current, next, change.name(), change.asks_for_place())
   settings = keys.all_settings(next)
   clashes.refuse_if_clashing(next.sections, settings, change.name())
   overrides.refuse_if_lifting(current.sections, next.sections, settings, change.name())
@@ -405,21 +406,4 @@ fn with_section(current: Document, new: Section, place: placement.Place?) -> Lis
   }
 
   order.arrange(sections, at)
-}
-
-// Adding, moving or removing a [heading] can change what other owners' lines mean, and moving a
-// section can change what its own do.
-fn refuse_if_regrouping(current: Document, next: Document, change: Change) {
-  name = change.name()
-  (before, after) = keys.settings_of_both(current, next)
-  if not change.asks_for_place() and keys.own_regrouping(before, after, name) is some((was, now)) {
-    move = "from under {keys.heading_text(was)} to under {keys.heading_text(now)}"
-    advice = "so its settings need a [heading] of their own"
-    fail Problem { kind: :clash, message: "this would move section {name} {move}, {advice}" }
-  }
-
-  found = keys.first_regrouped(before, after, name) else return
-  harm =
-    "this would turn {found.was.text()} into {found.now.text()} in {keys.owner_text(found.owner)}"
-  fail Problem { kind: :clash, message: "{harm}, which needs a [heading] of its own" }
 }

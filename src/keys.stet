@@ -1,4 +1,4 @@
-// Reads lines as settings, and guards their headings.
+// Reads lines as settings.
 import ./document { Document, Placed }
 import ./section { CommentMark, Header, Name, Section, Syntax }
 import ./values
@@ -67,7 +67,7 @@ pub fn all_settings(file: Document) -> List<Setting> { settings_of(file, Reader.
 
 // A heading lasts until the next, whoever owns either, since the program that reads the file knows
 // nothing of sections.
-fn settings_of(file: Document, reader: Reader) -> List<Setting> {
+pub fn settings_of(file: Document, reader: Reader) -> List<Setting> {
   outside = reader.lines(file.outside)
   var scan = Scan {}, done = 0
   for placed in file.sections {
@@ -292,108 +292,4 @@ fn Reader.has_value(self, text: [u8]) -> Bool {
       or @is_comment(word)
       or (word[0].is_digit() and at < words.size - 1)
   }
-}
-
-// A setting whose line is untouched, but which has ended up under another heading.
-pub data Regrouped { owner: Name?, was: Key, now: Key }
-
-// A change can add or remove a comment mark, so both versions are read with all of them.
-pub fn settings_of_both(before: Document, after: Document) -> (List<Setting>, List<Setting>) {
-  comments = Reader.of(before.sections).comments.union(Reader.of(after.sections).comments)
-  reader = Reader { syntax: syntax_of_both(before.sections, after.sections), comments }
-  (settings_of(before, reader), settings_of(after, reader))
-}
-
-// Every owner but `changed` has the same keys as it had, under the same headings.
-pub spec fn keeps_keys(before: [Setting], after: [Setting], changed: Name) -> Bool {
-  every owner: Name? {
-    owner == changed or keys_of(before, owner) == keys_of(after, owner)
-  }
-}
-
-spec fn keys_of(settings: [Setting], owner: Name?) -> List<Key> {
-  settings.filter(setting => setting.owner == owner).map(setting => setting.key)
-}
-
-// The two files have to differ only in the section `changed`, and in where their sections are.
-pub fn first_regrouped(
-  take before: List<Setting>,
-  take after: List<Setting>,
-  changed: Name,
-) -> Regrouped? {
-  claim if result is none { keeps_keys(old before, old after, changed) }
-
-  (earlier, later) = (keys_by_owner(before, changed), keys_by_owner(after, changed))
-  if earlier == later { return none }
-  for owner, was in earlier {
-    for at, now in later[owner] {
-      if now != was[at] { return Regrouped { owner, was: was[at], now } }
-    }
-  }
-
-  panic("the other owners' lines are all still there")
-}
-
-fn keys_by_owner(take settings: List<Setting>, changed: Name) -> Map<Name?, List<Key>> {
-  claim every owner: Name? {
-    owner == changed or (result.get(owner) else []) == keys_of(old settings, owner)
-  }
-
-  var found = Map<Name?, List<Key>>()
-  for at, setting in take settings {
-    invariant every owner: Name? {
-      owner == changed or (found.get(owner) else []) == keys_of((old settings)[..at], owner)
-    }
-
-    if setting.owner != changed { found.get_or_insert(setting.owner, []).push(setting.key) }
-  }
-
-  found
-}
-
-// If both versions of the section have settings above any heading of their own, those are under the
-// same heading.
-pub spec fn keeps_own_heading(before: [Setting], after: [Setting], changed: Name) -> Bool {
-  every was in before {
-    every now in after {
-      if was.relies_on_heading(changed) and now.relies_on_heading(changed) {
-        was.key.heading == now.key.heading
-      }
-    }
-  }
-}
-
-spec fn Setting.relies_on_heading(self, owner: Name) -> Bool {
-  @owner == owner and @inherits_heading
-}
-
-// Returns the heading that the section relied on and the one that it would get, if they differ.
-pub fn own_regrouping(before: [Setting], after: [Setting], changed: Name) -> (List<u8>, List<u8>)? {
-  claim (result is none) == keeps_own_heading(before, after, changed)
-
-  (earlier, later) = (inherited_headings(before, changed), inherited_headings(after, changed))
-  was = try earlier.first_where(heading => later.any(other => other != heading))
-  now = try later.first_where(heading => heading != was)
-  (was, now)
-}
-
-fn inherited_headings(settings: [Setting], owner: Name) -> List<List<u8>> {
-  claim every setting in settings {
-    if setting.relies_on_heading(owner) { result.has(setting.key.heading) }
-  }
-
-  claim every heading in result {
-    any setting in settings {
-      setting.relies_on_heading(owner) and setting.key.heading == heading
-    }
-  }
-
-  var headings = List<List<u8>>()
-  for setting in settings {
-    if setting.owner == owner and setting.inherits_heading {
-      headings.push_unique(setting.key.heading)
-    }
-  }
-
-  headings
 }
