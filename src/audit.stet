@@ -1,12 +1,13 @@
 // Finds what hand edits have left wrong in a file.
+import ./clashes
 import ./document { Document }
 import ./keys
 import ./order
 import ./placement
 import ./problem { Problem }
+import ./reading
 import ./section { Name }
 import ./splits
-import ./clashes
 
 // Hand edits come first, then clashes, and then the order and the places.
 pub fn problems(file: Document) -> List<Problem> {
@@ -18,7 +19,7 @@ pub fn problems(file: Document) -> List<Problem> {
       })
       and order.honors_requests(file.sections)
       and every name: Name {
-        not placement.is_misplaced(file, keys.syntax_of(file.sections), name)
+        not placement.is_misplaced(file, reading.syntax_of(file.sections), name)
           and not splits.is_misplaced(file, name)
       }
   }
@@ -42,8 +43,8 @@ pub fn problems(file: Document) -> List<Problem> {
   }
 
   if order_problem(file) is some(misplaced) { found.push(misplaced) }
-  for stray in placement.misplaced(file, keys.syntax_of(file.sections)) {
-    (actual, asked) = (keys.heading_text(stray.found), placement.scope_text(stray.asked))
+  for stray in placement.misplaced(file, reading.syntax_of(file.sections)) {
+    (actual, asked) = (reading.heading_text(stray.found), placement.scope_text(stray.asked))
     found.push(Problem {
       kind: :contradiction,
       message: "section {stray.name} is misplaced: it's under {actual}, and should be {asked}",

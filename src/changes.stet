@@ -1,16 +1,17 @@
 // What setting, removing or renaming a section does to a file's contents, and when that's refused.
 import diff
+import ./clashes
 import ./document { Document, Placed }
 import ./keys
 import ./order
 import ./overrides
 import ./placement
 import ./problem { Problem }
+import ./reading
 import ./regrouping
 import ./renaming
 import ./section { Header, Name, Section }
 import ./splits
-import ./clashes
 
 pub type Change =
   | set(header: Header, settings: List<u8>)
@@ -206,7 +207,7 @@ spec fn is_settled(file: Document, change: Change) -> Bool {
   change is :set(header, _)
     and is_made(file.sections, change)
     and order.honors_requests(file.sections)
-    and not placement.is_misplaced(file, keys.syntax_of(file.sections), header.name)
+    and not placement.is_misplaced(file, reading.syntax_of(file.sections), header.name)
     and not splits.is_misplaced(file, header.name)
 }
 

@@ -2,6 +2,7 @@
 import ./document { Placed }
 import ./keys { Key, Setting }
 import ./problem { Problem }
+import ./reading
 import ./section { Name }
 
 // The values that one owner gives a key. There are several if it repeats the key.
@@ -44,7 +45,7 @@ spec fn values_of(settings: [Setting], owner: Name?, key: Key) -> List<List<u8>>
 spec fn has_shared(sections: [Placed], owner: Name?, name: [u8]) -> Bool {
   any placed in sections {
     placed.section.header.name == owner and any key in placed.section.header.shared_keys {
-      keys.key_name(keys.syntax_of(sections), key) == name
+      reading.key_name(reading.syntax_of(sections), key) == name
     }
   }
 }
@@ -111,15 +112,15 @@ fn shares_of(sections: [Placed]) -> Set<(Name?, List<u8>)> {
   claim every share in result { has_shared(sections, share.0, share.1) }
   claim every placed in sections {
     every name in placed.section.header.shared_keys {
-      result.has((placed.section.header.name, keys.key_name(keys.syntax_of(sections), name)))
+      result.has((placed.section.header.name, reading.key_name(reading.syntax_of(sections), name)))
     }
   }
 
-  syntax = keys.syntax_of(sections)
+  syntax = reading.syntax_of(sections)
   var shares = Set<(Name?, List<u8>)>()
   for placed in sections {
     header = placed.section.header
-    for name in header.shared_keys { shares.add((header.name, keys.key_name(syntax, name))) }
+    for name in header.shared_keys { shares.add((header.name, reading.key_name(syntax, name))) }
   }
 
   shares

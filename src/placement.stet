@@ -1,7 +1,7 @@
 // Puts sections under the headings that they ask for, and keeps them there.
 import ./document { Document }
-import ./keys { Heading, Reader }
 import ./problem { Problem }
+import ./reading { Heading, Reader }
 import ./section { Header, Name, Scope, Section, Syntax }
 import ./splits
 
@@ -19,7 +19,7 @@ pub fn wanted_heading(header: Header) -> Heading? {
     :under(line) => if line.has('\n') {
       none
     } else {
-      keys.last_heading(Reader.of_header(header).lines(line))
+      reading.last_heading(Reader.of_header(header).lines(line))
     }
     :global => some([])
   }
@@ -29,8 +29,9 @@ pub fn wanted_heading(header: Header) -> Heading? {
 spec fn heading_above(file: Document, reader: Reader, at: Int) -> Heading {
   placed = file.sections.get(at) else return []
   previous = file.sections.get(at - 1)
-  between = keys.lines_between(reader.lines(file.outside), previous?.offset else 0, placed.offset)
-  if keys.last_heading(between) is some(heading) { return heading }
+  between =
+    reading.lines_between(reader.lines(file.outside), previous?.offset else 0, placed.offset)
+  if reading.last_heading(between) is some(heading) { return heading }
   above = previous else return []
   reader.last_heading_in(above.section) else heading_above(file, reader, at - 1)
 }
@@ -47,8 +48,8 @@ pub spec fn is_misplaced(file: Document, syntax: Syntax, name: Name) -> Bool {
 
 // The section `changed` is where it asks to be, and so is every other one that was.
 pub spec fn keeps_headings(current: Document, next: Document, changed: Name) -> Bool {
-  syntax = keys.syntax_of_both(current.sections, next.sections)
-  not is_misplaced(next, keys.syntax_of(next.sections), changed) and every name: Name {
+  syntax = reading.syntax_of_both(current.sections, next.sections)
+  not is_misplaced(next, reading.syntax_of(next.sections), changed) and every name: Name {
     if is_misplaced(next, syntax, name) { name != changed and is_misplaced(current, syntax, name) }
   }
 }
@@ -67,7 +68,7 @@ fn headings_above(file: Document, reader: Reader) -> List<Heading> {
       heading.is_empty()
     }
 
-    heading = keys.last_heading(keys.lines_between(outside, done, placed.offset)) else heading
+    heading = reading.last_heading(reading.lines_between(outside, done, placed.offset)) else heading
     headings.push(heading)
     heading = reader.last_heading_in(placed.section) else heading
     done = placed.offset
@@ -108,7 +109,7 @@ pub data Place { index: Size, offset: Size }
 pub fn new_place(current: Document, new: Section) -> Place? {
   // A section that's unchanged, and already under its heading and outside every value, stays there.
   claim if current.sections_with(new) == current.sections
-      and not is_misplaced(current, keys.syntax_of(current.sections), new.header.name)
+      and not is_misplaced(current, reading.syntax_of(current.sections), new.header.name)
       and not splits.is_misplaced(current, new.header.name) {
     succeeds and result is none
   }
@@ -117,7 +118,7 @@ pub fn new_place(current: Document, new: Section) -> Place? {
   wanted = wanted_heading(new.header)
   draft = current.sections_with(new)
   next_reader = Reader.of(draft)
-  reader = Reader { ..next_reader, syntax: keys.syntax_of_both(current.sections, draft) }
+  reader = Reader { ..next_reader, syntax: reading.syntax_of_both(current.sections, draft) }
 
   // The two readers only differ if this change ends the ssh syntax.
   if current.find(new.header.name) is some(at)
@@ -149,7 +150,7 @@ fn pieces_without(file: Document, name: Name, reader: Reader) -> List<Piece> {
   var pieces: List<Piece> = [Piece { opens: some([]), end }]
   for at in 0..=file.sections.size {
     stop = file.sections.get(at)?.offset else file.outside.size
-    for line in keys.lines_between(outside, end.offset, stop) {
+    for line in reading.lines_between(outside, end.offset, stop) {
       end.offset = line.end
       if line.role is not :blank | :comment { pieces.push(Piece { opens: line.heading(), end }) }
     }
@@ -167,28 +168,28 @@ fn pieces_without(file: Document, name: Name, reader: Reader) -> List<Piece> {
 pub fn refuse_if_holding_heading(current: Document, new: Section) {
   asked = new.header.scope else return
   heading = Reader.of(current.sections_with(new)).last_heading_in(new) else return
-  reason = "the settings hold the heading {keys.heading_text(heading)}"
+  reason = "the settings hold the heading {reading.heading_text(heading)}"
   fail Problem { kind: :bad_input, message: "{reason}, so they can't go {scope_text(asked)}" }
 }
 
 pub fn refuse_if_displacing(current: Document, next: Document, changed: Name) {
   claim succeeds == keeps_headings(current, next, changed)
 
-  syntax = keys.syntax_of_both(current.sections, next.sections)
+  syntax = reading.syntax_of_both(current.sections, next.sections)
   already = Set.of(misplaced(current, syntax).map(stray => stray.name))
   for stray in misplaced(next, syntax) {
     if stray.name == changed or not already.has(stray.name) { fail displacement(stray) }
   }
 
   // If this change ends the ssh syntax, the next command will see other headings.
-  if keys.syntax_of(next.sections) == syntax { return }
-  for stray in misplaced(next, keys.syntax_of(next.sections)) {
+  if reading.syntax_of(next.sections) == syntax { return }
+  for stray in misplaced(next, reading.syntax_of(next.sections)) {
     if stray.name == changed { fail displacement(stray) }
   }
 }
 
 fn displacement(stray: Misplaced) -> Problem {
-  move = "from {scope_text(stray.asked)} to under {keys.heading_text(stray.found)}"
+  move = "from {scope_text(stray.asked)} to under {reading.heading_text(stray.found)}"
   Problem {
     kind: :clash,
     message: "this would move section {stray.name} {move}, against its request",

@@ -2,8 +2,8 @@ import ./helpers { written, written_as, written_as_ssh, written_under }
 
 fn misplaced_in(contents: Str) -> List<Text> {
   file = document.parse(contents)
-  misplaced(file, keys.syntax_of(file.sections))
-    .map(stray => "{stray.name} under {keys.heading_text(stray.found)}")
+  misplaced(file, reading.syntax_of(file.sections))
+    .map(stray => "{stray.name} under {reading.heading_text(stray.found)}")
 }
 
 test "a section is under the last heading above it, whoever owns that" {

@@ -1,15 +1,16 @@
 // Keeps each setting under its heading. Adding, moving or removing a [heading] can change what
 // other owners' lines mean, and moving a section can change what its own do.
 import ./document { Document }
-import ./keys { Heading, Key, Reader, Setting }
+import ./keys { Key, Setting }
 import ./problem { Problem }
+import ./reading { Heading, Reader }
 import ./section { Name }
 
 // A section that asks for a place has agreed to the heading that it gets there.
 pub fn refuse_if_regrouping(current: Document, next: Document, name: Name, asks_for_place: Bool) {
   (before, after) = settings_of_both(current, next)
   if not asks_for_place and own_regrouping(before, after, name) is some((was, now)) {
-    move = "from under {keys.heading_text(was)} to under {keys.heading_text(now)}"
+    move = "from under {reading.heading_text(was)} to under {reading.heading_text(now)}"
     advice = "so its settings need a [heading] of their own"
     fail Problem { kind: :clash, message: "this would move section {name} {move}, {advice}" }
   }
@@ -23,7 +24,7 @@ pub fn refuse_if_regrouping(current: Document, next: Document, name: Name, asks_
 // A change can add or remove a comment mark, so both versions are read with all of them.
 pub fn settings_of_both(before: Document, after: Document) -> (List<Setting>, List<Setting>) {
   comments = Reader.of(before.sections).comments.union(Reader.of(after.sections).comments)
-  reader = Reader { syntax: keys.syntax_of_both(before.sections, after.sections), comments }
+  reader = Reader { syntax: reading.syntax_of_both(before.sections, after.sections), comments }
   (keys.settings_of(before, reader), keys.settings_of(after, reader))
 }
 

@@ -1,9 +1,9 @@
 // Keeps sections from splitting a value of the outside text that takes several lines.
 import ./document { Document, Placed }
-import ./keys { Line, Reader }
 import ./order
 import ./placement { Place }
 import ./problem { Problem }
+import ./reading { Line, Reader }
 import ./section { Header, Name }
 
 pub spec fn is_inside_value(file: Document, offset: Int) -> Bool {

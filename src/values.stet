@@ -1,5 +1,5 @@
 // Finds where a value ends, if it's an array, a string in triple quotes or indented lines.
-import ./keys { Reader }
+import ./reading { Reader }
 
 const quote_chars = ascii_set("\"'")
 
