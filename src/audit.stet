@@ -19,7 +19,7 @@ pub fn problems(file: Document) -> List<Problem> {
       })
       and order.honors_requests(file.sections)
       and every name: Name {
-        not placement.is_misplaced(file, reading.syntax_of(file.sections), name)
+        not placement.is_misplaced(file, reading.Reader.of(file.sections), name)
           and not splits.is_misplaced(file, name)
       }
   }
@@ -43,7 +43,7 @@ pub fn problems(file: Document) -> List<Problem> {
   }
 
   if order_problem(file) is some(misplaced) { found.push(misplaced) }
-  for stray in placement.misplaced(file, reading.syntax_of(file.sections)) {
+  for stray in placement.misplaced(file, reading.Reader.of(file.sections)) {
     (actual, asked) = (reading.heading_text(stray.found), placement.scope_text(stray.asked))
     found.push(Problem {
       kind: :contradiction,

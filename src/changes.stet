@@ -207,7 +207,7 @@ spec fn is_settled(file: Document, change: Change) -> Bool {
   change is :set(header, _)
     and is_made(file.sections, change)
     and order.honors_requests(file.sections)
-    and not placement.is_misplaced(file, reading.syntax_of(file.sections), header.name)
+    and not placement.is_misplaced(file, reading.Reader.of(file.sections), header.name)
     and not splits.is_misplaced(file, header.name)
 }
 

@@ -1,8 +1,8 @@
 // Puts sections under the headings that they ask for, and keeps them there.
 import ./document { Document }
 import ./problem { Problem }
-import ./reading { Heading, Reader }
-import ./section { Header, Name, Scope, Section, Syntax }
+import ./reading { Heading, Reader, Readers }
+import ./section { Header, Name, Scope, Section }
 import ./splits
 
 // Where a section asks to be, as it wrote it.
@@ -37,20 +37,21 @@ spec fn heading_above(file: Document, reader: Reader, at: Int) -> Heading {
 }
 
 // Whether the file has this section somewhere other than where it asks to be.
-pub spec fn is_misplaced(file: Document, syntax: Syntax, name: Name) -> Bool {
+pub spec fn is_misplaced(file: Document, reader: Reader, name: Name) -> Bool {
   any at, placed in file.sections {
     placed.section.header.name == name
       and placed.section.header.scope is not none
-      and wanted_heading(placed.section.header)
-        != heading_above(file, Reader { ..Reader.of(file.sections), syntax }, at)
+      and wanted_heading(placed.section.header) != heading_above(file, reader, at)
   }
 }
 
 // The section `changed` is where it asks to be, and so is every other one that was.
 pub spec fn keeps_headings(current: Document, next: Document, changed: Name) -> Bool {
-  syntax = reading.syntax_of_both(current.sections, next.sections)
-  not is_misplaced(next, reading.syntax_of(next.sections), changed) and every name: Name {
-    if is_misplaced(next, syntax, name) { name != changed and is_misplaced(current, syntax, name) }
+  readers = Readers.of(current.sections, next.sections)
+  not is_misplaced(next, Reader.of(next.sections), changed) and every name: Name {
+    if is_misplaced(next, readers.after, name) {
+      name != changed and is_misplaced(current, readers.before, name)
+    }
   }
 }
 
@@ -80,16 +81,15 @@ fn headings_above(file: Document, reader: Reader) -> List<Heading> {
 // A section that isn't where it asked to be.
 pub data Misplaced { name: Name, asked: Scope, found: Heading }
 
-// `syntax` is how the headings are read.
-pub fn misplaced(file: Document, syntax: Syntax) -> List<Misplaced> {
+pub fn misplaced(file: Document, reader: Reader) -> List<Misplaced> {
   claim every name: Name {
-    is_misplaced(file, syntax, name) == any stray in result { stray.name == name }
+    is_misplaced(file, reader, name) == any stray in result { stray.name == name }
   }
 
   var strays = List<Misplaced>()
   if file.sections.all(placed => placed.section.header.scope is none) { return strays }
 
-  headings = headings_above(file, Reader { ..Reader.of(file.sections), syntax })
+  headings = headings_above(file, reader)
   for at, placed in file.sections {
     header = placed.section.header
     if header.scope is some(asked) and wanted_heading(header) != headings[at] {
@@ -109,7 +109,7 @@ pub data Place { index: Size, offset: Size }
 pub fn new_place(current: Document, new: Section) -> Place? {
   // A section that's unchanged, and already under its heading and outside every value, stays there.
   claim if current.sections_with(new) == current.sections
-      and not is_misplaced(current, reading.syntax_of(current.sections), new.header.name)
+      and not is_misplaced(current, Reader.of(current.sections), new.header.name)
       and not splits.is_misplaced(current, new.header.name) {
     succeeds and result is none
   }
@@ -118,7 +118,7 @@ pub fn new_place(current: Document, new: Section) -> Place? {
   wanted = wanted_heading(new.header)
   draft = current.sections_with(new)
   next_reader = Reader.of(draft)
-  reader = Reader { ..next_reader, syntax: reading.syntax_of_both(current.sections, draft) }
+  reader = Readers.of(current.sections, draft).after
 
   // The two readers only differ if this change ends the ssh syntax.
   if current.find(new.header.name) is some(at)
@@ -175,15 +175,15 @@ pub fn refuse_if_holding_heading(current: Document, new: Section) {
 pub fn refuse_if_displacing(current: Document, next: Document, changed: Name) {
   claim succeeds == keeps_headings(current, next, changed)
 
-  syntax = reading.syntax_of_both(current.sections, next.sections)
-  already = Set.of(misplaced(current, syntax).map(stray => stray.name))
-  for stray in misplaced(next, syntax) {
+  readers = Readers.of(current.sections, next.sections)
+  already = Set.of(misplaced(current, readers.before).map(stray => stray.name))
+  for stray in misplaced(next, readers.after) {
     if stray.name == changed or not already.has(stray.name) { fail displacement(stray) }
   }
 
   // If this change ends the ssh syntax, the next command will see other headings.
-  if reading.syntax_of(next.sections) == syntax { return }
-  for stray in misplaced(next, reading.syntax_of(next.sections)) {
+  if reading.syntax_of(next.sections) == readers.after.syntax { return }
+  for stray in misplaced(next, Reader.of(next.sections)) {
     if stray.name == changed { fail displacement(stray) }
   }
 }

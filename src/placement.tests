@@ -2,7 +2,7 @@ import ./helpers { written, written_as, written_as_ssh, written_under }
 
 fn misplaced_in(contents: Str) -> List<Text> {
   file = document.parse(contents)
-  misplaced(file, reading.syntax_of(file.sections))
+  misplaced(file, Reader.of(file.sections))
     .map(stray => "{stray.name} under {reading.heading_text(stray.found)}")
 }
 

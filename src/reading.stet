@@ -25,11 +25,6 @@ pub fn syntax_of(sections: [Placed]) -> Syntax {
   if sections.any(placed => placed.section.header.syntax == :ssh) { :ssh } else { :general }
 }
 
-// How the headings of two versions of a file are read, so that they can be compared.
-pub fn syntax_of_both(before: [Placed], after: [Placed]) -> Syntax {
-  if syntax_of(before) == :ssh { :ssh } else { syntax_of(after) }
-}
-
 pub fn Reader.of(sections: [Placed]) -> Reader {
   var comments = Set.of(usual_comments)
   for placed in sections { comments.add(placed.section.header.comment) }
@@ -41,6 +36,23 @@ pub fn Reader.of_header(header: Header) -> Reader {
   var comments = Set.of(usual_comments)
   comments.add(header.comment)
   Reader { syntax: header.syntax, comments }
+}
+
+// How two versions of a file are read, so that their headings can be compared. If either asks for
+// ssh, both are read that way. Each keeps its own comment marks, since a mark that comes or goes
+// can take a section from its heading, by deciding whether `[db] // note` is one.
+pub data Readers { before: Reader, after: Reader }
+
+pub fn Readers.of(before: [Placed], after: [Placed]) -> Readers {
+  (was, now) = (Reader.of(before), Reader.of(after))
+  syntax = if was.syntax == :ssh { was.syntax } else { now.syntax }
+  Readers { before: Reader { ..was, syntax }, after: Reader { ..now, syntax } }
+}
+
+// One reader for both versions, for comparing their settings one by one. With its own marks, a line
+// such as `// note` could be a setting in one version and a comment in the other.
+pub fn Readers.with_all_marks(self) -> Reader {
+  Reader { ..@before, comments: @before.comments.union(@after.comments) }
 }
 
 pub type Role =

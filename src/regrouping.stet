@@ -3,7 +3,7 @@
 import ./document { Document }
 import ./keys { Key, Setting }
 import ./problem { Problem }
-import ./reading { Heading, Reader }
+import ./reading { Heading, Readers }
 import ./section { Name }
 
 // A section that asks for a place has agreed to the heading that it gets there.
@@ -21,10 +21,8 @@ pub fn refuse_if_regrouping(current: Document, next: Document, name: Name, asks_
   fail Problem { kind: :clash, message: "{harm}, which needs a [heading] of its own" }
 }
 
-// A change can add or remove a comment mark, so both versions are read with all of them.
 pub fn settings_of_both(before: Document, after: Document) -> (List<Setting>, List<Setting>) {
-  comments = Reader.of(before.sections).comments.union(Reader.of(after.sections).comments)
-  reader = Reader { syntax: reading.syntax_of_both(before.sections, after.sections), comments }
+  reader = Readers.of(before.sections, after.sections).with_all_marks()
   (keys.settings_of(before, reader), keys.settings_of(after, reader))
 }
 
