@@ -18,10 +18,7 @@ pub fn problems(file: Document) -> List<Problem> {
         not clashes.is_clashing(file.sections, keys.all_settings(file), owner)
       })
       and order.honors_requests(file.sections)
-      and every name: Name {
-        not placement.is_misplaced(file, reading.Reader.of(file.sections), name)
-          and not splits.is_misplaced(file, name)
-      }
+      and every name: Name { not placement.is_misplaced(file, name) }
   }
 
   var found = List<Problem>()
@@ -43,21 +40,7 @@ pub fn problems(file: Document) -> List<Problem> {
   }
 
   if order_problem(file) is some(misplaced) { found.push(misplaced) }
-  for stray in placement.misplaced(file, reading.Reader.of(file.sections)) {
-    (actual, asked) = (reading.heading_text(stray.found), placement.scope_text(stray.asked))
-    found.push(Problem {
-      kind: :contradiction,
-      message: "section {stray.name} is misplaced: it's under {actual}, and should be {asked}",
-    })
-  }
-
-  for name in splits.misplaced(file) {
-    found.push(Problem {
-      kind: :contradiction,
-      message: "section {name} is misplaced: it's inside a value of several lines",
-    })
-  }
-
+  found.append(placement.problems(file))
   found
 }
 

@@ -2,6 +2,7 @@
 import diff
 import ./clashes
 import ./document { Document, Placed }
+import ./headings
 import ./keys
 import ./order
 import ./overrides
@@ -65,7 +66,7 @@ pub fn apply(contents: [u8], change: Change, force: Bool) -> List<u8> {
   // The section is under the heading that it asked for, and no other is taken from its own.
   claim if succeeds and not change.is_rename() {
     if document.parse(contents) returns current {
-      document.parse(result) returns next and placement.keeps_headings(current, next, change.name())
+      document.parse(result) returns next and headings.keeps_headings(current, next, change.name())
     }
   }
 
@@ -149,7 +150,7 @@ pub fn apply(contents: [u8], change: Change, force: Bool) -> List<u8> {
   // A rename leaves every setting and heading as it was, so it can't cause any of these.
   if change.is_rename() { return written }
   if change is :set(header, _) { splits.refuse_if_splitting(current, next, header) }
-  placement.refuse_if_displacing(current, next, change.name())
+  headings.refuse_if_displacing(current, next, change.name())
   regrouping.refuse_if_regrouping(current, next, change.name(), change.asks_for_place())
   settings = keys.all_settings(next)
   clashes.refuse_if_clashing(next.sections, settings, change.name())
@@ -207,8 +208,7 @@ spec fn is_settled(file: Document, change: Change) -> Bool {
   change is :set(header, _)
     and is_made(file.sections, change)
     and order.honors_requests(file.sections)
-    and not placement.is_misplaced(file, reading.Reader.of(file.sections), header.name)
-    and not splits.is_misplaced(file, header.name)
+    and not placement.is_misplaced(file, header.name)
 }
 
 // The new file's contents, and what the next run will make of them.
@@ -244,8 +244,8 @@ spec fn is_made(sections: [Placed], change: Change) -> Bool {
 // What everybody else who uses the file can count on.
 spec fn is_fair(current: Document, next: Document, change: Change) -> Bool {
   keeps_outside(current, next)
-    and keeps_others(current.sections, next.sections, change.name())
-    and keeps_others(next.sections, current.sections, change.new_name())
+    and order.keeps_others(current.sections, next.sections, change.name())
+    and order.keeps_others(next.sections, current.sections, change.new_name())
     and (if change is :set(_, _) { order.honors_requests(next.sections) })
 }
 
@@ -259,14 +259,6 @@ spec fn keeps_outside(current: Document, next: Document) -> Bool {
     (false, true) => was == document.without_final_newline(now)
     (true, false) => now == was or now == document.without_final_newline(was)
     else => now == was
-  }
-}
-
-spec fn keeps_others(before: [Placed], after: [Placed], name: Name) -> Bool {
-  every placed in before {
-    if placed.section.header.name != name {
-      any kept in after { kept.section == placed.section }
-    }
   }
 }
 
@@ -310,7 +302,7 @@ fn changed(current: Document, change: Change, force: Bool, newline: [u8]) -> Doc
     :rename(from, to) => return renaming.renamed(current, from, to)
   }
 
-  if replacement is some(new) { placement.refuse_if_holding_heading(current, new) }
+  if replacement is some(new) { headings.refuse_if_holding_heading(current, new) }
 
   for placed in current.sections {
     if placed.section.header.name == change.name() and not force {
@@ -322,12 +314,8 @@ fn changed(current: Document, change: Change, force: Bool, newline: [u8]) -> Doc
 
   sections = if replacement is some(new) {
     prove if is_made(current.sections, change) { current.sections_with(new) == current.sections }
-    placement.refuse_if_mixing_syntaxes(current, new.header)
-    planned = with_section(current, new, placement.new_place(current, new))
-    match splits.way_out(current, planned, new.header) {
-      some(place) => with_section(current, new, place)
-      none => planned
-    }
+    headings.refuse_if_mixing_syntaxes(current, new.header)
+    placement.arranged_with(current, new)
   } else {
     current.sections.filter(placed => placed.section.header.name != change.name())
   }
@@ -359,52 +347,4 @@ fn refuse_if_commented_out(current: Document, name: Name) {
   if not current.has_commented_out(name) { return }
   advice = "With --force, it would be added again."
   fail Problem { kind: :edited, message: "section {name} was commented out by hand. {advice}" }
-}
-
-// As far as the ordering requests allow, the section goes to `place`. If that's none, one that's
-// already there keeps its place, and a new one goes at the end of the file.
-fn with_section(current: Document, new: Section, place: placement.Place?) -> List<Placed> {
-  proved require document.has_distinct_names(current.sections)
-  claim if succeeds {
-    order.others_only_rise(current.sections, result, new.header.name)
-  }
-
-  claim if order.has_room(order.all_but(current.sections, new.header.name), new.header) {
-    succeeds
-      and order.all_but(result, new.header.name) == order.all_but(current.sections, new.header.name)
-  }
-
-  claim if succeeds { keeps_others(current.sections, result, new.header.name) }
-  claim if succeeds { keeps_others(result, current.sections, new.header.name) }
-  claim if succeeds {
-    any placed in result {
-      placed.section.header == new.header
-        and section.lines_of(placed.section.bytes) == section.lines_of(new.bytes)
-    }
-  }
-
-  claim if place is none
-      and current.sections_with(new) == current.sections
-      and order.honors_requests(current.sections) {
-    succeeds and result == current.sections
-  }
-
-  var sections = current.sections_with(new)
-  var at = current.find(new.header.name) else current.sections.size
-  prove sections.without(at) == order.all_but(current.sections, new.header.name) by {
-    if at < current.sections.size { order.all_but_one(current.sections, at, new.header.name) }
-  }
-
-  if place is some(target) {
-    moved = sections.remove(at)
-    sections.insert(target.index, Placed { ..moved, offset: target.offset })
-    at = target.index
-  }
-
-  prove sections.without(at) == order.all_but(current.sections, new.header.name)
-  prove order.all_but(sections, new.header.name) == sections.without(at) by {
-    order.all_but_skips(sections, at, new.header.name)
-  }
-
-  order.arrange(sections, at)
 }

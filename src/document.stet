@@ -6,6 +6,10 @@ pub const utf8_mark: [u8] = [0xef, 0xbb, 0xbf]
 // A section, and how many bytes of the outside text come before it.
 pub data Placed { offset: Size, section: Section }
 
+// A point outside every section: how many of the other sections are above it, and how many bytes of
+// the outside text.
+pub data Place { index: Size, offset: Size }
+
 // The outside text is kept in one piece, so that sections can come, go and move without touching
 // it.
 //

@@ -6,7 +6,7 @@ import system
 import ./audit
 import ./changes { Change }
 import ./document { Damage }
-import ./placement
+import ./headings
 import ./problem { Problem }
 import ./section { CommentMark, Header, Name, Scope }
 import ./shared_file
@@ -91,7 +91,7 @@ fn set(path: Path, name: Name, options: SetOptions) {
     syntax: if options.syntax is none { :general } else { :ssh },
   }
 
-  if header.scope is not none and placement.wanted_heading(header) is none {
+  if header.scope is not none and headings.wanted_heading(header) is none {
     examples = "such as [db], or with --syntax ssh, a Host or Match line"
     fail Problem { kind: :bad_input, message: "--under has to be one heading line, {examples}" }
   }

@@ -50,6 +50,15 @@ pub spec fn all_but(sections: [Placed], name: Name) -> List<Placed> {
   sections.filter(placed => placed.section.header.name != name)
 }
 
+// Every section of `before` but `name` is in `after`, byte for byte.
+pub spec fn keeps_others(before: [Placed], after: [Placed], name: Name) -> Bool {
+  every placed in before {
+    if placed.section.header.name != name {
+      any kept in after { kept.section == placed.section }
+    }
+  }
+}
+
 // No section but `name` has more of the outside text above it than it had.
 pub spec fn others_only_rise(before: [Placed], after: [Placed], name: Name) -> Bool {
   every now in after {

@@ -1,210 +1,118 @@
-// Puts sections under the headings that they ask for, and keeps them there.
-import ./document { Document }
+// Decides where a section goes, and says which sections aren't where they asked to be.
+//
+// A place has to be under the right heading (headings.stet), outside every value (splits.stet) and
+// in the order that was requested (order.stet). This module puts the three together.
+import ./document { Document, Place, Placed }
+import ./headings
+import ./order
 import ./problem { Problem }
-import ./reading { Heading, Reader, Readers }
-import ./section { Header, Name, Scope, Section }
+import ./reading { Reader }
+import ./section { Name, Section }
 import ./splits
 
-// Where a section asks to be, as it wrote it.
-pub fn scope_text(scope: Scope) -> Text {
-  match scope {
-    :under(line) => "under {line.trim().utf8_lossy()}"
-    :global => "above every heading"
-  }
+// Whether this section asks for a place, and is under another heading or inside a value instead.
+pub spec fn is_misplaced(file: Document, name: Name) -> Bool {
+  headings.is_astray(file, Reader.of(file.sections), name) or splits.is_trapped(file, name)
 }
 
-// Returns none if the section asks for nothing, or for what's no heading in its own syntax.
-pub fn wanted_heading(header: Header) -> Heading? {
-  match try header.scope {
-    :under(line) => if line.has('\n') {
-      none
-    } else {
-      reading.last_heading(Reader.of_header(header).lines(line))
-    }
-    :global => some([])
-  }
+// Says what's wrong with the place of each section that's misplaced.
+pub fn problems(file: Document) -> List<Problem> {
+  claim result.is_empty() == every name: Name { not is_misplaced(file, name) }
+
+  strays = headings.find_strays(file, Reader.of(file.sections)).map(stray => {
+    (actual, asked) = (reading.heading_text(stray.found), headings.scope_text(stray.asked))
+    misplacement(stray.name, "it's under {actual}, and should be {asked}")
+  })
+
+  trapped = splits.find_trapped(file)
+  strays + trapped.map(name => misplacement(name, "it's inside a value of several lines"))
 }
 
-// The last heading above the section at `at`, whoever owns it.
-spec fn heading_above(file: Document, reader: Reader, at: Int) -> Heading {
-  placed = file.sections.get(at) else return []
-  previous = file.sections.get(at - 1)
-  between =
-    reading.lines_between(reader.lines(file.outside), previous?.offset else 0, placed.offset)
-  if reading.last_heading(between) is some(heading) { return heading }
-  above = previous else return []
-  reader.last_heading_in(above.section) else heading_above(file, reader, at - 1)
+fn misplacement(name: Name, reason: Str) -> Problem {
+  Problem { kind: :contradiction, message: "section {name} is misplaced: {reason}" }
 }
 
-// Whether the file has this section somewhere other than where it asks to be.
-pub spec fn is_misplaced(file: Document, reader: Reader, name: Name) -> Bool {
-  any at, placed in file.sections {
-    placed.section.header.name == name
-      and placed.section.header.scope is not none
-      and wanted_heading(placed.section.header) != heading_above(file, reader, at)
-  }
+// The file's sections once `new` is set, each in its place.
+pub fn arranged_with(current: Document, new: Section) -> List<Placed> {
+  proved require document.has_distinct_names(current.sections)
+
+  planned = with_section(current, new, place_asked_for(current, new))
+
+  // Ordering requests may have moved the section, so only now is it known whether it's inside a
+  // value. If it is, this starts over, so that no other section moves for a place that's given up.
+  way_out = splits.way_out(current, planned, new.header) else return planned
+  with_section(current, new, way_out)
 }
 
-// The section `changed` is where it asks to be, and so is every other one that was.
-pub spec fn keeps_headings(current: Document, next: Document, changed: Name) -> Bool {
-  readers = Readers.of(current.sections, next.sections)
-  not is_misplaced(next, Reader.of(next.sections), changed) and every name: Name {
-    if is_misplaced(next, readers.after, name) {
-      name != changed and is_misplaced(current, readers.before, name)
-    }
-  }
-}
-
-fn headings_above(file: Document, reader: Reader) -> List<Heading> {
-  claim result.size == file.sections.size
-  claim every at, heading in result { heading == heading_above(file, reader, at) }
-
-  outside = reader.lines(file.outside)
-  var headings = List<Heading>(), heading: Heading = [], done = 0
-  for at, placed in file.sections {
-    invariant headings.size == at and done == (file.sections.get(at - 1)?.offset else 0)
-    invariant if file.sections.get(at - 1) is some(previous) {
-      heading == (reader.last_heading_in(previous.section) else headings[at - 1])
-    } else {
-      heading.is_empty()
-    }
-
-    heading = reading.last_heading(reading.lines_between(outside, done, placed.offset)) else heading
-    headings.push(heading)
-    heading = reader.last_heading_in(placed.section) else heading
-    done = placed.offset
-  }
-
-  headings
-}
-
-// A section that isn't where it asked to be.
-pub data Misplaced { name: Name, asked: Scope, found: Heading }
-
-pub fn misplaced(file: Document, reader: Reader) -> List<Misplaced> {
-  claim every name: Name {
-    is_misplaced(file, reader, name) == any stray in result { stray.name == name }
-  }
-
-  var strays = List<Misplaced>()
-  if file.sections.all(placed => placed.section.header.scope is none) { return strays }
-
-  headings = headings_above(file, reader)
-  for at, placed in file.sections {
-    header = placed.section.header
-    if header.scope is some(asked) and wanted_heading(header) != headings[at] {
-      strays.push(Misplaced { name: header.name, asked, found: headings[at] })
-    }
-  }
-
-  strays
-}
-
-// A point outside every section: how many of the other sections are above it, and how many bytes of
-// the outside text.
-pub data Place { index: Size, offset: Size }
-
-// Where `new` has to go to be under its heading. Returns none if it asks for none, or is there and
-// outside every value. The place may be inside one, which `splits.way_out` mends after ordering.
-pub fn new_place(current: Document, new: Section) -> Place? {
-  // A section that's unchanged, and already under its heading and outside every value, stays there.
+// Where `new` asks to go. Returns none if it asks for no place, or has one that will do.
+fn place_asked_for(current: Document, new: Section) -> Place? {
+  // A section that's unchanged, and isn't misplaced, stays where it is.
   claim if current.sections_with(new) == current.sections
-      and not is_misplaced(current, Reader.of(current.sections), new.header.name)
-      and not splits.is_misplaced(current, new.header.name) {
+      and not is_misplaced(current, new.header.name) {
     succeeds and result is none
   }
 
   asked = try new.header.scope
-  wanted = wanted_heading(new.header)
   draft = current.sections_with(new)
-  next_reader = Reader.of(draft)
-  reader = Readers.of(current.sections, draft).after
-
-  // The two readers only differ if this change ends the ssh syntax.
   if current.find(new.header.name) is some(at)
-      and headings_above(current, reader)[at] == wanted
-      and (reader == next_reader or headings_above(current, next_reader)[at] == wanted)
+      and headings.is_under_wanted(current, draft, at, new.header)
       and not splits.offsets_inside(current.outside, draft).has(current.sections[at].offset) {
     return none
   }
 
-  pieces = pieces_without(current, new.header.name, reader)
-  first = pieces.find_where(piece => piece.opens is some(heading) and heading == wanted) else {
-    note = if reader.syntax == new.header.syntax { "" } else { ", since the file is read as ssh" }
-    fail Problem { kind: :no_place, message: "there's no place {scope_text(asked)}{note}" }
-  }
-
-  // ssh takes a key's first value.
-  if reader.syntax == :ssh { return pieces[first].end }
-  rest = pieces[first + 1..]
-  pieces[first + (rest.find_where(piece => piece.opens is not none) else rest.size)].end
+  headings.place_under(current, draft, new.header, asked)
 }
 
-// What a section can be put just after: the top of the file, another section, or an outside line
-// of a heading or a setting. `opens` is the last block that begins in it, if any does.
-data Piece { opens: Heading?, end: Place }
+// As far as the ordering requests allow, the section goes to `place`. If that's none, one that's
+// already there keeps its place, and a new one goes at the end of the file.
+fn with_section(current: Document, new: Section, place: Place?) -> List<Placed> {
+  proved require document.has_distinct_names(current.sections)
+  claim if succeeds {
+    order.others_only_rise(current.sections, result, new.header.name)
+  }
 
-fn pieces_without(file: Document, name: Name, reader: Reader) -> List<Piece> {
-  outside = reader.lines(file.outside)
-  var end = Place { index: 0, offset: file.first_offset() }
-  var pieces: List<Piece> = [Piece { opens: some([]), end }]
-  for at in 0..=file.sections.size {
-    stop = file.sections.get(at)?.offset else file.outside.size
-    for line in reading.lines_between(outside, end.offset, stop) {
-      end.offset = line.end
-      if line.role is not :blank | :comment { pieces.push(Piece { opens: line.heading(), end }) }
-    }
+  claim if order.has_room(order.all_but(current.sections, new.header.name), new.header) {
+    succeeds
+      and order.all_but(result, new.header.name) == order.all_but(current.sections, new.header.name)
+  }
 
-    if file.sections.get(at) is some(placed) and placed.section.header.name != name {
-      end.index += 1
-      pieces.push(Piece { opens: reader.last_heading_in(placed.section), end })
+  claim if succeeds {
+    order.keeps_others(current.sections, result, new.header.name)
+  }
+
+  claim if succeeds {
+    order.keeps_others(result, current.sections, new.header.name)
+  }
+
+  claim if succeeds {
+    any placed in result {
+      placed.section.header == new.header
+        and section.lines_of(placed.section.bytes) == section.lines_of(new.bytes)
     }
   }
 
-  pieces
-}
-
-// The settings below a heading of the section's own wouldn't be where it asks to be.
-pub fn refuse_if_holding_heading(current: Document, new: Section) {
-  asked = new.header.scope else return
-  heading = Reader.of(current.sections_with(new)).last_heading_in(new) else return
-  reason = "the settings hold the heading {reading.heading_text(heading)}"
-  fail Problem { kind: :bad_input, message: "{reason}, so they can't go {scope_text(asked)}" }
-}
-
-pub fn refuse_if_displacing(current: Document, next: Document, changed: Name) {
-  claim succeeds == keeps_headings(current, next, changed)
-
-  readers = Readers.of(current.sections, next.sections)
-  already = Set.of(misplaced(current, readers.before).map(stray => stray.name))
-  for stray in misplaced(next, readers.after) {
-    if stray.name == changed or not already.has(stray.name) { fail displacement(stray) }
+  claim if place is none
+      and current.sections_with(new) == current.sections
+      and order.honors_requests(current.sections) {
+    succeeds and result == current.sections
   }
 
-  // If this change ends the ssh syntax, the next command will see other headings.
-  if reading.syntax_of(next.sections) == readers.after.syntax { return }
-  for stray in misplaced(next, Reader.of(next.sections)) {
-    if stray.name == changed { fail displacement(stray) }
+  var sections = current.sections_with(new)
+  var at = current.find(new.header.name) else current.sections.size
+  prove sections.without(at) == order.all_but(current.sections, new.header.name) by {
+    if at < current.sections.size { order.all_but_one(current.sections, at, new.header.name) }
   }
-}
 
-fn displacement(stray: Misplaced) -> Problem {
-  move = "from {scope_text(stray.asked)} to under {reading.heading_text(stray.found)}"
-  Problem {
-    kind: :clash,
-    message: "this would move section {stray.name} {move}, against its request",
+  if place is some(target) {
+    moved = sections.remove(at)
+    sections.insert(target.index, Placed { ..moved, offset: target.offset })
+    at = target.index
   }
-}
 
-// The ssh syntax has no bracketed headings, so a section that asked for one would lose it.
-pub fn refuse_if_mixing_syntaxes(current: Document, header: Header) {
-  if header.syntax != :ssh { return }
-  for placed in current.sections {
-    other = placed.section.header
-    some(:under(line)) = other.scope else continue
-    is_bracketed = other.syntax == :general and wanted_heading(other) is not none
-    if other.name == header.name or not is_bracketed { continue }
-    request = "section {other.name} asks to be {scope_text(:under(line))}"
-    fail Problem { kind: :clash, message: "{request}, which is no heading in the ssh syntax" }
+  prove sections.without(at) == order.all_but(current.sections, new.header.name)
+  prove order.all_but(sections, new.header.name) == sections.without(at) by {
+    order.all_but_skips(sections, at, new.header.name)
   }
+
+  order.arrange(sections, at)
 }

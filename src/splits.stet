@@ -1,7 +1,6 @@
 // Keeps sections from splitting a value of the outside text that takes several lines.
-import ./document { Document, Placed }
+import ./document { Document, Place, Placed }
 import ./order
-import ./placement { Place }
 import ./problem { Problem }
 import ./reading { Line, Reader }
 import ./section { Header, Name }
@@ -11,7 +10,7 @@ pub spec fn is_inside_value(file: Document, offset: Int) -> Bool {
 }
 
 // Whether this section asks for a place, and is inside a value instead.
-pub spec fn is_misplaced(file: Document, name: Name) -> Bool {
+pub spec fn is_trapped(file: Document, name: Name) -> Bool {
   any placed in file.sections {
     placed.section.header.name == name
       and placed.section.header.scope is not none
@@ -57,8 +56,8 @@ pub fn offsets_inside(outside: [u8], sections: [Placed]) -> Set<Size> {
   offsets
 }
 
-pub fn misplaced(file: Document) -> List<Name> {
-  claim every name: Name { result.has(name) == is_misplaced(file, name) }
+pub fn find_trapped(file: Document) -> List<Name> {
+  claim every name: Name { result.has(name) == is_trapped(file, name) }
 
   var names = List<Name>()
   if file.sections.all(placed => placed.section.header.scope is none) { return names }
@@ -98,7 +97,7 @@ pub fn way_out(current: Document, planned: [Placed], new: Header) -> Place? {
   claim if planned == current.sections
       and document.has_distinct_names(planned)
       and planned.any(placed => placed.section.header == new)
-      and not is_misplaced(current, new.name) {
+      and not is_trapped(current, new.name) {
     succeeds and result is none
   }
 
