@@ -5,9 +5,7 @@ import ./keys
 import ./order
 import ./placement
 import ./problem { Problem }
-import ./reading
 import ./section { Name }
-import ./splits
 
 // Hand edits come first, then clashes, and then the order and the places.
 pub fn problems(file: Document) -> List<Problem> {

@@ -8,7 +8,6 @@ import ./order
 import ./overrides
 import ./placement
 import ./problem { Problem }
-import ./reading
 import ./regrouping
 import ./renaming
 import ./section { Header, Name, Section }
@@ -20,7 +19,7 @@ pub type Change =
   | rename(from: Name, to: Name)
 
 // The section's name before the change.
-fn Change.name(self) -> Name {
+spec fn Change.name(self) -> Name {
   match self {
     :set(header, _) => header.name
     :remove(name) | :rename(name, _) => name
@@ -30,10 +29,6 @@ fn Change.name(self) -> Name {
 spec fn Change.new_name(self) -> Name {
   if self is :rename(_, to) { to } else { @name() }
 }
-
-fn Change.is_rename(self) -> Bool { self is :rename(_, _) }
-
-fn Change.asks_for_place(self) -> Bool { self is :set(header, _) and header.scope is not none }
 
 // `force` is permission to discard hand edits of the section that's being changed.
 pub fn apply(contents: [u8], change: Change, force: Bool) -> List<u8> {
@@ -51,72 +46,6 @@ pub fn apply(contents: [u8], change: Change, force: Bool) -> List<u8> {
   claim if succeeds {
     if document.parse(contents) returns current {
       document.parse(result) returns next and keeps_places(current.sections, next.sections, change)
-    }
-  }
-
-  // A rename changes nothing but the name, and leaves a good order good.
-  claim if succeeds and change is :rename(from, to) {
-    if document.parse(contents) returns current {
-      document.parse(result) returns next
-        and renaming.is_renamed(current.sections, next.sections, from, to)
-        and (if order.honors_requests(current.sections) { order.honors_requests(next.sections) })
-    }
-  }
-
-  // The section is under the heading that it asked for, and no other is taken from its own.
-  claim if succeeds and not change.is_rename() {
-    if document.parse(contents) returns current {
-      document.parse(result) returns next and headings.keeps_headings(current, next, change.name())
-    }
-  }
-
-  // No section is put inside a value of the outside text.
-  claim if succeeds and change is :set(header, _) {
-    if document.parse(contents) returns current {
-      document.parse(result) returns next and splits.splits_no_value(current, next, header)
-    }
-  }
-
-  // Nobody else sets one of the section's keys differently, unless one of the two shares it.
-  claim if succeeds and not change.is_rename() {
-    document.parse(result) returns next
-      and not clashes.is_clashing(next.sections, keys.all_settings(next), change.name())
-  }
-
-  // Nobody else's section is lifted above an outside line that it overrides.
-  claim if succeeds and not change.is_rename() {
-    if document.parse(contents) returns current {
-      document.parse(result) returns next
-        and overrides.keeps_overrides(
-          current.sections,
-          next.sections,
-          keys.all_settings(next),
-          change.name(),
-        )
-    }
-  }
-
-  // Nobody else's setting ends up under another heading.
-  claim if succeeds and not change.is_rename() {
-    if document.parse(contents) returns current {
-      document.parse(result) returns next
-        and regrouping.keeps_keys(
-          regrouping.settings_of_both(current, next).0,
-          regrouping.settings_of_both(current, next).1,
-          change.name(),
-        )
-    }
-  }
-
-  // Nor do the section's own, while they rely on the heading above it, unless it asks for one.
-  claim if succeeds and not change.is_rename() and not change.asks_for_place() {
-    if document.parse(contents) returns current {
-      document.parse(result) returns next
-        and regrouping.keeps_own_heading(
-          regrouping.settings_of_both(current, next).0,
-          regrouping.settings_of_both(current, next).1,
-          change.name(),
-        )
     }
   }
 
@@ -143,18 +72,86 @@ pub fn apply(contents: [u8], change: Change, force: Bool) -> List<u8> {
     }
   }
 
+  // A `set` harms nobody's settings, and puts no section inside a value of the outside text.
+  claim if succeeds and change is :set(header, _) {
+    if document.parse(contents) returns current {
+      document.parse(result) returns next
+        and does_no_harm(current, next, header.name, header.scope is not none)
+        and splits.splits_no_value(current, next, header)
+    }
+  }
+
+  // A `remove` harms nobody's settings either.
+  claim if succeeds and change is :remove(name) {
+    if document.parse(contents) returns current {
+      document.parse(result) returns next and does_no_harm(current, next, name, false)
+    }
+  }
+
+  // A rename changes nothing but the name, and leaves a good order good.
+  claim if succeeds and change is :rename(from, to) {
+    if document.parse(contents) returns current {
+      document.parse(result) returns next
+        and renaming.is_renamed(current.sections, next.sections, from, to)
+        and (if order.honors_requests(current.sections) { order.honors_requests(next.sections) })
+    }
+  }
+
   proof document.reading_and_writing_changes_no_byte(contents)
   current = document.parse(contents)
-  (written, next) = read_back(changed(current, change, force, document.newline_of(contents)))
+  match change {
+    :set(header, settings) =>
+      set_section(current, header, settings, force, document.newline_of(contents))
+    :remove(name) => remove_section(current, name, force)
+    :rename(from, to) => rename_section(current, from, to)
+  }
+}
 
-  // A rename leaves every setting and heading as it was, so it can't cause any of these.
-  if change.is_rename() { return written }
-  if change is :set(header, _) { splits.refuse_if_splitting(current, next, header) }
-  headings.refuse_if_displacing(current, next, change.name())
-  regrouping.refuse_if_regrouping(current, next, change.name(), change.asks_for_place())
-  settings = keys.all_settings(next)
-  clashes.refuse_if_clashing(next.sections, settings, change.name())
-  overrides.refuse_if_lifting(current.sections, next.sections, settings, change.name())
+// Each of these three returns the new file's contents. If there are several reasons to refuse, the
+// user is told the first, so the order of the steps matters.
+fn set_section(
+  current: Document,
+  header: Header,
+  settings: List<u8>,
+  force: Bool,
+  newline: [u8],
+) -> List<u8> {
+  proved require section.is_newline(newline) and document.has_distinct_names(current.sections)
+  claim if succeeds and is_settled(current, :set(header, settings)) { result == current.render() }
+
+  new = Section.new(header, body_of(settings), newline)
+  prove if is_made(current.sections, :set(header, settings)) {
+    current.sections_with(new) == current.sections
+  }
+
+  headings.refuse_if_holding_heading(current, new)
+  if not force {
+    refuse_if_edited(current, header.name, new.bytes)
+    refuse_if_commented_out(current, header.name)
+  }
+
+  headings.refuse_if_mixing_syntaxes(current, header)
+  (written, next) = read_back(current.with_sections(placement.arranged_with(current, new)))
+  splits.refuse_if_splitting(current, next, header)
+  refuse_if_harming(current, next, header.name, header.scope is not none)
+  written
+}
+
+fn remove_section(current: Document, name: Name, force: Bool) -> List<u8> {
+  proved require document.has_distinct_names(current.sections)
+
+  if not force { refuse_if_edited(current, name, []) }
+  others = current.sections.filter(placed => placed.section.header.name != name)
+  (written, next) = read_back(current.with_sections(others))
+  refuse_if_harming(current, next, name, false)
+  written
+}
+
+// A rename leaves every setting and heading as it was, so it can't harm any.
+fn rename_section(current: Document, from: Name, to: Name) -> List<u8> {
+  proved require document.has_distinct_names(current.sections)
+
+  (written, _) = read_back(renaming.renamed(current, from, to))
   written
 }
 
@@ -204,11 +201,13 @@ pub proof fn an_upgrade_turns_nothing_on(
 }
 
 spec fn is_settled(file: Document, change: Change) -> Bool {
-  if change.is_rename() { return is_made(file.sections, change) }
-  change is :set(header, _)
-    and is_made(file.sections, change)
-    and order.honors_requests(file.sections)
-    and not placement.is_misplaced(file, header.name)
+  match change {
+    :set(header, _) => is_made(file.sections, change)
+      and order.honors_requests(file.sections)
+      and not placement.is_misplaced(file, header.name)
+    :remove(_) => false
+    :rename(_, _) => is_made(file.sections, change)
+  }
 }
 
 // The new file's contents, and what the next run will make of them.
@@ -272,55 +271,33 @@ spec fn keeps_places(before: [Placed], after: [Placed], change: Change) -> Bool 
     and order.others_only_rise(before, after, change.name())
 }
 
-fn changed(current: Document, change: Change, force: Bool, newline: [u8]) -> Document {
-  proved require section.is_newline(newline) and document.has_distinct_names(current.sections)
-  claim if succeeds { is_fair(current, result, change) }
-  claim if succeeds { is_made(result.sections, change) }
-  claim if succeeds and is_settled(current, change) { result == current }
-  claim if succeeds { keeps_places(current.sections, result.sections, change) }
-  claim if succeeds and change.is_rename() and order.honors_requests(current.sections) {
-    order.honors_requests(result.sections)
-  }
+// What every setting can count on, once the section `name` has been set or removed.
+spec fn does_no_harm(current: Document, next: Document, name: Name, asks_for_place: Bool) -> Bool {
+  settings = keys.all_settings(next)
+  (before, after) = regrouping.settings_of_both(current, next)
 
-  claim if succeeds and not force {
-    every placed in current.sections {
-      if placed.section.header.name == change.name() { placed.section.is_intact() }
-    }
-  }
+  // The section is under the heading that it asked for, and no other is taken from its own.
+  headings.keeps_headings(current, next, name)
+    // Nobody else's setting ends up under another heading.
+    and regrouping.keeps_keys(before, after, name)
+    // Nor do the section's own, while they rely on the heading above it, unless it asks for one.
+    and (asks_for_place or regrouping.keeps_own_heading(before, after, name))
+    // Nobody else sets one of the section's keys differently, unless one of the two shares it.
+    and not clashes.is_clashing(next.sections, settings, name)
+    // Nobody else's section is lifted above an outside line that it overrides.
+    and overrides.keeps_overrides(current.sections, next.sections, settings, name)
+}
 
-  claim if succeeds and not force and current.has_commented_out(change.new_name()) {
-    result.find(change.new_name()) is none
-  }
+fn refuse_if_harming(current: Document, next: Document, name: Name, asks_for_place: Bool) {
+  proved require document.has_distinct_names(current.sections)
+  proved require document.has_distinct_names(next.sections)
+  claim if succeeds { does_no_harm(current, next, name, asks_for_place) }
 
-  claim if succeeds and change is :rename(from, to) and current.has_commented_out(from) {
-    current.find(to) is not none or current.has_commented_out(to)
-  }
-
-  replacement = match change {
-    :set(header, settings) => some(Section.new(header, body_of(settings), newline))
-    :remove(_) => none
-    :rename(from, to) => return renaming.renamed(current, from, to)
-  }
-
-  if replacement is some(new) { headings.refuse_if_holding_heading(current, new) }
-
-  for placed in current.sections {
-    if placed.section.header.name == change.name() and not force {
-      refuse_if_edited(placed.section, replacement)
-    }
-  }
-
-  if change is :set(header, _) and not force { refuse_if_commented_out(current, header.name) }
-
-  sections = if replacement is some(new) {
-    prove if is_made(current.sections, change) { current.sections_with(new) == current.sections }
-    headings.refuse_if_mixing_syntaxes(current, new.header)
-    placement.arranged_with(current, new)
-  } else {
-    current.sections.filter(placed => placed.section.header.name != change.name())
-  }
-
-  current.with_sections(sections)
+  headings.refuse_if_displacing(current, next, name)
+  regrouping.refuse_if_regrouping(current, next, name, asks_for_place)
+  settings = keys.all_settings(next)
+  clashes.refuse_if_clashing(next.sections, settings, name)
+  overrides.refuse_if_lifting(current.sections, next.sections, settings, name)
 }
 
 // A marker among the settings would end the section early, or pose as another owner's.
@@ -333,13 +310,15 @@ fn body_of(settings: [u8]) -> List<[u8]> {
   lines
 }
 
-fn refuse_if_edited(existing: Section, replacement: Section?) {
+// `replacement` is the bytes that would take the place of the section, if the file has it.
+fn refuse_if_edited(current: Document, name: Name, replacement: [u8]) {
+  existing = current.sections[current.find(name) else return].section
   if not existing.is_edited() { return }
-  lost = diff.unified(existing.bytes, replacement?.bytes else [], 3).utf8_lossy()
+  lost = diff.unified(existing.bytes, replacement, 3).utf8_lossy()
   advice = "was edited by hand. With --force, it would change like this:"
   fail Problem {
     kind: :edited,
-    message: "section {existing.header.name} {advice}\n{lost.replace("\r\n", "\n").trim_end()}",
+    message: "section {name} {advice}\n{lost.replace("\r\n", "\n").trim_end()}",
   }
 }
 

@@ -32,9 +32,35 @@ fn misplacement(name: Name, reason: Str) -> Problem {
   Problem { kind: :contradiction, message: "section {name} is misplaced: {reason}" }
 }
 
+// `after` has `new`, and the other sections of `before`. Those keep their places if that leaves
+// room for it, and otherwise only rise.
+spec fn adds_only(before: [Placed], after: [Placed], new: Section) -> Bool {
+  name = new.header.name
+  others = order.all_but(before, name)
+  (any placed in after {
+    placed.section.header == new.header
+      and section.lines_of(placed.section.bytes) == section.lines_of(new.bytes)
+  })
+    and order.keeps_others(before, after, name)
+    and order.keeps_others(after, before, name)
+    and order.others_only_rise(before, after, name)
+    and (if order.has_room(others, new.header) { order.all_but(after, name) == others })
+}
+
 // The file's sections once `new` is set, each in its place.
 pub fn arranged_with(current: Document, new: Section) -> List<Placed> {
   proved require document.has_distinct_names(current.sections)
+  claim if succeeds {
+    order.honors_requests(result) and adds_only(current.sections, result, new)
+  }
+
+  // A section that's unchanged, in order and not misplaced stays where it is, and so do the others.
+  claim if succeeds
+      and current.sections_with(new) == current.sections
+      and order.honors_requests(current.sections)
+      and not is_misplaced(current, new.header.name) {
+    result == current.sections
+  }
 
   planned = with_section(current, new, place_asked_for(current, new))
 
@@ -67,30 +93,8 @@ fn place_asked_for(current: Document, new: Section) -> Place? {
 // already there keeps its place, and a new one goes at the end of the file.
 fn with_section(current: Document, new: Section, place: Place?) -> List<Placed> {
   proved require document.has_distinct_names(current.sections)
-  claim if succeeds {
-    order.others_only_rise(current.sections, result, new.header.name)
-  }
-
-  claim if order.has_room(order.all_but(current.sections, new.header.name), new.header) {
-    succeeds
-      and order.all_but(result, new.header.name) == order.all_but(current.sections, new.header.name)
-  }
-
-  claim if succeeds {
-    order.keeps_others(current.sections, result, new.header.name)
-  }
-
-  claim if succeeds {
-    order.keeps_others(result, current.sections, new.header.name)
-  }
-
-  claim if succeeds {
-    any placed in result {
-      placed.section.header == new.header
-        and section.lines_of(placed.section.bytes) == section.lines_of(new.bytes)
-    }
-  }
-
+  claim if succeeds { adds_only(current.sections, result, new) }
+  claim if order.has_room(order.all_but(current.sections, new.header.name), new.header) { succeeds }
   claim if place is none
       and current.sections_with(new) == current.sections
       and order.honors_requests(current.sections) {

@@ -26,7 +26,11 @@ pub fn renamed(current: Document, from: Name, to: Name) -> Document {
     order.honors_requests(result.sections)
   }
 
-  refuse_if_commented_out(current, from, to)
+  claim if succeeds and current.has_commented_out(from) {
+    current.find(to) is not none or current.has_commented_out(to)
+  }
+
+  refuse_if_turning_on(current, from, to)
   at = current.find(from) else return current
   if current.find(to) is not none {
     fail Problem { kind: :clash, message: "sections {from} and {to} are both installed" }
@@ -45,7 +49,7 @@ pub fn renamed(current: Document, from: Name, to: Name) -> Document {
 }
 
 // A section that's off mustn't come back, whether by the rename or by the `set` that follows it.
-fn refuse_if_commented_out(current: Document, from: Name, to: Name) {
+fn refuse_if_turning_on(current: Document, from: Name, to: Name) {
   if current.find(to) is not none { return }
   if current.has_commented_out(to) {
     if current.find(from) is none { return }  // That `set` is refused anyway.
