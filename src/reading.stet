@@ -77,14 +77,14 @@ pub fn Line.heading(self) -> Heading? {
 // Reads all of one owner's text. The outside text is read as if there were no sections in it.
 pub fn Reader.lines(self, owned: [u8]) -> List<Line> {
   wholes = owned.lines().map(whole => without_utf8_marks(whole))
-  var search = values.Search(wholes), value_end = -1, is_continued = false
+  var finder = values.EndFinder(wholes), value_end = -1, is_continued = false
   var lines = List<Line>(), end = 0
   for at, whole in wholes {
     end = min(end + owned[end..].find_or_end('\n') + 1, owned.size)
     text = whole.trim()
     var role = if at <= value_end { Role.later } else { @role_of(text) }
     if @syntax == :general and edit role is :setting(rest) {
-      value_end = search.last_line(self, at)
+      value_end = finder.last_line(self, at)
       for later in wholes[at + 1..value_end + 1] { rest.extend(concat(["\n", later.trim()])) }
     }
 

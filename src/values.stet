@@ -18,28 +18,41 @@ fn opening_quotes(text: [u8]) -> Quotes? {
   }
 }
 
-// The lines of one owner's text.
-pub type Search { lines: [[u8]], closable: List<[Int; 3]> = [] }
+// Finds the last line of each value in one owner's text.
+pub type EndFinder {
+  lines: [[u8]],
+  closable: List<Closable>? = none,  // worked out when an array first goes on past its line
+}
 
-pub fn Search.new(lines: [[u8]]) -> Search { Search { lines } }
+pub fn EndFinder.new(lines: [[u8]]) -> EndFinder { EndFinder { lines } }
 
-// The last line of the setting that begins on the line `at`.
-pub fn Search.last_line(edit self, reader: Reader, at: Size) -> Int {
-  line = @lines[at].trim()
-
-  // Most lines are ruled out without the cost of splitting them.
-  if not (line.ends_with("=") or may_open(line)) { return at }
-
-  (_, value) = reader.split_setting(line)
-  below = @lines[at + 1..]
-  if value.is_empty() and line.ends_with("=") and not is_indented(@lines[at]) {
-    return at + (below.find_where(next => not is_indented(next)) else below.size)
+// The last line of the setting that begins on the line `at`. A value that's never closed ends on
+// the line where it began.
+pub fn EndFinder.last_line(edit self, reader: Reader, at: Size) -> Int {
+  last = match opening_of(reader, @lines[at]) {
+    :one_line => none
+    :indented => end_of_indented(@lines, at)
+    :array(rest) => @end_of_array(reader, at, rest)
+    :string(quotes, rest) => end_of_string(@lines, at, quotes, rest)
   }
 
-  if value.strip_prefix("[") is some(rest) { return @end_of_array(reader, at, rest) }
-  mark = (opening_quotes(value) else return at).mark
-  if after_string(value[mark.size..], mark) is not none { return at }
-  at + 1 + (below.find_where(next => after_string(next, mark) is not none) else return at)
+  last else at
+}
+
+// How a setting's value begins. `rest` is what follows the bracket or the quotes on that line.
+type Opening = one_line | indented | array(rest: [u8]) | string(Quotes, rest: [u8])
+
+fn opening_of(reader: Reader, whole: [u8]) -> Opening {
+  line = whole.trim()
+
+  // Most lines are ruled out without the cost of splitting them.
+  if not (line.ends_with("=") or may_open(line)) { return :one_line }
+
+  (_, value) = reader.split_setting(line)
+  if value.is_empty() and line.ends_with("=") and not is_indented(whole) { return :indented }
+  if value.strip_prefix("[") is some(rest) { return :array(rest) }
+  quotes = opening_quotes(value) else return :one_line
+  :string(quotes, value[quotes.mark.size..])
 }
 
 fn may_open(line: [u8]) -> Bool {
@@ -50,6 +63,19 @@ fn may_open(line: [u8]) -> Bool {
 
 fn is_indented(line: [u8]) -> Bool {
   line.first() is some(' ' | '\t') and not line.trim().is_empty()
+}
+
+fn end_of_indented(lines: [[u8]], at: Size) -> Int {
+  below = lines[at + 1..]
+  count = below.find_where(line => not is_indented(line)) else below.size
+  at + count
+}
+
+// Returns none if the string is never closed.
+fn end_of_string(lines: [[u8]], at: Size, quotes: Quotes, rest: [u8]) -> Int? {
+  if after_string(rest, quotes.mark) is not none { return at }
+  between = try lines[at + 1..].find_where(line => after_string(line, quotes.mark) is not none)
+  at + between + 1
 }
 
 // What follows the mark that closes a string. A backslash only escapes in double quotes.
@@ -63,29 +89,48 @@ fn after_string(text: [u8], mark: [u8]) -> [u8]? {
   none
 }
 
-// `rest` is what follows the first bracket. An array that's never closed ends where it began.
-fn Search.end_of_array(edit self, reader: Reader, at: Size, rest: [u8]) -> Int {
+// Returns none if the array is never closed.
+fn EndFinder.end_of_array(edit self, reader: Reader, at: Size, rest: [u8]) -> Int? {
   var brackets = Brackets.of(reader, rest, :unquoted), depth = 1, last = at
   while brackets.closed < depth {
     depth += brackets.opened - brackets.closed
     last += 1
-    if @closable.is_empty() { @closable = closable_from_each(reader, @lines) }
-    if @closable[last][Int(brackets.ends_in)] < depth { return at }
+    if @closable_from(reader, last).beginning_in(brackets.ends_in) < depth { return none }
     brackets = Brackets.of(reader, @lines[last], brackets.ends_in)
   }
 
   last
 }
 
-// How many open brackets the text closes, from each line on, for each string that the line might
-// begin in. Without this, every array that's never closed would be read to the end of the text.
-fn closable_from_each(reader: Reader, lines: [[u8]]) -> List<[Int; 3]> {
-  var closable: List<[Int; 3]> = List.filled(lines.size + 1, [0; 3])
+// How many open brackets the text closes, from some line to its end. That depends on which string
+// the line begins in. Without this, every array that's never closed would be read to the end.
+data Closable { unquoted: Int = 0, double: Int = 0, single: Int = 0 }
+
+fn Closable.beginning_in(self, quotes: Quotes) -> Int {
+  match quotes {
+    :unquoted => @unquoted
+    :double => @double
+    :single => @single
+  }
+}
+
+fn EndFinder.closable_from(edit self, reader: Reader, at: Size) -> Closable {
+  if @closable is some(known) { return known[at] }
+  found = closable_from_each(reader, @lines)
+  wanted = found[at]
+  @closable = found
+  wanted
+}
+
+// There's one more than there are lines, for the end of the text.
+fn closable_from_each(reader: Reader, lines: [[u8]]) -> List<Closable> {
+  var closable = List.filled(lines.size + 1, Closable {})
   for at, line in reverse lines {
-    for quotes in Quotes.all {
-      brackets = Brackets.of(reader, line, quotes)
-      later = closable[at + 1][Int(brackets.ends_in)]
-      closable[at][Int(quotes)] = brackets.closed + max(later - brackets.opened, 0)
+    below = closable[at + 1]
+    closable[at] = Closable {
+      unquoted: Brackets.of(reader, line, :unquoted).closed_with(below),
+      double: Brackets.of(reader, line, :double).closed_with(below),
+      single: Brackets.of(reader, line, :single).closed_with(below),
     }
   }
 
@@ -94,6 +139,12 @@ fn closable_from_each(reader: Reader, lines: [[u8]]) -> List<[Int; 3]> {
 
 // A line closes some brackets that were open before it, and then leaves some of its own open.
 data Brackets { closed: Int = 0, opened: Int = 0, ends_in: Quotes }
+
+// How many of the earlier brackets are closed by this line and the text below it, which has to
+// close the line's own first.
+fn Brackets.closed_with(self, below: Closable) -> Int {
+  @closed + max(below.beginning_in(@ends_in) - @opened, 0)
+}
 
 fn Brackets.of(reader: Reader, line: [u8], begins_in: Quotes) -> Brackets {
   var found = Brackets { ends_in: begins_in }, rest = line
@@ -113,7 +164,7 @@ fn Brackets.of(reader: Reader, line: [u8], begins_in: Quotes) -> Brackets {
       } else {
         unpaired.push(c)
       }
-    } else if not (c.is_letter() or c.is_digit() or c.is_space()) and reader.is_comment(rest) {
+    } else if may_begin_comment(c) and reader.is_comment(rest) {
       break
     } else {
       if c == '[' { found.opened += 1 }
@@ -127,3 +178,6 @@ fn Brackets.of(reader: Reader, line: [u8], begins_in: Quotes) -> Brackets {
 
   found
 }
+
+// Every comment mark is punctuation, so most bytes are ruled out without the cost of trying each.
+fn may_begin_comment(c: u8) -> Bool { not (c.is_letter() or c.is_digit() or c.is_space()) }

@@ -33,8 +33,8 @@ fn closing_line(lines: [Pieces], start: Int) -> Int? {
 test "an array ends where reading on from it finds its end, if it has one" (drawn: Lines) {
   texts = drawn.map(pieces => "key = [{pieces.map(piece => piece.text).join("")}")
   lines = texts.map(text => text.bytes)
-  var search = Search(lines)
+  var finder = EndFinder(lines)
   for at in 0..lines.size {
-    expect search.last_line(Reader.of([]), at) == (closing_line(drawn, at) else at)
+    expect finder.last_line(Reader.of([]), at) == (closing_line(drawn, at) else at)
   }
 }
