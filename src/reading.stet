@@ -76,36 +76,62 @@ pub fn Line.heading(self) -> Heading? {
 
 // Reads all of one owner's text. The outside text is read as if there were no sections in it.
 pub fn Reader.lines(self, owned: [u8]) -> List<Line> {
-  wholes = owned.lines().map(whole => without_utf8_marks(whole))
-  var finder = values.EndFinder(wholes), value_end = -1, is_continued = false
-  var lines = List<Line>(), end = 0
-  for at, whole in wholes {
-    end = min(end + owned[end..].find_or_end('\n') + 1, owned.size)
-    text = whole.trim()
-    var role = if at <= value_end { Role.later } else { @role_of(text) }
+  (wholes, ends) = split_lines(owned)
+  var finder = values.EndFinder(wholes), lines = List<Line>()
+  lines.reserve(wholes.size)
+
+  // Each turn reads one line, and any later lines of a value that it begins.
+  while lines.size < wholes.size {
+    first = lines.size
+    text = wholes[first].trim()
+    var role = @role_of(text), last = first
     if @syntax == :general and edit role is :setting(rest) {
-      value_end = finder.last_line(self, at)
-      for later in wholes[at + 1..value_end + 1] { rest.extend(concat(["\n", later.trim()])) }
+      last = finder.last_line(self, first)
+      for later in wholes[first + 1..last + 1] { rest.extend(concat(["\n", later.trim()])) }
     }
 
-    // A backslash continues a setting past any comments.
-    if @syntax == :general and role is not :comment {
-      is_continued = role is :setting(_) | :later and ends_in_backslash(whole)
+    lines.push(Line { text, role, end: ends[first], goes_on: first < last })
+    for at in first + 1..last + 1 {
+      lines.push(Line { text: wholes[at].trim(), role: :later, end: ends[at], goes_on: at < last })
     }
-
-    lines.push(Line { text, role, end, goes_on: at < value_end or is_continued })
   }
 
+  if @syntax == :general { follow_backslashes(edit lines, wholes) }
   lines
 }
+
+// Each line of the text without its ending, and the offset at which the next one begins.
+fn split_lines(text: [u8]) -> (List<[u8]>, List<Size>) {
+  var wholes = List<[u8]>(), ends = List<Size>(), start = 0
+  while start < text.size {
+    end = min(start + text[start..].find_or_end('\n') + 1, text.size)
+    wholes.push(without_utf8_marks(document.without_final_newline(text[start..end])))
+    ends.push(end)
+    start = end
+  }
+
+  (wholes, ends)
+}
+
+// A backslash continues a setting past any comments, but doesn't change what the next line is.
+fn follow_backslashes(edit lines: [Line], wholes: [[u8]]) {
+  var is_continued = false
+  for at, edit line in lines {
+    if line.role is not :comment {
+      is_continued = line.role is :setting(_) | :later and ends_in_backslash(wholes[at])
+    }
+
+    if is_continued { line.goes_on = true }
+  }
+}
+
+fn ends_in_backslash(whole: [u8]) -> Bool { whole.trim_end_chars("\r").ends_with("\\") }
 
 // The outside lines that are below a section at the offset `from`, and above one at `to`.
 pub fn lines_between(lines: [Line], from: Int, to: Int) -> [Line] {
   above = lines[..lines.partition_point(line => line.end <= to)]
   above[above.partition_point(line => line.end <= from)..]
 }
-
-fn ends_in_backslash(whole: [u8]) -> Bool { whole.trim_end_chars("\r").ends_with("\\") }
 
 fn Reader.role_of(self, text: [u8]) -> Role {
   if text.is_empty() { return :blank }
@@ -120,7 +146,13 @@ fn without_utf8_marks(line: [u8]) -> [u8] {
   rest
 }
 
-pub fn Reader.is_comment(self, text: [u8]) -> Bool { @comments.any(mark => text.starts_with(mark)) }
+pub fn Reader.is_comment(self, text: [u8]) -> Bool {
+  may_begin_comment(text.first() else return false)
+    and @comments.any(mark => text.starts_with(mark))
+}
+
+// Every comment mark is punctuation, so most text is ruled out without the cost of trying each.
+fn may_begin_comment(c: u8) -> Bool { not (c.is_letter() or c.is_digit() or c.is_space()) }
 
 pub fn last_heading(lines: [Line]) -> Heading? {
   claim (result is none) == every line in lines { line.heading() is none }

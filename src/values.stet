@@ -164,7 +164,7 @@ fn Brackets.of(reader: Reader, line: [u8], begins_in: Quotes) -> Brackets {
       } else {
         unpaired.push(c)
       }
-    } else if may_begin_comment(c) and reader.is_comment(rest) {
+    } else if reader.is_comment(rest) {
       break
     } else {
       if c == '[' { found.opened += 1 }
@@ -178,6 +178,3 @@ fn Brackets.of(reader: Reader, line: [u8], begins_in: Quotes) -> Brackets {
 
   found
 }
-
-// Every comment mark is punctuation, so most bytes are ruled out without the cost of trying each.
-fn may_begin_comment(c: u8) -> Bool { not (c.is_letter() or c.is_digit() or c.is_space()) }
