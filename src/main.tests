@@ -6,16 +6,19 @@ import sha256
 import sim
 import tasks
 import server/scenarios {
-  main_host, write_file, CommandResult, check_all_or_nothing, check_concurrent, main_host,
-  read_file, run_command, set_disk_fault, start_command,
+  main_host, write_file, CommandResult, check_all_or_nothing, check_concurrent, read_file,
+  run_command, set_disk_fault, start_command,
 }
 import ./helpers { commented_out, written, written_as, written_as_ssh, written_under }
 import ./section
 
-// Runs a test's commands on a machine where the file "conf" has these contents.
-fn with_conf(contents: Str, scene: fn()) {
-  scenarios.run(main, autostart: false, files: [("conf", contents)], scene)
+// Runs a test's commands on a machine that has these files.
+fn with_files(files: [(Str, [u8])], scene: fn()) {
+  scenarios.run(main, autostart: false, files: files, scene)
 }
+
+// The same, where the file "conf" has these contents.
+fn with_conf(contents: [u8], scene: fn()) { with_files([("conf", contents)], scene) }
 
 fn refused(exit_code: Int, message: Str) -> CommandResult {
   CommandResult { exit_code, stderr: "sections: {message}\n" }
@@ -88,21 +91,14 @@ test "a byte order mark before a marker is no damage, and stays first" with scen
 
 const utf16_message = "line 1: the file is UTF-16, which can't hold sections"
 
-test "a UTF-16 file isn't given a section" with scenarios {
-  contents: List<u8> = [0xff, 0xfe, 'a', 0, '\n', 0]
-  scenarios.run(main, autostart: false, files: [("conf", contents)], () => {
-    expect run_command("set conf a", input: "x = 1") == refused(6, utf16_message)
-    expect scenarios.read_file_bytes("conf") == contents
-  })
-}
-
 test "every command refuses UTF-16 of either byte order, whatever follows" with scenarios {
   mark: [u8; 2] = each([0xff, 0xfe], [0xfe, 0xff])
-  contents = concat([mark, each("", "\n{written("a", "")}", "\n# END managed-section a\n")])
-  scenarios.run(main, autostart: false, files: [("conf", contents)], () => {
+  rest = each("", "a\0\n\0", "\n{written("a", "")}", "\n# END managed-section a\n")
+  (contents, input) = (concat([mark, rest]), each("", "x = 1"))
+  with_conf(contents, () => {
     for command in ["set conf a", "remove conf a"] {
       for option in ["", "--force", "--dry-run"] {
-        expect run_command("{command} {option}") == refused(6, utf16_message)
+        expect run_command("{command} {option}", input: input) == refused(6, utf16_message)
       }
     }
 
@@ -888,7 +884,7 @@ test "check and a dry run report an edit that was set aside" with scenarios {
     ("a.conf", "x = 1\n{written("web", "y = 1")}"),
     (spare_of_a, "x = 2\n"),
   ]
-  scenarios.run(main, autostart: false, files: files, () => {
+  with_files(files, () => {
     report = run_command(each("check a.conf", "set a.conf b --dry-run"))
     expect report.exit_code == 10 and report.stderr.contains(spare_of_a)
     expect read_file(spare_of_a) == "x = 2\n"
@@ -955,7 +951,7 @@ test "an update that's running, or was killed, isn't an edit that was set aside"
 test "a save that an update is about to put back isn't set aside, but one that stays is"
     with scenarios {
   (is_put_back, command) = (each(true, false), each("check a.conf", "remove a.conf b --dry-run"))
-  scenarios.run(main, autostart: false, files: [("a.conf", ""), (spare_of_a, "x = 2\n")], () => {
+  with_files([("a.conf", ""), (spare_of_a, "x = 2\n")], () => {
     _lock = main_host().run_function(() => io.lock("./"))
     process = start_command(command)
     _ = tasks.sleep(1s)
@@ -969,7 +965,7 @@ test "a save that an update is about to put back isn't set aside, but one that s
 
 test "check and a dry run only need to read the file" with scenarios {
   mode = each(0o555, 0o111)
-  scenarios.run(main, autostart: false, files: [("etc/conf", "top\n")], () => {
+  with_files([("etc/conf", "top\n")], () => {
     main_host().run_function(() => file_details.chmod("etc", mode))
     expect run_command("check etc/conf") == CommandResult {}
     expect run_command("set {each("etc", "nowhere")}/conf a --dry-run").exit_code == 0
@@ -977,7 +973,7 @@ test "check and a dry run only need to read the file" with scenarios {
 }
 
 test "check doesn't pass over a hidden version that it can't read" with scenarios {
-  scenarios.run(main, autostart: false, files: [("a.conf", ""), (spare_of_a, "x = 2\n")], () => {
+  with_files([("a.conf", ""), (spare_of_a, "x = 2\n")], () => {
     main_host().run_function(() => file_details.chmod("./{spare_of_a}", 0o200))
     report = run_command("check a.conf")
     expect report.exit_code == 1 and report.stderr.contains(spare_of_a)
@@ -985,7 +981,7 @@ test "check doesn't pass over a hidden version that it can't read" with scenario
 }
 
 test "an update that waits for the lock follows a link that's changed meanwhile" with scenarios {
-  scenarios.run(main, autostart: false, files: [("v1", "one\n"), ("v2", "two\n")], () => {
+  with_files([("v1", "one\n"), ("v2", "two\n")], () => {
     main_host().run_function(() => file_details.make_symlink("v1", "conf"))
     lock = main_host().run_function(() => io.lock("./"))
     process = start_command("set conf a", piped_input: "")
@@ -1007,7 +1003,7 @@ test "an update that waits for the lock follows a link that's changed meanwhile"
 type Redirection = link_to_sibling | link_to_elsewhere | link_to_file | new_folder | folder_link
 
 fn with_linked_conf(scene: fn()) {
-  scenarios.run(main, autostart: false, files: [("old/v1", "top\n")], () => {
+  with_files([("old/v1", "top\n")], () => {
     main_host().run_function(() => {
       io.make_folders("new")
       file_details.make_symlink("v1", "old/conf")
