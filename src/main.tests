@@ -1,26 +1,19 @@
-// These tests run the real main on a simulated machine.
-import codec
+// These tests run the real main on a simulated machine, and so do those in commands/.
 import file_details
-import io
-import sha256
-import sim
-import tasks
 import server/scenarios {
-  main_host, write_file, CommandResult, check_all_or_nothing, check_concurrent, read_file,
-  run_command, set_disk_fault, start_command,
+  CommandResult, main_host, read_file, run_command, start_command, write_file,
 }
 import ./helpers { commented_out, written, written_as, written_as_ssh, written_under }
-import ./section
 
 // Runs a test's commands on a machine that has these files.
-fn with_files(files: [(Str, [u8])], scene: fn()) {
+pub fn with_files(files: [(Str, [u8])], scene: fn()) {
   scenarios.run(main, autostart: false, files: files, scene)
 }
 
 // The same, where the file "conf" has these contents.
-fn with_conf(contents: [u8], scene: fn()) { with_files([("conf", contents)], scene) }
+pub fn with_conf(contents: [u8], scene: fn()) { with_files([("conf", contents)], scene) }
 
-fn refused(exit_code: Int, message: Str) -> CommandResult {
+pub fn refused(exit_code: Int, message: Str) -> CommandResult {
   CommandResult { exit_code, stderr: "sections: {message}\n" }
 }
 
@@ -530,13 +523,13 @@ test "a heading with a ] in its name counts for --under, --global and remove" wi
     expect run_command("set conf b --under '{heading}'", input: "y = 1\n").exit_code == 0
     expect run_command("set conf top --global", input: "y = 2\n").exit_code == 0
     expect run_command("remove conf a").exit_code == 4
-    top = written_as(section.Header { name: "top", scope: :global }, "y = 2")
+    top = written_as(Header { name: "top", scope: :global }, "y = 2")
     expect read_file("conf") == top + a + written_under("b", heading, "y = 1")
   })
 }
 
 test "only a section's own set lifts it above a line that it overrides" with scenarios {
-  (a, b) = (written("a", "a=1"), section.Header { name: "b", shared_keys: ["port".bytes] })
+  (a, b) = (written("a", "a=1"), Header { name: "b", shared_keys: ["port".bytes] })
   contents = "{a}port=80\n{written_as(b, "port=81")}"
   with_conf(contents, () => {
     harm = "this would lift section b above an outside line that sets port differently"
@@ -545,8 +538,7 @@ test "only a section's own set lifts it above a line that it overrides" with sce
     expect read_file("conf") == contents
 
     expect run_command("set conf b --share port --before a", input: "port=81\n").exit_code == 0
-    expect read_file("conf")
-      == "{written_as(section.Header { ..b, before: ["a"] }, "port=81")}{a}port=80\n"
+    expect read_file("conf") == "{written_as(Header { ..b, before: ["a"] }, "port=81")}{a}port=80\n"
   })
 }
 
@@ -687,424 +679,5 @@ test "rename makes no contradiction, but isn't held up by a move made by hand" w
 
     expect run_command("rename conf old new").exit_code == 0
     expect run_command("check conf") == refused(5, "section new should come before a")
-  })
-}
-
-test "rename waits for the lock as long as it's told to" with scenarios {
-  with_conf(written("a", ""), () => {
-    _lock = main_host().run_function(() => io.lock("./"))
-    (option, time) = each(("--wait 2s", "2s"), ("", "30s"))
-    expect run_command("rename conf a b {option}")
-      == refused(7, "the file's folder was still locked after {time}")
-  })
-}
-
-table Concurrent | arguments: Str      | input: Str {
-  add_a          | "set conf a"        | "a = 1"
-  add_b          | "set conf b"        | "b = 1"
-  replace        | "set conf old"      | "c = 1"
-  remove         | "remove conf old"   | ""
-  rename         | "rename conf old a" | ""
-  create_a       | "set new a"         | "a = 1"
-  create_b       | "set new b"         | "b = 1"
-  list           | "list conf"         | ""
-  check          | "check conf"        | ""
-}
-
-test "two commands at once act as if one ran after the other" (
-  first: Concurrent,
-  second: Concurrent,
-) with scenarios {
-  set_time_limit(120s)
-  with_conf("top\n{written("old", "c = 0")}", () => {
-    check_concurrent(
-      first.arguments,
-      second.arguments,
-      first_input: first.input,
-      second_input: second.input,
-    )
-  })
-}
-
-test "whatever fails, the file is the old one or the new one" with scenarios {
-  set_time_limit(120s)
-  command = each("set conf a", "remove conf old", "rename conf old a", "set new a")
-  with_conf("top\n{written("old", "c = 0")}", () => check_all_or_nothing(command, input: "a = 1"))
-}
-
-type SaveStyle = in_place | by_rename
-
-// Changes "conf" as an editor does, without the lock.
-fn edit_by_hand(style: SaveStyle, part: Str, by: Str) {
-  main_host().run_function(() => {
-    edited = io.read_text("conf").replace(part, by)
-    match style {
-      :in_place => io.open_to_write("conf").write_at(0, edited)
-      :by_rename => io.save("conf", edited)
-    }
-  })
-}
-
-fn hidden_files() -> List<Text> {
-  main_host().run_function(() => io.list_names(".")).filter(name => name.starts_with("."))
-}
-
-const most_file_operations = 90
-
-// Runs `editor` just before one of the command's file operations, trying each in turn. Returns none
-// if the command had fewer.
-fn run_with_editor(command: Str, input: Str, editor: concurrent fn()) -> CommandResult? {
-  operation = each(1..=most_file_operations)
-  (outcome, edited) = sim.pause_at_file_operation(
-    operation,
-    1m,
-    () => run_command(command, input: input),
-    _ => editor(),
-  )
-  if operation == most_file_operations { expect edited is none }
-  if edited is none { none } else { outcome }
-}
-
-test "a save at any moment of an update survives, and so does the update" with scenarios {
-  style = each(SaveStyle.all)
-  with_conf("top\n", () => {
-    outcome =
-      run_with_editor("set conf a", "x = 1", () => edit_by_hand(style, "top", "TOP")) else return
-    expect outcome.exit_code == 0
-    expect read_file("conf") == "TOP\n{written("a", "x = 1")}"
-    expect hidden_files() == []
-  })
-}
-
-test "a hand edit of the section at any moment of its update isn't overwritten" with scenarios {
-  style = each(SaveStyle.all)
-  with_conf(written("a", "x = 1"), () => {
-    outcome =
-      run_with_editor("set conf a", "x = 2", () => edit_by_hand(style, "x = ", "x=  ")) else return
-
-    // The update was refused, or else it was finished before the edit.
-    body = if outcome.exit_code == 0 { "x = 2" } else { "x = 1" }
-    expect outcome.exit_code is 0 | 3
-    expect read_file("conf") == written("a", body).replace("x = ", "x=  ")
-    expect hidden_files() == []
-  })
-}
-
-test "a hand edit at any moment of a rename is kept, and still noticed" with scenarios {
-  style = each(SaveStyle.all)
-  with_conf(written("a", "x = 1"), () => {
-    outcome = run_with_editor("rename conf a b", "", () => edit_by_hand(style, "x = 1", "x = 2"))
-      else return
-
-    // The rename was refused, or else it was finished before the edit.
-    name: Text = if outcome.exit_code == 0 { "b" } else { "a" }
-    expect outcome.exit_code is 0 | 3
-    expect read_file("conf") == written(name, "x = 1").replace("x = 1", "x = 2")
-  })
-}
-
-test "a file that's created at any moment of its first update isn't overwritten" with scenarios {
-  with_conf("", () => {
-    outcome = run_with_editor("set new a", "x = 1", () => main_host()
-        .run_function(() => { io.append_lines("new", "mine\n") }))
-      else return
-
-    a = written("a", "x = 1")
-    expect outcome.exit_code == 0
-    expect read_file("new") == "mine\n{a}" or read_file("new") == "{a}mine\n"
-    expect hidden_files() == []
-  })
-}
-
-test "text that's deleted with its file at any moment of an update doesn't come back"
-    with scenarios {
-  with_conf("top\n", () => {
-    outcome = run_with_editor("set conf a", "x = 1", () => main_host()
-        .run_function(() => { io.remove("conf") }))
-      else return
-
-    // The file is missing if the update was finished first.
-    expect outcome.exit_code == 0
-    expect read_file("conf") is none or read_file("conf") == written("a", "x = 1")
-    expect hidden_files() == []
-  })
-}
-
-test "an update waits for a lock or an open writer, and then gives up" with scenarios {
-  with_conf("top\n", () => {
-    lock = main_host().run_function(() => io.lock("./"))
-    expect run_command("set conf a --wait 2s")
-      == refused(7, "the file's folder was still locked after 2s")
-    _ = take lock
-
-    writer = main_host().run_function(() => io.open_to_write("conf"))
-    expect run_command("set conf a --wait 2s") == refused(
-      7,
-      "the file was still busy after 2s: another program is writing it, or it's a mount point",
-    )
-    _ = take writer
-    expect read_file("conf") == "top\n"
-    expect run_command("set conf a --wait 0s").exit_code == 0
-  })
-}
-
-test "a save survives even if the disk fails before the update can put it back" with scenarios {
-  set_time_limit(120s)
-  changes_left = each(0..4)
-  with_conf("top\n", () => {
-    _ = run_with_editor("set conf a", "x = 1", () => {
-      edit_by_hand(:by_rename, "top", "TOP")
-      set_disk_fault(:error_after(changes_left), optional: true)
-    }) else return
-
-    set_disk_fault(:ok)
-    left = hidden_files()
-    reports = ["check conf", "set conf a --dry-run"].map(command => run_command(command))
-    expect hidden_files() == left
-
-    rerun = run_command("set conf a", input: "x = 1")
-    expect reports.all(
-      report => (report.exit_code, report.stderr) == (rerun.exit_code, rerun.stderr)
-    )
-    if hidden_files() is [spare] {
-      expect rerun.exit_code == 10 and rerun.stderr.contains(spare)
-      expect read_file(spare) == "TOP\n"
-    } else {
-      expect rerun.exit_code == 0
-      expect read_file("conf") == "TOP\n{written("a", "x = 1")}"
-    }
-  })
-}
-
-// What an update of a.conf leaves if it can't put back a save that it swapped out.
-const spare_of_a = ".sections-1c95593e6856eeca-spare-9e26bf369911c45c-a4993af99b85f475"
-
-test "check and a dry run report an edit that was set aside" with scenarios {
-  files: List<(Str, [u8])> = [
-    ("a.conf", "x = 1\n{written("web", "y = 1")}"),
-    (spare_of_a, "x = 2\n"),
-  ]
-  with_files(files, () => {
-    report = run_command(each("check a.conf", "set a.conf b --dry-run"))
-    expect report.exit_code == 10 and report.stderr.contains(spare_of_a)
-    expect read_file(spare_of_a) == "x = 2\n"
-  })
-}
-
-type Leftover = draft | old_version | new_version | edited | open_for_writing | folder
-
-test "check and a dry run judge what's left beside a file as a real change does" with scenarios {
-  set_time_limit(120s)
-  leftover = each(Leftover.all)
-  contents =
-    each(some("top\n"), "# END managed-section a\n", "x = 1\n{written("a", "x = 2")}", none)
-  digest = codec.hex(sha256.sha256("left")[..8])
-  name = ".sections-1c95593e6856eeca-" + match leftover {
-    :draft => "draft"
-    :new_version => "spare-0-{digest}"
-    else => "spare-{digest}-0"
-  }
-
-  with_conf("", () => {
-    if contents is some(text) { write_file("a.conf", text) }
-    _writer = main_host().run_function(() => {
-      io.make_folders("links")
-      file_details.make_symlink("../a.conf", "links/conf")
-      if leftover == :folder { io.make_folders("./{name}") } else { io.save("./{name}", "left") }
-      if leftover == :edited { io.append_lines("./{name}", "more\n") }
-      if leftover == :open_for_writing { some(io.open_to_write("./{name}")) } else { none }
-    })
-
-    path = each("a.conf", "links/conf")
-    change = each("set {path} b", "remove {path} a")
-    changes_before = main_host().edit_disk(disk => disk.changes_tried)
-    (checked, dry) = (run_command("check {path}"), run_command("{change} --dry-run"))
-    expect main_host().edit_disk(disk => disk.changes_tried) == changes_before
-    expect hidden_files() == [name] and run_command("check conf") == CommandResult {}
-
-    real = run_command(change)
-    expect (real.exit_code == 10) == (leftover is :edited | :open_for_writing | :folder)
-    expect dry == real
-    expect if real.exit_code == 10 { checked == real } else { checked.exit_code != 10 }
-  })
-}
-
-test "an update that's running, or was killed, isn't an edit that was set aside" with scenarios {
-  set_time_limit(120s)
-  (operation, is_killed) = (each(1..=most_file_operations), each(false, true))
-  with_conf("top\n", () => {
-    _ = sim.pause_at_file_operation(
-      operation,
-      1m,
-      () => run_command("set conf a"),
-      caller => {
-        if is_killed { sim.kill(caller) }
-        started = Clock.monotonic()
-        expect run_command("check conf") == CommandResult {}
-        expect run_command("remove conf b --dry-run") == CommandResult {}
-        expect Clock.monotonic() - started < 1s
-      },
-    )
-  })
-}
-
-test "a save that an update is about to put back isn't set aside, but one that stays is"
-    with scenarios {
-  (is_put_back, command) = (each(true, false), each("check a.conf", "remove a.conf b --dry-run"))
-  with_files([("a.conf", ""), (spare_of_a, "x = 2\n")], () => {
-    _lock = main_host().run_function(() => io.lock("./"))
-    process = start_command(command)
-    _ = tasks.sleep(1s)
-    if is_put_back {
-      main_host().run_function(() => io.rename("./{spare_of_a}", "a.conf"))
-    }
-
-    expect process.wait_for_exit(1m) == if is_put_back { 0 } else { 10 }
-  })
-}
-
-test "check and a dry run only need to read the file" with scenarios {
-  mode = each(0o555, 0o111)
-  with_files([("etc/conf", "top\n")], () => {
-    main_host().run_function(() => file_details.chmod("etc", mode))
-    expect run_command("check etc/conf") == CommandResult {}
-    expect run_command("set {each("etc", "nowhere")}/conf a --dry-run").exit_code == 0
-  })
-}
-
-test "check doesn't pass over a hidden version that it can't read" with scenarios {
-  with_files([("a.conf", ""), (spare_of_a, "x = 2\n")], () => {
-    main_host().run_function(() => file_details.chmod("./{spare_of_a}", 0o200))
-    report = run_command("check a.conf")
-    expect report.exit_code == 1 and report.stderr.contains(spare_of_a)
-  })
-}
-
-test "an update that waits for the lock follows a link that's changed meanwhile" with scenarios {
-  with_files([("v1", "one\n"), ("v2", "two\n")], () => {
-    main_host().run_function(() => file_details.make_symlink("v1", "conf"))
-    lock = main_host().run_function(() => io.lock("./"))
-    process = start_command("set conf a", piped_input: "")
-    _ = tasks.sleep(1s)
-    main_host().run_function(() => {
-      io.remove("conf")
-      file_details.make_symlink("v2", "conf")
-    })
-
-    _ = take lock
-    expect process.wait_for_exit(1m) == 0
-    expect read_file("v2") == "two\n{written("a", "")}"
-    expect read_file("v1") == "one\n"
-  })
-}
-
-// The ways in which the path live/conf can come to lead to another file. At first, live is a link
-// to the folder old, and conf is a link to the file beside it.
-type Redirection = link_to_sibling | link_to_elsewhere | link_to_file | new_folder | folder_link
-
-fn with_linked_conf(scene: fn()) {
-  with_files([("old/v1", "top\n")], () => {
-    main_host().run_function(() => {
-      io.make_folders("new")
-      file_details.make_symlink("v1", "old/conf")
-      file_details.make_symlink("old", "live")
-    })
-
-    scene()
-  })
-}
-
-fn relink(at: Path, target: Path) {
-  file_details.make_symlink(target, "{at}.new")
-  io.rename("{at}.new", at)
-}
-
-// Makes live/conf lead to an edited copy of what it holds.
-fn redirect(how: Redirection) {
-  main_host().run_function(() => {
-    edited = io.read_text("live/conf").replace("top", "TOP")
-    match how {
-      :link_to_sibling => {
-        io.save("old/v2", edited)
-        relink("old/conf", "v2")
-      }
-      :link_to_elsewhere => {
-        io.save("new/v1", edited)
-        relink("old/conf", "../new/v1")
-      }
-      :link_to_file => {
-        io.save("old/v2", edited)
-        io.rename("old/v2", "old/conf")
-      }
-      :new_folder => {
-        io.save("new/v1", edited)
-        file_details.make_symlink("v1", "new/conf")
-        io.rename("old", "older")
-        io.rename("new", "old")
-      }
-      :folder_link => {
-        io.save("new/conf", edited)
-        relink("live", "new")
-      }
-    }
-  })
-}
-
-test "an update ends up in the file that its path leads to, whenever that changes" with scenarios {
-  set_time_limit(120s)
-  how = each(Redirection.all)
-  with_linked_conf(() => {
-    outcome = run_with_editor("set live/conf a", "x = 1", () => redirect(how)) else return
-    expect outcome.exit_code == 0
-    expect main_host().run_function(() => io.read_text("live/conf"))
-      == "TOP\n{written("a", "x = 1")}"
-  })
-}
-
-test "a link that takes the file's place during an update stays there" with scenarios {
-  with_conf("top\n", () => {
-    _ = run_with_editor("set conf a", "x = 1", () => {
-      main_host().run_function(() => relink("conf", "v2"))
-    }) else return
-
-    expect hidden_files() == []
-    expect main_host().run_function(() => file_details.link_target("conf")) == "v2".bytes
-  })
-}
-
-type Intruder = link | dangling_link | folder | pipe
-
-// Puts something that isn't a regular file in place of "conf".
-fn intrude(intruder: Intruder) {
-  main_host().run_function(() => {
-    if intruder == :link { io.save("v2", io.read_text("conf").replace("top", "TOP")) }
-    io.remove("conf")
-    match intruder {
-      :link | :dangling_link => file_details.make_symlink("v2", "conf")
-      :folder => io.make_folders("conf")
-      :pipe => file_details.make_pipe("conf", 0o600)
-    }
-  })
-}
-
-fn kind_of_conf() -> system.FileKind? {
-  main_host().run_function(() => file_details.metadata("conf", false)?.kind)
-}
-
-test "whatever takes the file's place at any moment stays, and a link is followed" with scenarios {
-  set_time_limit(120s)
-  intruder = each(Intruder.all)
-  with_conf("top\n", () => {
-    outcome = run_with_editor("set conf a", "x = 1", () => intrude(intruder)) else return
-    expect hidden_files() == []
-    match intruder {
-      :link => expect kind_of_conf() == :link and read_file("v2") == "TOP\n{written("a", "x = 1")}"
-      :dangling_link => expect kind_of_conf() == :link
-      :folder => expect kind_of_conf() == :folder
-      :pipe => expect kind_of_conf() == :pipe
-    }
-
-    // A folder or a pipe is refused, unless the update was finished first.
-    expect outcome.exit_code == 0 or (outcome.exit_code == 1 and intruder is :folder | :pipe)
   })
 }
