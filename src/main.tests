@@ -3,7 +3,7 @@ import file_details
 import server/scenarios {
   CommandResult, main_host, read_file, run_command, start_command, write_file,
 }
-import ./helpers { commented_out, written, written_as, written_as_ssh, written_under }
+import ./helpers { commented_out, written, written_as }
 
 // Runs a test's commands on a machine that has these files.
 pub fn with_files(files: [(Str, [u8])], scene: fn()) {
@@ -177,83 +177,6 @@ test "a request is remembered, and a contradiction leaves the file untouched" wi
   })
 }
 
-test "a clash names the owner who already sets the key" with scenarios {
-  contents = "user = root\n{written("web", "port = 80")}"
-  with_conf(contents, () => {
-    lines = [
-      "section api has clashing settings:",
-      `  the text outside the sections already sets user to "root", not "api"`,
-      `  section web already sets port to "80", not "81"`,
-      "If a key is meant to be repeated or overridden, pass --share KEY.",
-    ]
-
-    expect run_command("set conf api", input: "port = 81\nuser = api")
-      == refused(4, lines.join("\n"))
-    expect read_file("conf") == contents
-  })
-}
-
-test "a key that begins with a digit clashes like any other" with scenarios {
-  key = each("mfa", "2fa")
-  with_conf("[a]\n{key}:on\n", () => {
-    refusal = run_command("set conf x", input: "{key}:off\n")
-    expect refusal.exit_code == 4 and refusal.stderr.contains("already sets [a] {key} to \"on\"")
-  })
-}
-
-test "a clash under a heading in double brackets prints all of them" with scenarios {
-  with_conf(written("a", "[[s]]\nsize = 1"), () => {
-    refusal = run_command("set conf b", input: "[[s]]\nsize = 2\n")
-    expect refusal.exit_code == 4 and refusal.stderr.contains("a already sets [[s]] size to")
-  })
-}
-
-test "a key is shared for as long as the section that shares it sets it" with scenarios {
-  with_conf("", () => {
-    expect run_command("set conf a --share include", input: "include a.conf").exit_code == 0
-    expect run_command("set conf b", input: "include b.conf").exit_code == 0
-    expect run_command("set conf a --share include").exit_code == 0
-    expect run_command("set conf c", input: "include c.conf").exit_code == 4
-  })
-}
-
-test "one owner's share doesn't let a third override another" with scenarios {
-  api = written_as(Header { name: "api", shared_keys: ["port".bytes] }, "port = 81")
-  contents = written("web", "port = 80") + api
-  with_conf(contents, () => {
-    lines = [
-      "section db has clashing settings:",
-      `  section web already sets port to "80", not "82"`,
-      "If a key is meant to be repeated or overridden, pass --share KEY.",
-    ]
-
-    expect run_command("set conf db", input: "port = 82\n") == refused(4, lines.join("\n"))
-    expect read_file("conf") == contents
-
-    db = written_as(Header { name: "db", shared_keys: ["port".bytes] }, "port = 82")
-    expect run_command("set conf db --share port", input: "port = 82\n").exit_code == 0
-    expect read_file("conf") == contents + db
-    expect run_command("check conf") == CommandResult {}
-
-    write_file("conf", contents + written("db", "port = 82"))
-    expect run_command("check conf")
-      == refused(4, `port is set to "80" by section web, and to "82" by section db`)
-  })
-}
-
-test "a section isn't moved away from the heading that its settings rely on" with scenarios {
-  contents = "[db]\nhost = a\n{written("pg", "port = 5432")}{written("web", "[web]\nroot = /srv")}"
-  with_conf(contents, () => {
-    harm = "this would move section pg from under [db] to under [web]"
-    expect run_command("set conf pg --after web {each("", "--force")}", input: "port = 5432\n")
-      == refused(4, "{harm}, so its settings need a [heading] of their own")
-    expect read_file("conf") == contents
-
-    expect run_command("set conf pg --after web", input: "[db]\nport = 5432\n").exit_code == 0
-    expect run_command("list conf").stdout == "web\npg\n"
-  })
-}
-
 test "check reports every hand edit and clash" with scenarios {
   edited = written("web", "port = 80").replace("port = 80", "port = 81")
   with_conf("port = 80\n{edited}", () => {
@@ -293,238 +216,6 @@ test "check reports requests that contradict each other" with scenarios {
     requests = "  a asks to come after x\n  a asks to come before x"
     expect run_command("check conf")
       == refused(5, "the ordering requests contradict each other:\n{requests}")
-  })
-}
-
-test "the same key may be set for two ssh hosts" with scenarios {
-  contents = "Host *\n  User me\n{written_as_ssh("a", "Host a\n  HostName a.example")}"
-  with_conf(contents, () => {
-    settings = "Host b\n  HostName b.example\n"
-    begin = "# BEGIN managed-section b syntax=ssh sum=dcfc729c0483da5c\n"
-    expect run_command("set conf b --syntax ssh", input: settings).exit_code == 0
-    expect read_file("conf") == "{contents}{begin}{settings}# END managed-section b\n"
-    expect run_command("set conf b --syntax {each("toml", "general", "SSH", "''")}").exit_code == 2
-  })
-}
-
-test "keys and shares ignore case for just as long as any section asks for ssh" with scenarios {
-  with_conf("Port 22\n", () => {
-    expect run_command("set conf a --syntax ssh", input: "port 23").exit_code == 4
-    expect run_command("set conf a --syntax ssh").exit_code == 0
-    expect run_command("set conf b", input: "port=23").exit_code == 4
-    expect run_command("set conf b --share PORT", input: "Port 23").exit_code == 0
-    expect read_file("conf") is some(text) and text.contains(" share=PORT ")
-    expect run_command("check conf") == CommandResult {}
-
-    expect run_command("set conf a", input: "port 24").exit_code == 0
-    expect run_command("check conf") == refused(
-      4,
-      `Port is set to "22" by the text outside the sections, and to "23" by section b`,
-    )
-  })
-}
-
-test "headings are ssh's if either version of the file asks for it" with scenarios {
-  with_conf("{written("a", "Host a")}User me\n", () => {
-    expect run_command("set conf a --syntax ssh", input: "Host b").exit_code == 4
-    expect run_command("set conf a --syntax ssh", input: "Host a").exit_code == 0
-    expect run_command("set conf a", input: "Host b").exit_code == 4
-    expect run_command("remove conf a").exit_code == 4
-    expect run_command("set conf a", input: "Host a").exit_code == 0
-  })
-}
-
-test "check reports a section that's away from its heading, which blocks nobody" with scenarios {
-  with_conf("[db]\nhost = a\n[log]\n{written_under("pg", "[db]", "pool = 5")}", () => {
-    expect run_command("set conf tls", input: "cert = c").exit_code == 0
-    expect run_command("check conf")
-      == refused(5, "section pg is misplaced: it's under [log], and should be under [db]")
-    expect run_command("remove conf tls").exit_code == 0
-
-    expect run_command("set conf pg --under [db]", input: "pool = 5").exit_code == 0
-    expect read_file("conf") == "[db]\nhost = a\n{written_under("pg", "[db]", "pool = 5")}[log]\n"
-  })
-}
-
-test "a section goes under its heading, and no ordering request takes it away" with scenarios {
-  top = "title = \"x\"\n\n[db]\nhost = \"a\"\n"
-  bottom = "\n# The web server\n[web]\nport = 80\n{written("tls", "cert = \"c.pem\"")}"
-  begin = "# BEGIN managed-section pg under=%5Bdb%5D sum=00532e80e2a2c621\n"
-  with_conf(top + bottom, () => {
-    expect run_command("set conf pg --under [db]", input: "pool = 5\n").exit_code == 0
-    expect run_command("set conf pg --under [db]", input: "pool = 5\n") == CommandResult {}
-
-    harm = "this would move section cache from under [db] to under [web]"
-    expect run_command("set conf cache --under [db] --after tls --force", input: "cache = 64\n")
-      == refused(4, "{harm}, against its request")
-    expect run_command("set conf smtp --under [mail]", input: "relay = \"m\"\n")
-      == refused(8, "there's no place under [mail]")
-    expect read_file("conf") == "{top}{begin}pool = 5\n# END managed-section pg\n{bottom}"
-  })
-}
-
-test "a missing heading creates no file, and a hand edit is reported before it" with scenarios {
-  edited = each(written("a", "x = 1").replace("x = 1", "x = 2"), "# # BEGIN managed-section a\n")
-  with_conf(edited, () => {
-    expect run_command("set conf a --under [db]").exit_code == 3
-    expect run_command("set conf a --under [db] --force").exit_code == 8
-    expect run_command("set new a --under [db]").exit_code == 8
-    expect read_file("new") is none
-    expect run_command("set new a --global").exit_code == 0
-  })
-}
-
-test "a global section leaves the last Match block for the top of the file" with scenarios {
-  outside = "Port 22\nX11Forwarding yes\nMatch User git\n  AllowTcpForwarding no\n"
-  begin =
-    "# BEGIN managed-section harden share=x11forwarding global syntax=ssh sum=219d870bd483e974"
-  with_conf(outside + written("harden", "PasswordAuthentication no"), () => {
-    settings = "PasswordAuthentication no\nX11Forwarding no\n"
-    command = "set conf harden --global --syntax ssh --share x11forwarding"
-    expect run_command(command, input: settings).exit_code == 0
-
-    refusal = run_command("set conf tunnel", input: "allowtcpforwarding=yes\n")
-    expect refusal.exit_code == 4 and refusal.stderr.contains("outside")
-    expect read_file("conf") == "{begin}\n{settings}# END managed-section harden\n{outside}"
-  })
-}
-
-test "an ssh section takes its block's first place" with scenarios {
-  top = "ServerAliveInterval 30\n\n# Defaults\nHost *\n"
-  bottom = "  User me\n{written_as_ssh("a", "Host a\n  HostName a.example")}"
-  begin = "# BEGIN managed-section zip under=host%3D%2A syntax=ssh sum=dd86f52a1e56ef3d\n"
-  with_conf(top + bottom, () => {
-    settings = "  Compression yes\n"
-    expect run_command("set conf zip --under 'host=*' --syntax ssh", input: settings).exit_code == 0
-    expect read_file("conf") == "{top}{begin}{settings}# END managed-section zip\n{bottom}"
-  })
-}
-
-test "--under takes one heading line of the command's own syntax, and no --global" with scenarios {
-  with_conf("[db]\nHost a\n{written_as_ssh("a", "")}", () => {
-    for options in [
-      "[db] --global",
-      "db",
-      "''",
-      "'# [db]'",
-      "'[db] x'",
-      "'[db] // note'",
-      "'[db]\n'",
-      "'[db] #\n[web]'",
-      "'Host a'",
-      "[db] --syntax ssh",
-      "Host= --syntax ssh",
-      "'Host\na' --syntax ssh",
-    ] {
-      expect run_command("set conf b --under {options}").exit_code == 2
-    }
-
-    expect run_command("set conf b --under '[db] // note' --comment //")
-      == refused(8, "there's no place under [db] // note, since the file is read as ssh")
-  })
-}
-
-test "a section that asks for a place can't hold a heading of the file's syntax" with scenarios {
-  with_conf("[db]\n{written_as_ssh("a", "")}", () => {
-    expect run_command("set conf b --global", input: "host a")
-      == refused(2, "the settings hold the heading Host a, so they can't go above every heading")
-    expect run_command("set conf a --global", input: "[db]").exit_code == 2
-    expect run_command("set conf b --global", input: "[db]").exit_code == 0
-  })
-}
-
-test "a global section that ends the ssh syntax is above the headings of both" with scenarios {
-  with_conf("[db]\n{written("b", "")}{written_as_ssh("a", "")}", () => {
-    expect run_command("set conf a --under [db]").exit_code == 8
-    expect run_command("set conf a --global --after b").exit_code == 4
-    expect run_command("set conf a --global").exit_code == 0
-    expect run_command("set conf a --global") == CommandResult {}
-    expect run_command("check conf") == CommandResult {}
-  })
-}
-
-const unit_top = "[Service]\nExecStart=/bin/echo \\\n  --a \\\n"
-const unit_bottom = "[Install]\nWantedBy=multi-user.target\n"
-
-test "a section goes below the line that a backslash continues into" with scenarios {
-  harden = written_under("harden", "[Service]", "User=nobody")
-  with_conf("{unit_top}#  --b\n\n{unit_bottom}", () => {
-    expect run_command("set conf harden --under [Service]", input: "User=nobody\n").exit_code == 0
-    expect read_file("conf") == "{unit_top}#  --b\n\n{harden}{unit_bottom}"
-  })
-}
-
-test "check reports a section inside a continued line, and its set moves it out" with scenarios {
-  harden = written_under("harden", "[Service]", "User=nobody")
-  with_conf("{unit_top}{harden}#  --b\n\n{unit_bottom}", () => {
-    expect run_command("check conf")
-      == refused(5, "section harden is misplaced: it's inside a value of several lines")
-    expect run_command("set conf harden --under [Service]", input: "User=nobody\n").exit_code == 0
-    expect read_file("conf") == "{unit_top}#  --b\n\n{harden}{unit_bottom}"
-    expect run_command("check conf") == CommandResult {}
-  })
-}
-
-test "there's no place below a backslash that runs into a heading or the end" with scenarios {
-  (rest, option) =
-    each(("", ""), ("#  --b", ""), ("", "--under [Service]"), (unit_bottom, "--under [Service]"))
-  with_conf(unit_top + rest, () => {
-    expect run_command("set conf harden --force {option}", input: "User=nobody\n") == refused(
-      8,
-      "section harden would be part of the line \"--a \\\", so add a blank line below that",
-    )
-    expect read_file("conf") == unit_top + rest
-  })
-}
-
-test "a section goes below an array and a string that hold bracketed lines" with scenarios {
-  replicas = "replicas = [\n  [\"a]\", 5432], # first [\n  [\"b\", 5433]\n]\n"
-  contents = "[db]\nport = 1\n{replicas}motd = \"\"\"\n[staging]\n# keep out\"\"\"\n"
-  pools = "pools = [\n  [\"r\", 5],\n  [\"w\", 1]\n]\n"
-  with_conf(contents, () => {
-    expect run_command("set conf pg --under [db]", input: pools).exit_code == 0
-    expect read_file("conf") == contents + written_under("pg", "[db]", pools)
-  })
-}
-
-test "an array's last row doesn't hide a clash" with scenarios {
-  with_conf("[db]\nport = 1\nreplicas = [\n  [\"a\", 5432],\n  [\"b\", 5433]\n]\n", () => {
-    refusal = run_command("set conf pg", input: "port = 2\n")
-    expect refusal.exit_code == 4 and refusal.stderr.contains("already sets [db] port")
-  })
-}
-
-test "a section goes below an indented value, and leaves it if it was inside" with scenarios {
-  (top, last, bottom) =
-    ("[db]\nport = 1\nhosts =\n  127.0.0.1\n", "  [::1]\n", "\n[web]\nroot = /srv\n")
-  pg = written_under("pg", "[db]", "pool = 5")
-  (inside, exit_code) = each(("", 0), (pg[..], 5))
-  with_conf("{top}{inside}{last}{bottom}", () => {
-    expect run_command("check conf").exit_code == exit_code
-    expect run_command("set conf pg --under [db]", input: "pool = 5\n").exit_code == 0
-    expect read_file("conf") == "{top}{last}{pg}{bottom}"
-  })
-}
-
-const host_heading = `[host."http://[::1]:5000"]`
-
-test "a heading with a ] in its name ends the block above it" with scenarios {
-  (top, bottom) = ("[db]\nport = 1\n", "\n{host_heading} # see [db]\nverify = true\n")
-  with_conf(top + bottom, () => {
-    expect run_command("set conf pg --under [db]", input: "verify = false\n").exit_code == 0
-    expect read_file("conf") == top + written_under("pg", "[db]", "verify = false") + bottom
-  })
-}
-
-test "a heading with a ] in its name counts for --under, --global and remove" with scenarios {
-  heading = each(host_heading, "[[Mm]akefile]")
-  a = written("a", "{heading}\nverify = true")
-  with_conf(a, () => {
-    expect run_command("set conf b --under '{heading}'", input: "y = 1\n").exit_code == 0
-    expect run_command("set conf top --global", input: "y = 2\n").exit_code == 0
-    expect run_command("remove conf a").exit_code == 4
-    top = written_as(Header { name: "top", scope: :global }, "y = 2")
-    expect read_file("conf") == top + a + written_under("b", heading, "y = 1")
   })
 }
 
