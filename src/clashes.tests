@@ -4,10 +4,8 @@ import ./audit
 import ./changes { Change }
 import ./document
 import ./problem { Problem }
-import ./section { Header, Name }
-import ./helpers { written_as }
-
-type Owner = a | b | c
+import ./section { Header }
+import ./helpers { Owner, Request, with_request, written_as }
 
 table Heading | text: Str  | padded: Str {
   one         | "[one]"    | "[ one ]"
@@ -61,8 +59,6 @@ fn Line.text(self) -> Text {
     :filler(filler) => filler.text
   }
 }
-
-type Request = before(Owner) | after(Owner)
 
 // A section, or with no owner, some of the outside text.
 data Block { owner: Owner?, lines: Lines, shared: Word? = none }
@@ -211,17 +207,14 @@ fn expect_outcome(before: [Block], change: Change, after: [Block], owner: Owner,
 }
 
 fn expect_set(before: [Block], owner: Owner, new: Block, request: Request?, force: Bool) {
-  var header = new.header(owner), after = before.filter(block => block.owner != owner)
+  header = with_request(new.header(owner), request)
+  var after = before.filter(block => block.owner != owner)
   var at = before.find_where(block => block.owner == owner) else before.size
   match request {
-    some(:before(other)) if other != owner => {
-      header.before.push(other.name)
-      if after.find_where(block => block.owner == other) is some(found) { at = min(at, found) }
-    }
-    some(:after(other)) if other != owner => {
-      header.after.push(other.name)
-      if after.find_where(block => block.owner == other) is some(found) { at = max(at, found + 1) }
-    }
+    some(:before(other)) if after.find_where(block => block.owner == other) is some(found) =>
+      at = min(at, found)
+    some(:after(other)) if after.find_where(block => block.owner == other) is some(found) =>
+      at = max(at, found + 1)
     else => {}
   }
 

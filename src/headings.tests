@@ -1,3 +1,4 @@
+// Tests which heading a section is found to be under. placement_model.tests has where one is put.
 import ./helpers { written, written_as, written_as_ssh, written_under }
 
 fn strays_in(contents: Str) -> List<Text> {

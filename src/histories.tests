@@ -7,8 +7,8 @@ import ./changes { Change }
 import ./document
 import ./problem { Kind, Problem }
 import ./section { Header }
+import ./helpers { Owner }
 
-type Owner = a | b | c
 type Target = installer(Owner) | absent
 type Port = u8 where it < 2
 type Position = u8 where it < 7

@@ -1,3 +1,4 @@
+// Tests how lines are read (reading.stet and values.stet), by the settings that come of them.
 import ./helpers { written, written_as_ssh }
 import ./clashes
 

@@ -5,7 +5,7 @@ import ./changes { Change }
 import ./document
 import ./problem { Problem }
 import ./section { Header, Scope }
-import ./helpers { written_as }
+import ./helpers { Owner, Request, with_request, written_as }
 
 type Meaning = heading | setting | continued | comment | blank
 
@@ -61,8 +61,6 @@ fn place_below(rows: [Row], start: Int) -> Int? {
 }
 
 type Wish = nothing | global | db
-type Owner = a | b | c
-type Request = before(Owner) | after(Owner)
 data Owned { owner: Owner, wish: Wish, request: Request? = none }
 
 fn Owned.header(self) -> Header {
@@ -72,10 +70,7 @@ fn Owned.header(self) -> Header {
     :db => :under("[db]".bytes)
   }
 
-  var header = Header { name: @owner.name, scope }
-  if @request is some(:before(other)) and other != @owner { header.before.push(other.name) }
-  if @request is some(:after(other)) and other != @owner { header.after.push(other.name) }
-  header
+  with_request(Header { name: @owner.name, scope }, @request)
 }
 
 fn Owned.change(self) -> Change { :set(@header(), []) }

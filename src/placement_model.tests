@@ -7,9 +7,8 @@ import ./document { Placed }
 import ./order
 import ./problem { Kind, Problem }
 import ./section { Header, Section }
-import ./helpers { written_as }
+import ./helpers { Owner, Request, with_request, written_as }
 
-type Owner = a | b | c
 type Block = global | db | web | host | matched
 
 // The last two columns are the block that a line opens in each syntax.
@@ -42,7 +41,6 @@ table Wish   | block: Block? | under: Str  | is_ssh: Bool {
 }
 
 type Lines = List<Line> where it.size <= 3
-type Request = before(Owner) | after(Owner)
 data Owned { owner: Owner, wish: Wish, lines: Lines = [], request: Request? = none }
 type Item = outside(Line) | marked(Owned)
 
@@ -54,9 +52,7 @@ fn Owned.header(self) -> Header {
     header.scope = if block == :global { :global } else { :under(@wish.under.bytes) }
   }
 
-  if @request is some(:before(other)) and other != @owner { header.before.push(other.name) }
-  if @request is some(:after(other)) and other != @owner { header.after.push(other.name) }
-  header
+  with_request(header, @request)
 }
 
 fn text_of(lines: [Line]) -> Text { lines.map(line => "{line.text}\n").join("") }
