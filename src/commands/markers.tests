@@ -1,7 +1,8 @@
 // Markers that are damaged or can't be read, and sections that were edited or commented out.
 import server/scenarios { CommandResult, read_file, run_command }
-import ../helpers { commented_out, written }
+import ../helpers { commented_out, written, written_as }
 import ../main { refused, with_conf }
+import ../section { Header }
 
 const utf16_message = "line 1: the file is UTF-16, which can't hold sections"
 
@@ -93,5 +94,26 @@ test "check reports every hand edit and clash" with scenarios {
       == refused(3, "section web was edited by hand\nsections: {clash}")
     expect run_command("set conf web --force", input: "port = 80").exit_code == 0
     expect run_command("check conf") == CommandResult {}
+  })
+}
+
+test "a section that was edited by hand is listed and shown as it now stands" with scenarios {
+  web = written_as(Header { name: "web", after: ["base"] }, "port = 80")
+  contents = "user = www\n{written("base", "threads = 4")}{web.replace("port = 80", "port = 81")}"
+  with_conf(contents, () => {
+    expect run_command("list conf") == CommandResult { stdout: "base\nweb (edited by hand)\n" }
+    refusal = run_command("set conf web --after base", input: "port = 80\n")
+    expect refusal.exit_code == 3 and refusal.stderr.contains("edited")
+    expect run_command("show conf web") == CommandResult { stdout: "port = 81\n" }
+    expect read_file("conf") == contents
+  })
+}
+
+test "a section that's cut short isn't removed, even with --force" with scenarios {
+  contents = "user = www\n# BEGIN managed-section web sum=fd426b17ac80d3e2\nport = 80\n"
+  with_conf(contents, () => {
+    expect run_command("remove conf web --force")
+      == refused(6, "line 2: section web has no END marker")
+    expect read_file("conf") == contents
   })
 }

@@ -63,3 +63,17 @@ test "only a section's own set lifts it above a line that it overrides" with sce
     expect read_file("conf") == "{written_as(Header { ..b, before: ["a"] }, "port=81")}{a}port=80\n"
   })
 }
+
+test "requests on either side of an absent section order two others, and bind it" with scenarios {
+  ui = written_as(Header { name: "ui", comment: "--", after: ["core"] }, `theme = "dark"`)
+  paths = written_as(Header { name: "paths", comment: "--", before: ["core"] }, `root = "/srv"`)
+  with_conf("-- site\n{ui}debug = false", () => {
+    hunk = " -- site\n+{paths.lines().join("\n+")}\n {ui.lines().join("\n ")}\n"
+    expect run_command("set conf paths --before core --comment=--", input: "root = \"/srv\"\n")
+      == CommandResult { stdout: "--- conf\n+++ conf\n@@ -1,4 +1,7 @@\n{hunk}" }
+
+    refusal = run_command("set conf core --after ui --comment=-- --force", input: "cache = 1\n")
+    expect refusal.exit_code == 5 and refusal.stderr.contains("contradict")
+    expect read_file("conf") == "-- site\n{paths}{ui}debug = false"
+  })
+}

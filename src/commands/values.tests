@@ -26,8 +26,13 @@ test "check reports a section inside a continued line, and its set moves it out"
 }
 
 test "there's no place below a backslash that runs into a heading or the end" with scenarios {
-  (rest, option) =
-    each(("", ""), ("#  --b", ""), ("", "--under [Service]"), (unit_bottom, "--under [Service]"))
+  (rest, option) = each(
+    ("", ""),
+    ("#  --b", ""),
+    ("#  --b\n", ""),
+    ("", "--under [Service]"),
+    (unit_bottom, "--under [Service]"),
+  )
   with_conf(unit_top + rest, () => {
     expect run_command("set conf harden --force {option}", input: "User=nobody\n") == refused(
       8,
@@ -63,5 +68,19 @@ test "a section goes below an indented value, and leaves it if it was inside" wi
     expect run_command("check conf").exit_code == exit_code
     expect run_command("set conf pg --under [db]", input: "pool = 5\n").exit_code == 0
     expect read_file("conf") == "{top}{last}{pg}{bottom}"
+  })
+}
+
+test "a section that asked for a place leaves the middle of an array" with scenarios {
+  (top, rest, bottom) = (
+    "[db]\nhosts = [\n  \"a\",\n  \"b\",\n  \"c\",\n  \"d\",\n",
+    "  \"e\",\n  \"f\",\n  \"g\",\n  \"h\",\n]\n",
+    "\n[web]\nport = 80\n",
+  )
+
+  pg = written_under("pg", "[db]", "pool = 5")
+  with_conf("{top}{pg}{rest}{bottom}", () => {
+    expect run_command("set conf pg --under [db]", input: "pool = 5\n").exit_code == 0
+    expect read_file("conf") == "{top}{rest}{pg}{bottom}"
   })
 }
