@@ -1,8 +1,12 @@
 # sections
 
-Lets independent installers keep their own marked sections of one configuration file, on Linux. It honors their requests for an order and a heading, and notices hand edits and clashing settings.
+`sections` is a Linux command for setup scripts that have to edit the same configuration file. Each script, or installer, keeps its settings in a named section between two marker lines, and the tool leaves the rest of the file alone. It puts each section in the order and under the heading that it asks for. It refuses a change that would overwrite a hand edit, or set a key that somebody else sets differently.
 
-Build it with `stet build`, and put tmp/main on your PATH as `sections`.
+## Getting started
+
+Build it with `stet build`, and put tmp/main on your PATH as `sections`. You can run the examples on this page in order, in an empty folder.
+
+The main command is `set`, which reads a section's settings from standard input. Here two installers add to the same file, and the first asks to come after the second:
 
     echo 'user = www' > app.conf
     echo 'port = 80' | sections set app.conf web --after base
@@ -18,12 +22,14 @@ Each `set` prints its change as a unified diff, or nothing if there's none. app.
     port = 80
     # END managed-section web
 
-A third installer can't take the port:
+A third installer can't take the port. It exits with 4, and the file stays as it was:
 
     $ echo 'port = 8080' | sections set app.conf api
     sections: section api has clashing settings:
       section web already sets port to "80", not "8080"
     If a key is meant to be repeated or overridden, pass --share KEY.
+
+Before you rely on it, read [what's proved and what's tested](#whats-proved-and-whats-tested), and [the limits](#limits). NOTES.md has the finer rules.
 
 ## Commands
 
@@ -66,7 +72,14 @@ With codes 2 to 8, the file is untouched.
 
 ## Headings
 
+A section can ask to be under a heading that the file already has. This one goes after `host = "a"`:
+
+    printf '[db]\nhost = "a"\n\n[web]\nport = 80\n' > app.toml
     echo 'pool = 5' | sections set app.toml pg --under '[db]'
+
+It can also ask to be above every heading. This one goes to the top, so that it isn't part of the `Match` block:
+
+    printf 'Port 22\nMatch User git\n  AllowTcpForwarding no\n' > sshd_config
     echo 'PasswordAuthentication no' | sections set sshd_config harden --global --syntax ssh
 
 A heading runs from the `[` that begins its line to the first `]` that only blanks or a comment follow, so `[[Mm]akefile]` is one. So is a shell line such as `[ -f a ] && [ -f b ]`.
@@ -86,7 +99,7 @@ That has two limits:
 
 ## Values of several lines
 
-No section is put inside a value of the outside text. One that would land there goes just below it. Three forms are seen, and none of them in the ssh syntax:
+The outside text is all of the file that's in no section. No section is put inside one of its values. A section that would land there goes just below it. Three forms are seen, and none of them in the ssh syntax:
 - **A backslash.** An outside setting's line that ends in one goes on, past comments, through the next line, even a blank one. If that line is a heading, or the file ends first, a `set` that needs that place exits with 8 until you add a blank line. A backslash doesn't change which lines are headings or settings.
 - **An array or a long string.** A value that begins with `[`, `"""` or `'''` goes on through the line that closes it. Brackets nest, and those in quotes or comments don't count. If its owner's text never closes it, it's one line.
 - **Indented lines.** An unindented `key =` with nothing after it goes on through the indented lines below, as far as the first line that's blank or isn't indented.
@@ -102,6 +115,8 @@ To meet an ordering request, a `set` may lift other sections above some of the o
 Outside blocks such as `if … fi` aren't seen, so an ordering request can move a section into or out of one.
 
 ## Renaming
+
+An installer that changes its section's name renames it first, and then sets it as usual:
 
     sections rename app.toml pg postgres &&
       echo 'pool = 5' | sections set app.toml postgres --under '[db]'
