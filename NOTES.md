@@ -17,7 +17,7 @@
 14. Another installer's `set` never lifts my section above an outside line that it overrides.
 
 ## Other rules that a user would notice
-- Each `set` replaces the section's requests, shared keys, heading and syntax along with its settings. Empty input makes an empty section.
+- Each `set` replaces the section's requests, shared keys, heading and syntax along with its settings.
 - A section that asks for a heading stays where it is if it's under that heading, and outside every value. Otherwise it goes to the first such block that has a place outside every section, in the file without it. It takes the last place there, and rises past outside blank lines and comments. In the ssh syntax, it takes the first place. The global block is everything above the first heading.
 - The outside text's values are read as if there were no sections in it, so a section's line is never the one that a backslash continues into. A backslash with a blank after it continues nothing, and two in a row do.
 - Inside an array, a comment begins at any comment mark that's outside quotes. A backslash escapes the next character in double quotes, and not in single ones. A quote that its line doesn't close is plain text, unless it's a triple one.
@@ -41,18 +41,15 @@
 - Only the outside lines that another section would pass count against lifting it, whoever shares the key. They agree with it if all of its values and theirs are the same, or if both give the same values in the same order. If a move by hand can't be put back for this reason, other installers' `set` exits 4 until that section's own has moved it.
 - Any change to a section's lines or markers is a hand edit, except to its line endings. Lines in an edited section count for clashes and ordering as they now stand.
 - A section is commented out if the file doesn't have it, but a line of the outside text is its BEGIN marker behind one or more extra comment marks, each of them punctuation followed by blanks. `set --force` adds it as a new section. The commented lines stay as outside text, which only `set` and `rename` treat specially.
-- A section that was deleted outright comes back at the next `set`. The tool keeps nothing beside the file, so `check` can't tell that one is gone, or that an editor's stale buffer undid an update.
 - New lines get the file's last line ending, LF or CR LF. A file with no final newline stays without one, and the newline before a section that's added to it goes when that section does. That newline is CR LF after a line that ends in a bare CR. It stays if it ends a blank line, or a section whose line before has the other ending.
-- The file is taken as bytes, with markers in ASCII. One that begins with FF FE or FE FF is UTF-16, and every command refuses it. UTF-16 without that mark isn't noticed.
+- The file is taken as bytes, with markers in ASCII. One that begins with FF FE or FE FF is UTF-16, and every command refuses it.
 - A UTF-8 byte order mark at the very start of the file is outside text, and no hand edit. It stays first, and the rest is treated as if it weren't there. Diffs show the real bytes.
 - A byte order mark that a change brings from further down to the start of the file then counts like any other. If that would make the file UTF-16, or uncover a stray marker, the change exits 6.
 - The text outside the sections is an owner, so an installer can't quietly override what the administrator set.
 - While any section asks for the ssh syntax, the whole file is read that way, as README.md describes. If only the old or only the new version of a file asks for it, the headings of both are read that way, and clashes are judged as the new one reads. Messages give its keys in lower case.
 - The `set` in which the last section stops asking for ssh still reads headings as ssh's, so `--under '[db]'` exits 8 until a `set` without it, or a `remove`, has dropped the syntax. With `--global`, the section goes to the top unless it's above the headings of both syntaxes.
 - Starting or ending the ssh syntax isn't refused if another section, which hasn't moved, then turns out to be misplaced, such as a global one below a `Match` line. `check` reports it, and its own next `set` puts it right.
-- Every other file is read in one way, with each line as `key = value`, `key: value` or `key value`, under the latest `[heading]`. That has two limits:
-  - These clashes are missed: `Port 22` with `port 23`, `export P=1` with `P=2`, `X := 1` with `X = 2`, values that go on over several lines in any other way than an array, triple quotes or indentation, and `key value` lines that look like `export PATH=/bin`, such as `binddn cn=a` with `binddn uid=b`, or `password abc=` with `password xyz=`.
-  - These are refused until one of the two owners shares the key: the same key in two blocks (ssh's `Host` without `--syntax ssh`, nginx's braces, TOML's `[[table]]`), and lines that only begin alike, such as `declare -x A=1` with `declare -x B=1`, or two NFS mounts of one host.
+- Every other file is read in one way, with each line as `key = value`, `key: value` or `key value`, under the latest `[heading]`.
 - Outside the ssh syntax, keys, headings and values are compared exactly, apart from surrounding whitespace and the spacing between a key's words, so case and quotes matter. An owner that repeats a key clashes unless the other gives the same values in the same order.
 - Outside the ssh syntax, a key ends at the first space or colon, though not at a colon in a URL or a numeric address. It goes on to an equals sign, as in `export PATH=/bin`, or to a colon that ends the first word, as in `dc:title: a`, unless a word on the way looks like a value. That's one that has a slash, begins with a dash, a quote or a comment mark, or begins with a digit and isn't the last. After `key: ` or `key : `, everything is the value.
 - A word that begins with a digit is an address if it begins with an IPv4 one, with two hex groups that each end in a colon, or with two numbers as `8080:80` does. So `2fa:on`, `2fa:1` and `1:on` have keys, but `1:0` doesn't.
@@ -60,8 +57,5 @@
 - A line is a comment if it begins with `#`, `;` or any section's comment mark. A comment after a value is part of the value.
 - `--share` takes a key without its heading, and shares it under any heading. The outside text shares nothing. A refusal and `check` name only the owners that clash. Clashes between other owners don't block a change.
 - `check` and `--dry-run` report an edit that was set aside ahead of anything else about the file. If they find one while the folder is locked, they first give a running update up to 3 seconds to put it back. Otherwise they never wait.
-- `check` and `--dry-run` go on without looking for an edit that was set aside in a folder that the user may not list, or through a link that a change would refuse to follow, such as another user's in /tmp.
 - If the path comes to lead to another file during an update, as when a link or a folder is replaced, the change is made again there. The diff is of that file alone, and the earlier one may have the change too.
-- A symbolic link is followed, and stays. The file keeps its mode and ACL, and under root, its owner and group. Any other user becomes its owner, and keeps its group only by being in it. If that user isn't, the file gets the user's group, or the change is denied if the old group has other permissions than everybody else. It only loses a setuid bit along with its owner, and a setgid bit along with its group.
-- A file is still changed if it has other hard links, which keep the old contents. So is one on a disk that can't swap or can't report writers, such as NFS, where a save that races with the update can be lost.
-- The user needs permission to write both the file and its folder. A file that's a mount point can't be replaced.
+- A symbolic link is followed, and stays. The file keeps its mode and ACL, and under root, its owner and group. It only loses a setuid bit along with its owner, and a setgid bit along with its group.

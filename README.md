@@ -82,7 +82,7 @@ It can also ask to be above every heading. This one goes to the top, so that it 
     printf 'Port 22\nMatch User git\n  AllowTcpForwarding no\n' > sshd_config
     echo 'PasswordAuthentication no' | sections set sshd_config harden --global --syntax ssh
 
-A heading runs from the `[` that begins its line to the first `]` that only blanks or a comment follow, so `[[Mm]akefile]` is one. So is a shell line such as `[ -f a ] && [ -f b ]`.
+A heading runs from the `[` that begins its line to the first `]` that only blanks or a comment follow, so `[[Mm]akefile]` is one.
 
 A section that's already under its heading stays there. Otherwise it goes to the end of the first such block, above any blank lines and comments that close it. A block that lies wholly inside another section has no place for it, and a missing heading is never created. Ordering requests are met after that, and are refused if they'd take the section from its heading.
 
@@ -93,10 +93,6 @@ While any section asks for `--syntax ssh`, every command reads the whole file th
 - A `Host` or `Match` line with a value is a heading, and a bracketed line isn't. Two headings are the same if they have the same key, and exactly the same words after it, in order.
 - A section goes to the start of its block and not the end, since ssh takes a key's first value.
 
-That has two limits:
-- Patterns aren't interpreted, even `Host *` and `Match all`. Neither counts as global, and a key under one heading never clashes with a key under another, or with a global one.
-- `Include` isn't followed, so the settings and headings of other files aren't seen.
-
 ## Values of several lines
 
 The outside text is all of the file that's in no section. No section is put inside one of its values. A section that would land there goes just below it. Three forms are seen, and none of them in the ssh syntax:
@@ -106,13 +102,9 @@ The outside text is all of the file that's in no section. No section is put insi
 
 In the last two, in a section too, the later lines are neither headings nor settings, even if they look like one, or like a comment. If a section that asked for a place is already inside a value, `check` exits with 5, and that section's next `set` moves it out.
 
-These rules are the limit. No other form is seen, such as braces, a here-document or YAML's `|`. Nor is a value that one owner's text begins and another's goes on with, as when a section's settings end in a backslash, or begin with an indented line.
-
 ## Ordering and overrides
 
 To meet an ordering request, a `set` may lift other sections above some of the outside text. It exits with 4, even with `--force`, if it would lift one above an outside line that sets one of that section's keys differently. The section's own `set` may still move it there.
-
-Outside blocks such as `if … fi` aren't seen, so an ordering request can move a section into or out of one.
 
 ## Renaming
 
@@ -134,17 +126,9 @@ The lock is an flock on the file's folder, so `flock /etc vi /etc/app.conf` keep
 
 A save by an editor that ignores the lock is kept too. The tool waits while anything has the file open for writing, and checks the file again just before replacing it. It then swaps the new version with the old in one step, and checks the old one once more. If a save got in, it swaps back and starts over from that save. If a crash or a second save prevents the swap back, the edit stays in a hidden `.sections-…` file in the same folder. Changes to the file, dry runs and `check` then exit with 10 and name it, until you've merged and deleted it.
 
-Three things are beyond it:
-- An editor that saves a buffer from before an update undoes that update.
-- On a disk that can't swap, such as NFS, a save in the instant after the last check is lost.
-- Linux only reports an open writer on a local disk, and only to root or the file's owner.
-
 ## What's proved and what's tested
 
-The proofs are about the file as this tool reads it. That reading is only tested: which lines are markers, headings, settings or comments, what a marker asks for, where a value ends, and which owner and heading each setting has. The program that uses the file may read it differently, and the rules below then don't protect you:
-- A clash is missed unless the tool reads both lines as the same key under the same heading. NOTES.md lists known cases.
-- The tool can miss a heading, such as `Match` without `--syntax ssh`, or a value of several lines in a form that isn't listed above. A section can then land in the wrong block, or inside that value.
-- Headings are compared by name, so two `[[table]]` blocks count as one, and a setting can pass from one to the other.
+The proofs are about the file as this tool reads it. That reading is only tested: which lines are markers, headings, settings or comments, what a marker asks for, where a value ends, and which owner and heading each setting has. The program that uses the file may read it differently, and the rules below then don't protect you. [The limits](#limits) list the known cases.
 
 **Proved**
 - Taking a file apart into sections and outside text, and putting it back together, changes no byte.
@@ -186,3 +170,47 @@ The proofs are about the file as this tool reads it. That reading is only tested
 - That `check` and a dry run report an edit that was set aside, and not an update that's running or was killed.
 - That the file keeps its mode, with any setuid, setgid or sticky bit.
 - All of the file handling, including that a change which succeeds is saved at all: simultaneous runs, an editor that saves, creates or deletes the file, a link or a folder that's replaced, a kill, a power cut and a failing disk, each at every file operation on a simulated machine. The scripts in test/ also race real processes, which is all that tries two saves within one swap, and run files of up to 12 MB with 20,000 sections.
+
+## Limits
+
+The tool knows no file format exactly, and never checks that the result is valid. Unless a line below says otherwise, the command succeeds with no warning.
+
+**A section can land in the wrong place.**
+- Without `--syntax ssh`, `Host` and `Match` lines aren't headings. So `--global` alone lands in the last `Match` block of an sshd_config.
+- A heading with more on its line is missed, such as git's `[user] name = x`, or `[web] // note` while no section has that comment mark. A shell line such as `[ -f a ] && [ -f b ]` is mistaken for one.
+- Headings are compared by name, so two `[[table]]` blocks count as one. Removing the section that begins the second passes the settings below it to the first.
+- Blocks such as `if … fi` aren't seen, so an ordering request can move a section into or out of one. With a block comment such as `/* … */`, that turns the section off or on, without `--force`.
+- Only the three forms of value above are seen, and not braces, a here-document or YAML's `|`. Nor is a value that one owner's text begins and another's goes on with, as when a section's settings end in a backslash, or begin with an indented line.
+- An indented value ends at a blank line or an unindented comment. Python's configparser reads on past those, so a section can still split a value for it.
+- A global section can go above a line that has to be first, such as `#!/bin/sh` or `#cloud-config`.
+
+**A clash can be missed, or found where there's none.**
+- Two lines only clash if the tool reads the same key under the same heading. It misses `Port 22` with `port 23` outside the ssh syntax, `export P=1` with `P=2`, `X := 1` with `X = 2`, and sysctl's `net/ipv4/ip_forward` with `net.ipv4.ip_forward`.
+- It can take part of a value for the key. So it misses `binddn cn=a` with `binddn uid=b`, `password abc=` with `password xyz=`, `token:YWJj=` with `token:eHl6=`, and `listen::80` with `listen::81`. It also misses values of several lines in a form that it doesn't see.
+- A line that begins with `#` or `;` is always a comment, so two values of `#define PORT` never clash.
+- In the ssh syntax, patterns aren't interpreted, even `Host *` and `Match all`. Neither counts as global, and a key under one heading never clashes with a key under another, or with a global one. `Host a # work` is another heading than `Host a`, and `Include` isn't followed.
+- Some harmless lines are refused until one of their owners shares the key. One kind is the same key in two blocks that the tool can't tell apart, as with nginx's braces, TOML's `[[table]]`, or `Host` without `--syntax ssh`. The other is lines that only begin alike, such as `declare -x A=1` with `declare -x B=1`, or two NFS mounts of one host.
+
+**What you give it can break the file.**
+- A section may repeat another owner's line or heading, which TOML doesn't allow.
+- Standard input is copied whatever its encoding. A byte order mark there ends up in the middle of the file, which breaks TOML, and so does UTF-16 input. A file that's UTF-16 itself is only refused if it begins with that mark.
+- Empty input makes an empty section, so a failed command in a pipe empties one, as in `sections show app.conf typo | sections set app.conf web`.
+- The markers never close a comment, though `--comment '<!--'` is accepted.
+
+**A section that you turned off can come back.**
+- If it's commented out with a word, as in `#OFF# `, or deleted outright, its next `set` adds it again. The tool keeps no record beside the file, so `check` can't tell that it's gone.
+- After a refused `rename`, a `set` of NEW turns on whatever you had commented out in OLD. Only the installer's stopping prevents that.
+
+**Other programs can get in the way.**
+- An editor that saves a buffer from before an update undoes that update, and `check` can't tell.
+- On a disk that can't swap, such as NFS, a save in the instant after the last check is lost.
+- Linux only reports an open writer on a local disk, and only to root or the file's owner. Otherwise the tool doesn't wait for one.
+- Another program's non-blocking open for writing can fail with EAGAIN during an update.
+- Anyone who can list the folder can hold its lock, and every change then exits with 7.
+- `check` and a dry run don't look for an edit that was set aside in a folder that you may not list, or through a link that a change would refuse to follow, such as another user's in /tmp.
+
+**The file is replaced by a new one.**
+- You need permission to write both the file and its folder. A dry run doesn't try that, so it can pass where the real change is denied.
+- Unless you're root, you become the file's owner, which can shut out the old one. If you aren't in the file's group, it gets yours. But if that group has other permissions than everybody else, the change is denied instead.
+- Another hard link keeps the old contents, and a file that's a mount point can't be replaced.
+- The whole file is held in memory, with a copy of its heading for each setting. A heading of 100 KB above 20,000 settings takes several gigabytes.
