@@ -128,48 +128,43 @@ A save by an editor that ignores the lock is kept too. The tool waits while anyt
 
 ## What's proved and what's tested
 
-The proofs are about the file as this tool reads it. That reading is only tested: which lines are markers, headings, settings or comments, what a marker asks for, where a value ends, and which owner and heading each setting has. The program that uses the file may read it differently, and the rules below then don't protect you. [The limits](#limits) list the known cases.
+The proofs are about the new contents that the tool works out, from the file as it reads it. How it reads the file, and how it saves the result, are only tested. The program that uses the file may read it differently, and the rules below then don't protect you. [The limits](#limits) list the known cases.
 
-**Proved**
-- Taking a file apart into sections and outside text, and putting it back together, changes no byte.
-- A file that begins with a UTF-16 byte order mark is never taken apart. That each command then exits with 6 is only tested.
-- Without `--force`, a section that was edited by hand isn't replaced, removed or renamed. An edit only goes unnoticed if it changes nothing but line endings, if someone recomputes the checksum, or if the new text happens to have the same one (8 bytes of SHA-256).
-- Without `--force`, a section whose BEGIN marker is found commented out isn't added again, by a `set` or by a `rename` to its name. Nor does it come back under a new name, as long as the installer stops when its `rename` is refused.
-- What the tool tries to save is the change that was asked for, made to the version of the file that it read, and forced only by `--force`. A dry run writes no file.
-- Every clash is found, with the owners who set the key without sharing it, and their values. A section is only refused over a key if it's one of those owners. Whether two owners clash doesn't depend on what a third has shared.
-- A `set` isn't refused as a contradiction if the section can go somewhere among the others with every ordering request met. A `rename` may be, since it moves nothing.
-- If `check` finds nothing, there's no hand edit, no clash, no unmet ordering request, and no section that asked for a place and is away from its heading or inside a value.
-- Repeating a `set` or a `rename` that has just succeeded changes no byte. That the repeat isn't refused is only tested.
+### Proved
 
-**Proved, with the help of a check on every call.** The tool parses its own output, and checks the order, the headings and the places in it. It would refuse or panic before saving if one were wrong. In the new contents:
-- After a `set`, the section is there once, with the submitted lines and requests, and doesn't count as edited. After a `remove`, it's gone.
-- After a `rename` of an installed section, there's no OLD. NEW is in its place with the same lines and requests, and doesn't count as edited. Nothing has moved, and if every ordering request held, they all still do. That `show` prints those lines, and that each keeps its ending, is only tested.
-- The outside text is the same, byte for byte. Only in a file with no final newline may its last line gain or lose an ending, when a section is put after it or goes from there.
-- Every other section is there, byte for byte, and no other has appeared. In a file with no final newline, an END marker loses its ending when it becomes the last line, and gains one when it stops being that.
-- The other sections keep their order and their places in the outside text, unless a `set` can't meet every ordering request by moving only its own section. Even then, none moves down past any outside text.
-- After a `set` or a `remove`, every other owner's settings are under the same headings as before.
-- A `set` without `--under` or `--global` leaves a section under the heading that it had, if its old and new text both have settings above any heading of their own.
-- After a `set` with `--under` or `--global`, the section begins under that heading, or above them all, as the new file is read. That it holds no heading of its own is only tested.
-- After a `set` or a `remove`, every other section that was where it asked to be still is. If a change starts or ends the ssh syntax, the rules about keeping a heading cover only `Host` and `Match` lines, and `check` may then report a section that hasn't moved.
-- After a `set`, any section that's inside a value of the outside text was at that same place before. If it's the one that was set, neither its old nor its new marker asks for a place.
-- After a `set`, no other section has risen past an outside line that gives one of its keys another value, unless the lines that it passed give that key the same values as it does, in the same order.
-- After a `set`, every request between two installed sections holds, and "a before x" with "b after x" puts a before b even if there's no x.
-- After a `set`, nobody else sets one of the section's keys differently, unless one of the two shares it. So, sharing aside, it gets its own value, whether the program that uses the file takes a key's first line or its last.
+- **Your edit of a section isn't overwritten.** Without `--force`, an edited section isn't replaced, removed or renamed. An edit only goes unnoticed if it changes nothing but line endings, if someone recomputes the checksum, or if the new text happens to have the same one (8 bytes of SHA-256).
+- **A section that you commented out stays off,** if the tool recognizes its commented BEGIN marker. Without `--force`, neither a `set` nor a `rename` to its name adds it again. Nor does it come back under a new name, as long as the installer stops when its `rename` is refused.
+- **Clashes are found, and blamed on the right owners.** Those are the ones who set the key without sharing it. A section is only refused for a clash if it's one of them, and what a third owner has shared never decides whether two others clash.
+- **An order that can be met by moving just your section isn't called a contradiction.** That's for `set`. A `rename` may be refused, since it moves nothing.
+- **When `check` passes, nothing that it looks for is wrong.** There's no hand edit, no clash and no unmet ordering request. No section that asked for a place is under another heading or inside a value.
+- **Running a command twice does no harm.** Repeating a `set` or a `rename` that has just succeeded changes no byte.
+- **The tool only tries to save what you asked for.** That's your change, made to the version of the file that it read, and forced only by `--force`. A dry run writes no file.
+- **Reading the file loses nothing.** Taking it apart into sections and putting it back together changes no byte. A file that begins with a UTF-16 byte order mark is never taken apart.
 
-**Only tested**
-- That a fair change is accepted, where the section itself goes, which line endings it gets, and that `check` reports nothing false. A model runs histories that mix commands with hand edits, sections that are commented out, requests, `--force`, CR LF, a byte order mark and a missing final newline.
-- Which place a section takes under its heading, and that a request for one is only refused for the reasons above, with the right code. A model tries every place, in histories that mix both syntaxes, ordering requests and sections that are moved by hand.
-- Where a value of several lines ends, on drawn arrays, strings, indented lines and backslashes. Also that a section goes just past one, and that a `set` is only refused for want of a place when the rules say so.
-- That a lift is only refused over lines that disagree with the section, and that the message names it and the key.
-- When a `rename` is refused, and that the usual `set` has nothing to change after one.
-- That a byte order mark stays first, and changes nothing else.
-- That a refusal's message names the right owners and values, and that only a real change of heading is refused. Another model draws headings, repeated and shared keys, each form of line, settings in the outside text, and requests that move the section.
-- When other sections have to move: that only real contradictions are refused, and that each moves no further than it must (against trying every order of four names).
-- That every edit of one byte of a sample section is noticed, or leaves the markers damaged.
-- Parsing the command line, passing on the file's path and `--share`, the diffs and the exit codes.
-- That `check` and a dry run report an edit that was set aside, and not an update that's running or was killed.
-- That the file keeps its mode, with any setuid, setgid or sticky bit.
-- All of the file handling, including that a change which succeeds is saved at all: simultaneous runs, an editor that saves, creates or deletes the file, a link or a folder that's replaced, a kill, a power cut and a failing disk, each at every file operation on a simulated machine. The scripts in test/ also race real processes, which is all that tries two saves within one swap, and run files of up to 12 MB with 20,000 sections.
+### Proved, with a check on every call
+
+Before it saves, the tool reads its own output back, and checks the order, the headings and the places in it. It would refuse or panic if one were wrong. So whenever a change succeeds:
+
+- **The change is made.** After a `set`, the section is there once, with your lines and requests, and doesn't count as edited. After a `remove`, it's gone.
+- **A `rename` changes only the name.** OLD is gone, and NEW is in its place with the same lines and requests, and doesn't count as edited. Nothing moves, and if every ordering request held, they all still do.
+- **Everybody else's text is the same, byte for byte.** That covers the outside text and every other section, and no other section appears. The one exception is in a file with no final newline, where a line may lose its ending when it becomes the last, or gain one when it stops being the last.
+- **After a `set`, the order is as everybody asked.** Every request between two installed sections holds, and "a before x" with "b after x" puts a before b even if there's no x.
+- **Other sections only move when they have to,** which is when a `set` can't meet every request by moving its own. Even then, none moves down past any outside text.
+- **Nobody's override is undone by such a move.** No other section rises past an outside line that gives one of its keys another value, unless the lines that it passes give that key the same values as it does, in the same order.
+- **After a `set`, nobody else sets one of your keys differently,** unless one of you shares it. So, sharing aside, you get your own value, whether the program that uses the file takes a key's first line or its last.
+- **Your section is under the right heading.** With `--under` or `--global`, it begins where you asked. Without them it keeps the heading that it had, if its old and new text both have settings above any heading of their own.
+- **Everybody else keeps their headings.** After a `set` or a `remove`, their settings are under the same ones, and a section that was under the one that it asked for still is. If the change starts or ends the ssh syntax, the rules about keeping a heading cover only `Host` and `Match` lines, and `check` may then report a section that hasn't moved.
+- **A `set` puts no section inside a value of the outside text.** One that's there already may stay. The section being set only does if neither its old nor its new marker asks for a place.
+
+### Only tested
+
+- **Reading the file is only tested.** That covers which lines are markers, headings, settings or comments, what a marker asks for, where a value ends, and which owner and heading each setting has. The tests draw keys, headings, arrays, strings, indented lines and backslashes, and try every edit of one byte of a sample section.
+- **So is saving it,** including that a change which succeeds is saved at all, and that the file keeps its mode. On a simulated machine, the tests try simultaneous runs, an editor that saves, creates or deletes the file, a link or a folder that's replaced, a kill, a power cut and a failing disk, each at every file operation. They also see that `check` and a dry run report an edit that was set aside, and not an update that's running or was killed.
+- **So is most of when a command is refused.** Simple models check that a fair change is accepted, that a refusal has the right code and names the right owners, keys and values, and that `check` reports nothing false. Tests also see that a repeated command isn't refused, that the usual `set` has nothing to change after a `rename`, and that settings with a heading of their own can't ask for a place.
+- **So is exactly where a section goes, and which line endings it gets.** The models try every place and every order of four names. They run histories that mix commands with hand edits, both syntaxes, CR LF, a byte order mark and a missing final newline.
+- **So is the command line:** parsing it, passing on the file's path and `--share`, what `show` and `list` print, the diffs and the exit codes.
+
+The scripts in test/ also race real processes, which is all that tries two saves within one swap, and run files of up to 12 MB with 20,000 sections.
 
 ## Limits
 
