@@ -86,7 +86,7 @@ A heading runs from the `[` that begins its line to the first `]` that only blan
 
 A section that's already under its heading stays there. Otherwise it goes to the end of the first such block, above any blank lines and comments that close it. A block that lies wholly inside another section has no place for it, and a missing heading is never created. Ordering requests are met after that, and are refused if they'd take the section from its heading.
 
-The BEGIN marker records these options, and each `set` replaces them, so pass them every time. If a hand edit leaves a section away from its heading, `check` reports it, and its own next `set` puts it back.
+The BEGIN marker records a section's heading, syntax, ordering requests and shared keys. Each `set` replaces them all, so pass them every time. If a hand edit leaves a section away from its heading, `check` reports it, and its own next `set` puts it back.
 
 While any section asks for `--syntax ssh`, every command reads the whole file this way:
 - A key is the first word, up to a blank or `=`, and its case doesn't matter, even for `--share`. The value is the rest, after blanks and at most one `=`.
@@ -98,11 +98,13 @@ While any section asks for `--syntax ssh`, every command reads the whole file th
 The outside text is all of the file that's in no section. No section is put inside one of its values. A section that would land there goes just below it. Three forms are seen, and none of them in the ssh syntax:
 - **A backslash.** An outside setting's line that ends in one goes on, past comments, through the next line, even a blank one. If that line is a heading, or the file ends first, a `set` that needs that place exits with 8 until you add a blank line. A backslash doesn't change which lines are headings or settings.
 - **An array or a long string.** A value that begins with `[`, `"""` or `'''` goes on through the line that closes it. Brackets nest, and those in quotes or comments don't count. If its owner's text never closes it, it's one line.
-- **Indented lines.** An unindented `key =` with nothing after it goes on through the indented lines below, as far as the first line that's blank or isn't indented.
+- **Indented lines.** An unindented `key =` with nothing after it goes on through the indented lines below, as far as the first line that's blank or isn't indented, even if that's a comment.
 
 In the last two, in a section too, the later lines are neither headings nor settings, even if they look like one, or like a comment. If a section that asked for a place is already inside a value, `check` exits with 5, and that section's next `set` moves it out.
 
 ## Ordering and overrides
+
+A `set` meets every section's ordering requests, and so puts back a section that was moved out of order by hand. A `remove` moves nothing.
 
 To meet an ordering request, a `set` may lift other sections above some of the outside text. It exits with 4, even with `--force`, if it would lift one above an outside line that sets one of that section's keys differently. The section's own `set` may still move it there.
 
