@@ -139,7 +139,7 @@ The proofs are about the new contents that the tool works out, from the file as 
 - **Clashes are found, and blamed on the right owners.** Those are the ones who set the key without sharing it. A section is only refused for a clash if it's one of them, and what a third owner has shared never decides whether two others clash.
 - **An order that can be met by moving just your section isn't called a contradiction.** That's for `set`. A `rename` may be refused, since it moves nothing.
 - **When `check` passes, nothing that it looks for is wrong.** There's no hand edit, no clash and no unmet ordering request. No section that asked for a place is under another heading or inside a value.
-- **Running a command twice does no harm.** Repeating a `set` or a `rename` that has just succeeded changes no byte.
+- **A `set` or a `rename` is safe to repeat.** If it has just succeeded, running it again changes no byte.
 - **The tool only tries to save what you asked for.** That's your change, made to the version of the file that it read, and forced only by `--force`. A dry run writes no file.
 - **Reading the file loses nothing.** Taking it apart into sections and putting it back together changes no byte. A file that begins with a UTF-16 byte order mark is never taken apart.
 
