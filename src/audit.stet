@@ -19,16 +19,7 @@ pub fn problems(file: Document) -> List<Problem> {
       and every name: Name { not placement.is_misplaced(file, name) }
   }
 
-  var found = List<Problem>()
-  for placed in file.sections {
-    if placed.section.is_edited() {
-      found.push(Problem {
-        kind: :edited,
-        message: "section {placed.section.header.name} was edited by hand",
-      })
-    }
-  }
-
+  var found = hand_edits(file)
   for clash in clashes.find_all(file.sections, keys.all_settings(file)) {
     uses = clash.uses.map(use => "{use.text()} by {keys.owner_text(use.owner)}")
     found.push(Problem {
@@ -39,6 +30,22 @@ pub fn problems(file: Document) -> List<Problem> {
 
   if order_problem(file) is some(misplaced) { found.push(misplaced) }
   found.append(placement.problems(file))
+  found
+}
+
+fn hand_edits(file: Document) -> List<Problem> {
+  claim result.is_empty() == every placed in file.sections { placed.section.is_intact() }
+
+  var found = List<Problem>()
+  for placed in file.sections {
+    if placed.section.is_edited() {
+      found.push(Problem {
+        kind: :edited,
+        message: "section {placed.section.header.name} was edited by hand",
+      })
+    }
+  }
+
   found
 }
 

@@ -117,12 +117,16 @@ fn set_section(
   newline: [u8],
 ) -> List<u8> {
   proved require section.is_newline(newline) and document.has_distinct_names(current.sections)
-  claim if succeeds and is_settled(current, :set(header, settings)) { result == current.render() }
+  spec change = Change.set(header, settings)
+  claim if succeeds and is_settled(current, change) { result == current.render() }
+  claim if succeeds {
+    document.parse(result) returns next
+      and is_made(next.sections, change)
+      and keeps_places(current.sections, next.sections, change)
+  }
 
   new = Section.new(header, body_of(settings), newline)
-  prove if is_made(current.sections, :set(header, settings)) {
-    current.sections_with(new) == current.sections
-  }
+  prove if is_made(current.sections, change) { current.sections_with(new) == current.sections }
 
   headings.refuse_if_holding_heading(current, new)
   if not force {
@@ -139,6 +143,10 @@ fn set_section(
 
 fn remove_section(current: Document, name: Name, force: Bool) -> List<u8> {
   proved require document.has_distinct_names(current.sections)
+  claim if succeeds {
+    document.parse(result) returns next
+      and keeps_places(current.sections, next.sections, :remove(name))
+  }
 
   if not force { refuse_if_edited(current, name, []) }
   others = current.sections.filter(placed => placed.section.header.name != name)
